@@ -1,0 +1,125 @@
+// The scholar's keyboard schemes: her tables, and how typed text is read by one of them.
+import unicode
+import ./iast
+import ./scripts { Script }
+import ./sounds { Punctuation, Sound, Unreadable }
+
+pub type Scheme {
+  pub readonly name: Text,
+  spellings: Map<Text, List<Sound>> = Map(),
+  longest_spelling: Size = 0,
+}
+
+// Reads from left to right, and always takes the longest spelling that the table has.
+pub fn Scheme.read(self, text: Str) -> List<Sound> {
+  var out = List<Sound>(), rest = text
+  loop {
+    if @spelling_at_start(rest) is some(spelling) {
+      out.extend(@spellings[spelling])
+      rest = rest[spelling.size..]
+    } else {
+      character = rest.next_char() else return out
+      out.push(:punctuation(as_punctuation(character, rest) else fail Unreadable { character }))
+    }
+  }
+}
+
+fn Scheme.spelling_at_start(self, text: Str) -> Str? {
+  for size in reverse 1..=min(@longest_spelling, text.size) {
+    if text.slice(0, size) is some(start) and @spellings.has(start) { return start }
+  }
+
+  none
+}
+
+// A dot before a letter is some other scheme's spelling, as in k.r.s.na, and not a full stop.
+fn as_punctuation(character: Char, after: Str) -> Punctuation? {
+  if character == '.' and after.first_chars(1).chars.any(c => unicode.is_letter(c)) { return none }
+  Punctuation.of(character)
+}
+
+// Whether a word has the form of a scheme's name.
+pub fn is_name(word: Str) -> Bool {
+  word.get(0) is some(first)
+    and first.is_letter()
+    and word.bytes.all(b => b.is_letter() or b.is_digit() or b is '-' | '_')
+}
+
+// A mistake in the tables.
+pub data TableError { line_number: Int, message: Text }
+
+// Parses a file of tables, each of which is a `[name]` and then lines of `sounds = spellings`.
+pub fn parse(file: Str) -> List<Scheme> {
+  var schemes = List<Scheme>(), heading_lines = List<Int>()
+  for index, untrimmed in unicode.nfc(file.trim_prefix("\u{feff}")).lines() {
+    line = unicode.trim(untrimmed)
+    if line.is_empty() or line.starts_with("#") { continue }
+    {
+      if line.strip_prefix("[")?.strip_suffix("]") is some(name) {
+        schemes.push(new_scheme(name.lower_ascii(), schemes))
+        heading_lines.push(index + 1)
+      } else {
+        edit scheme = schemes.last() else fail Mistake { message: "a [name] has to come first" }
+        scheme.add_row(line)
+      }
+    } catch Mistake { message } {
+      fail TableError { line_number: index + 1, message }
+    }
+  }
+
+  if schemes.is_empty() {
+    fail TableError { line_number: 1, message: "there are no tables" }
+  }
+
+  if schemes.find_where(scheme => scheme.spellings.is_empty()) is some(at) {
+    fail TableError { line_number: heading_lines[at], message: "this table is empty" }
+  }
+
+  schemes
+}
+
+data Mistake { message: Text }
+
+fn new_scheme(take name: Text, earlier: [Scheme]) -> Scheme {
+  if not is_name(name) {
+    fail Mistake { message: "a name is a plain letter, and then letters, digits, - or _" }
+  }
+
+  if Script.from_name(name) is not none { fail Mistake { message: "{name} is a script's name" } }
+  if earlier.any(scheme => scheme.name == name) {
+    fail Mistake { message: "there's already a table named {name}" }
+  }
+
+  Scheme { name }
+}
+
+fn Scheme.add_row(edit self, row: Str) {
+  (left, right) = row.cut('=')
+  words = unicode.words(right else "")
+  spellings = words[..words.find("#") else words.size]
+  if left.is_blank() or spellings.is_empty() {
+    fail Mistake { message: "expected a sound, = and its spellings, as in: ā = A aa" }
+  }
+
+  sounds = parse_sounds(unicode.trim(left))
+  for spelling in spellings {
+    if spelling.chars.any(c => unicode.is_digit(c)) {
+      fail Mistake { message: "{spelling} has a digit, and digits are kept for rule numbers" }
+    }
+
+    if @spellings.get(spelling) is some(earlier) and earlier != sounds {
+      fail Mistake { message: "{spelling} already spells something else in this table" }
+    }
+
+    @spellings[spelling] = sounds
+    @longest_spelling = max(@longest_spelling, spelling.size)
+  }
+}
+
+fn parse_sounds(roman: Str) -> List<Sound> {
+  if roman == "break" { return [] }
+  not_iast = Mistake { message: "{roman} isn't a sound in IAST" }
+  sounds = iast.read(roman.char_list()) catch _ { fail not_iast }
+  if sounds.any(sound => sound is :punctuation(_)) { fail not_iast }
+  sounds
+}

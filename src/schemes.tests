@@ -1,0 +1,61 @@
+const small_table = """
+  # A comment.
+  [Mine]
+  a = a
+  ā = A aa  # Either will do.
+  i = i
+  ai = ai
+  k = k
+  kh = kh
+  h = h
+  ṣ = .s
+  kṣ = x
+  break = _
+  """
+
+fn to_iast(typed: Str) -> Text { Script.iast.write(parse(small_table)[0].read(typed)) }
+
+test to_iast {
+  ""               => ""
+  "kAkaa"          => "kākā"
+  "aaa"            => "āa"
+  "khai"           => "khai"
+  "k_ha_i"         => "k·ha·i"
+  "xak.sa"         => "kṣakṣa"
+  "ka, (ki)-ka.\n" => "ka, (ki)-ka.\n"
+}
+
+test "a text doesn't fit if the table can't spell all of it" {
+  expect to_iast("kaQ") fails Unreadable { character: 'Q' }
+  expect to_iast("ka.ka") fails Unreadable { character: '.' }
+  expect to_iast("ka:") fails Unreadable { character: ':' }
+  expect to_iast("ka#") fails Unreadable { character: '#' }
+}
+
+test "a table may have a byte-order mark, CR LF and decomposed accents" {
+  [scheme] = parse("\u{feff}[HK]\r\na\u{304} = A\r\n")[..] else panic("one table")
+  expect scheme.name == "hk"
+  expect scheme.read("A") == [Sound.letter(:long_a)]
+}
+
+fn mistake_in(file: Str) -> Text {
+  _ = parse(file) catch e { return "{e.line_number}: {e.message}" }
+  "none"
+}
+
+test mistake_in {
+  "[x]\na = a a\na = a\n[y]\ni = a" => "none"
+  "# nothing"                       => "1: there are no tables"
+  "a = a"                           => "1: a [name] has to come first"
+  "[x]\na = a\n[y]\n[z]\na = a"     => "3: this table is empty"
+  "[my own]"                        => "1: a name is a plain letter, and then letters, digits, - or _"
+  "[deva]"                          => "1: deva is a script's name"
+  "[x]\na = a\n[X]"                 => "3: there's already a table named x"
+  "[x]\na a"                        => "2: expected a sound, = and its spellings, as in: ā = A aa"
+  "[x]\na = # later"                => "2: expected a sound, = and its spellings, as in: ā = A aa"
+  "[x]\n= a"                        => "2: expected a sound, = and its spellings, as in: ā = A aa"
+  "[x]\nA = ā"                      => "2: A isn't a sound in IAST"
+  "[x]\nk h = K"                    => "2: k h isn't a sound in IAST"
+  "[x]\nś = s1"                     => "2: s1 has a digit, and digits are kept for rule numbers"
+  "[x]\nś = S\n\nṣ = S"             => "4: S already spells something else in this table"
+}
