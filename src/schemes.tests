@@ -59,3 +59,48 @@ test mistake_in {
   "[x]\nś = s1"                     => "2: s1 has a digit, and digits are kept for rule numbers"
   "[x]\nś = S\n\nṣ = S"             => "4: S already spells something else in this table"
 }
+
+const sample_tables: [u8] = embed "../examples/schemes.txt"
+
+fn read_by_sample(name: Str, typed: Str) -> Text {
+  samples = parse(sample_tables.utf8_lossy())
+  scheme = samples.first_where(scheme => scheme.name == name) else panic("no such sample")
+  Script.deva.write(scheme.read(typed))
+}
+
+test "each sample table reads the first line of the Gita" {
+  (name, typed) = each(
+    ("hk", "dharmakSetre kurukSetre samavetA yuyutsavaH |"),
+    ("itrans", "dharmakShetre kuruxetre samavetaa yuyutsavaH |"),
+    ("velthuis", "dharmak.setre kuruk.setre samavetaa yuyutsava.h |"),
+    ("slp1", "Darmakzetre kurukzetre samavetA yuyutsavaH ."),
+  )
+  expect read_by_sample(name, typed) == "धर्मक्षेत्रे कुरुक्षेत्रे समवेता युयुत्सवः ।"
+}
+
+test "each sample table reads the Shiva sutras" {
+  (name, typed) = each(
+    (
+      "hk",
+      "a_i_uN RlRk eoG aiauc hayavaraT laN JamaGaNanam jhabhaJ ghaDhadhaS jabagaDadaz "
+        + "khaphachaThathacaTatav kapay zaSasar hal",
+    ),
+    (
+      "itrans",
+      "a_i_uN RRiLLik eo~N aiauch hayavaraT laN ~nama~NaNanam jhabha~n ghaDhadhaSh "
+        + "jabagaDadash khaphaChaThathachaTatav kapay shaShasar hal",
+    ),
+    (
+      "velthuis",
+      `a{}iu.n .r.lk eo"n aiauc hayavara.t la.n ~nama"na.nanam jhabha~n gha.dhadha.s `
+        + `jabaga.dada"s khaphacha.thathaca.tatav kapay "sa.sasar hal`,
+    ),
+    (
+      "slp1",
+      "aiuR fxk eoN EOc hayavaraw laR YamaNaRanam JaBaY GaQaDaz jabagaqadaS "
+        + "KaPaCaWaTacawatav kapay Sazasar hal",
+    ),
+  )
+  expect read_by_sample(name, typed)
+    == "अइउण् ऋऌक् एओङ् ऐऔच् हयवरट् लण् ञमङणनम् झभञ् घढधष् जबगडदश् खफछठथचटतव् कपय् शषसर् हल्"
+}
