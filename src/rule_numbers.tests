@@ -1,0 +1,41 @@
+// Shows each number in angle brackets.
+fn bracketed(text: Str) -> Text {
+  found = separate(text) catch e { return "{e.number} touches letters" }
+  Separated { stretches: found.stretches, numbers: found.numbers.map(n => "<{n}>") }.joined()
+}
+
+test bracketed {
+  ""                            => ""
+  "iko yaRaci 6.1.77"           => "iko yaRaci <6.1.77>"
+  "(1.1.1-3, 8|4|68)"           => "(<1.1.1-3>, <8|4|68>)"
+  "1. rAmaH 2.4.71."            => "<1.> rAmaH <2.4.71.>"
+  "uvAca..47.. ||48||"          => "uvAca..<47>.. ||<48>||"
+  "वृद्धिरादैच् १।१।१"              => "वृद्धिरादैच् <१।१।१>"
+  "o3m o3.m devadatta3. अग्ना३इ" => "o<3>m o<3>.m devadatta<3.> अग्ना<३>इ"
+  "VI.1.77"                     => "1.77 touches letters"
+  "2.47ab"                      => "2.47 touches letters"
+  "1.1.a"                       => "1.1 touches letters"
+  "P3.1.1"                      => "3.1.1 touches letters"
+  "3sg"                         => "3 touches letters"
+}
+
+table Key | text: Str {
+  digit   | "1"
+  three   | "3"
+  dot     | "."
+  bar     | "|"
+  space   | " "
+  letter  | "ā"
+}
+
+test "nothing is lost, and no digit is left for a scheme to read" (keys: List<Key>) {
+  text = keys.map(key => key.text).join("")
+  found = separate(text) catch _ {
+    expect keys.has(:letter)
+    return
+  }
+
+  expect found.joined() == text
+  expect not found.stretches.any(stretch => stretch.has('1') or stretch.has('3'))
+  expect not found.numbers.any(number => number.contains("ā") or number.has(' '))
+}
