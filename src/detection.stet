@@ -1,0 +1,110 @@
+// Decides what sounds a passage stands for, or that this can't be decided.
+import unicode
+import ./schemes { Scheme }
+import ./scripts { Script }
+import ./sounds { Sound }
+
+// A way of writing that a passage may be in.
+pub type Notation = scheme(Scheme) | script(Script)
+
+// The scholar's schemes, and then the two scripts.
+pub fn notations(take schemes: List<Scheme>) -> List<Notation> {
+  schemes.map(scheme => Notation.scheme(scheme)) + Script.all.map(script => Notation.script(script))
+}
+
+pub fn Notation.name(self) -> Str {
+  match self {
+    :scheme(scheme) => scheme.name
+    :script(script) => script.name
+  }
+}
+
+// The sounds of each stretch of a passage between its rule numbers.
+pub type Reading = List<List<Sound>>
+
+pub type Fit = fits(Reading) | stops_at(Char)
+
+pub fn Notation.read(self, stretches: [Text]) -> Fit {
+  var reading = List<List<Sound>>()
+  for stretch in stretches {
+    composed = unicode.nfc(stretch)
+    sounds = match self {
+      :scheme(scheme) => scheme.read(composed) catch e { return :stops_at(e.character) }
+      :script(script) => script.read(composed) catch e { return :stops_at(e.character) }
+    }
+
+    reading.push(sounds)
+  }
+
+  :fits(reading)
+}
+
+// Without a declaration, a passage in plain letters was typed in one of her schemes. That it would
+// also pass for IAST doesn't make it ambiguous.
+fn Notation.is_candidate(self, declared: Str?, stretches: [Text]) -> Bool {
+  if declared is some(name) { return @name() == name }
+  self is :scheme(_) or stretches.any(stretch => has_special_letter(stretch))
+}
+
+fn has_special_letter(text: Str) -> Bool {
+  text.chars.any(c => Int(c) > 127 and not sounds.is_punctuation(c))
+}
+
+pub data Attempt { name: Text, fit: Fit }
+
+// What each candidate made of a passage, and the reading that they settle on, if they do.
+pub data Detection { attempts: List<Attempt>, agreed: Reading? }
+
+pub fn detect(notations: [Notation], declared: Str?, stretches: [Text]) -> Detection {
+  // The reading comes from a real scheme or script, and from the declared one if there is one.
+  claim if result.agreed is some(reading) {
+    any notation in notations {
+      (declared is none or declared == notation.name())
+        and notation.read(stretches) == :fits(reading)
+    }
+  }
+
+  // No table of hers reads an undeclared passage in any other way.
+  claim if declared is none and result.agreed is some(reading) {
+    every notation in notations {
+      if notation is :scheme(_) and notation.read(stretches) is :fits(other) { other == reading }
+    }
+  }
+
+  // A passage is settled exactly when some candidate fits it, and all that fit agree.
+  claim every reading: Reading {
+    (result.agreed == reading) == is_agreed(result.attempts, reading)
+  }
+
+  // Every candidate is reported, with its own reading.
+  claim every notation in notations {
+    if notation.is_candidate(declared, stretches) {
+      result.attempts.has(Attempt { name: notation.name(), fit: notation.read(stretches) })
+    }
+  }
+
+  var attempts = List<Attempt>()
+  for notation in notations {
+    if notation.is_candidate(declared, stretches) {
+      attempts.push(Attempt { name: notation.name(), fit: notation.read(stretches) })
+    }
+  }
+
+  Detection { agreed: agreed_reading(attempts), attempts }
+}
+
+spec fn is_agreed(attempts: [Attempt], reading: Reading) -> Bool {
+  (any attempt in attempts { attempt.fit is :fits(its) and its == reading })
+    and every attempt in attempts {
+      if attempt.fit is :fits(its) { its == reading }
+    }
+}
+
+fn agreed_reading(attempts: [Attempt]) -> Reading? {
+  claim every reading: Reading { (result == reading) == is_agreed(attempts, reading) }
+
+  first = try attempts.first_where(attempt => attempt.fit is :fits(_))
+  if attempts.any(attempt => attempt.fit is :fits(_) and attempt.fit != first.fit) { return none }
+  :fits(reading) = first.fit else panic("it was chosen because it fits")
+  reading
+}

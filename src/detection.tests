@@ -1,0 +1,28 @@
+import ./samples
+
+// The agreed reading in IAST, or a question mark, and then the candidates that fit.
+fn detected(declared: Str?, text: Str) -> Text {
+  found = detect(samples.notations(), declared, [copy text])
+  reading = if found.agreed is some(agreed) { Script.iast.write(agreed[0]) } else { "?" }
+  fitting = found.attempts.filter(attempt => attempt.fit is :fits(_)).map(attempt => attempt.name)
+  "{reading} by {fitting.join(" ")}"
+}
+
+test detected {
+  none, "rAma"        => "rāma by hk itrans slp1"
+  none, "vfdDi"       => "vṛddhi by slp1"
+  none, "kR^iShNa"    => "kṛṣṇa by itrans"
+  none, `"siva.h`     => "śivaḥ by velthuis"
+  none, "ziva"        => "? by hk slp1"
+  none, "dharma"      => "? by hk itrans velthuis slp1"
+  none, "r@ma"        => "? by "
+  none, "rāma"        => "rāma by iast"
+  none, "ra\u{304}ma" => "rāma by iast"
+  none, "राम"         => "rāma by deva"
+  none, "rama — iti"  => "rama — iti by hk itrans velthuis slp1"
+  "hk", "ziva"        => "śiva by hk"
+  "slp1", "ziva"      => "ṣiva by slp1"
+  "iast", "dharma"    => "dharma by iast"
+  "hk", "vfdDi"       => "? by "
+  "wx", "rAma"        => "? by "
+}
