@@ -1,0 +1,80 @@
+// Finds the marked passages in a file of notes.
+
+// If one mark could be taken for the other, a missing mark would turn commentary into a passage.
+pub data Marks { open: Text, close: Text }
+  where not open.contains(close) and not close.contains(open)
+
+pub type Piece =
+  | commentary(Text)
+  | passage(Text)  // what's between the marks
+  | unclosed       // an opening mark that begins no passage
+
+// A passage has to be closed before the next opening mark, and within its paragraph.
+pub fn Marks.split(self, notes: Str) -> List<Piece> {
+  claim @spelled(result) == notes.bytes
+
+  // A passage never reaches over a mark, and so never takes in what's between two passages.
+  claim every piece in result {
+    if piece is :passage(body) { not body.contains(@open) and not body.contains(@close) }
+  }
+
+  var pieces = List<Piece>(), rest = notes
+  loop {
+    invariant @spelled(pieces) + rest.bytes == notes.bytes
+
+    (commentary, after_open) = rest.cut_text(@open)
+    pieces.push(:commentary(commentary))
+    rest = after_open else return pieces
+    if @passage_at_start(rest) is some((body, after_close)) {
+      pieces.push(:passage(body))
+      rest = after_close
+    } else {
+      pieces.push(:unclosed)
+    }
+  }
+}
+
+// Returns the passage that `text` begins with, and what follows its closing mark.
+fn Marks.passage_at_start(self, text: Str) -> (Str, Str)? {
+  claim if result is some((body, after)) {
+    text.bytes == body.bytes + @close.bytes + after.bytes
+      and not body.contains(@open)
+      and not body.contains(@close)
+  }
+
+  (body, some(_)) = text.cut_text(@open).0.cut_text(@close) else return none
+  if has_blank_line(body) { return none }
+  (body, text[body.size + @close.size..])
+}
+
+fn has_blank_line(text: Str) -> Bool {
+  lines = text.split('\n').list()
+  lines.size > 2 and lines[1..lines.size - 1].any(line => line.is_blank())
+}
+
+pub fn Marks.join(self, pieces: [Piece]) -> Text {
+  claim result.bytes == @spelled(pieces)
+
+  var notes = ""
+  for at, piece in pieces {
+    invariant notes.bytes == @spelled(pieces[..at])
+
+    match piece {
+      :commentary(text) => notes.add(text)
+      :passage(body) => notes.add("{@open}{body}{@close}")
+      :unclosed => notes.add(@open)
+    }
+  }
+
+  notes
+}
+
+// The bytes of a file that's made of these pieces.
+pub spec fn Marks.spelled(self, pieces: [Piece]) -> [u8] {
+  last = pieces.last() else return []
+  @spelled(pieces[..pieces.size - 1]) + match last {
+    :commentary(text) => text.bytes
+    :passage(body) => @open.bytes + body.bytes + @close.bytes
+    :unclosed => @open.bytes
+  }
+}
