@@ -1,7 +1,14 @@
 // What several modules' tests share.
 import ./detection { Notation }
+import ./marks { Marks }
+import ./passages { Converter }
 import ./schemes
+import ./scripts { Script }
 
 pub const tables: [u8] = embed "../examples/schemes.txt"
 
 pub fn notations() -> List<Notation> { detection.notations(schemes.parse(tables.utf8_lossy())) }
+
+pub fn converter(target: Script) -> Converter {
+  Converter { notations: notations(), marks: Marks { open: "\{\{", close: "}}" }, target }
+}

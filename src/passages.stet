@@ -1,0 +1,135 @@
+// Converts one passage, or says why it has to be left as it is.
+import ./detection { Attempt, Notation, Reading }
+import ./marks { Marks }
+import ./rule_numbers { Separated }
+import ./schemes
+import ./scripts { Script }
+
+pub data Converter {
+  notations: List<Notation>,
+  marks: Marks,
+  target: Script,
+  default_scheme: Text? = none,  // declared for every passage that has no label
+}
+
+pub type Outcome =
+  | converted(body: Text, detected: List<Text>)
+  | unchanged  // It's in the target script already, or it has no letters.
+  | left(Problem)
+
+pub type Problem =
+  | ambiguous(List<Alternative>)
+  | nothing_fits(List<Attempt>)
+  | unknown_scheme(Text)
+  | number_touches_letters(Text)
+  | reads_back_differently
+  | unclosed
+
+// One reading of an ambiguous passage, in the target script, and the schemes that give it.
+pub data Alternative { text: Text, schemes: List<Text> }
+
+// All that a passage says, whatever it's written in.
+pub data Meaning { sounds: Reading, numbers: List<Text> }
+
+pub type Understanding = understood(Meaning, detected: List<Text>) | unclear(Problem)
+
+pub fn Converter.convert(self, body: Str) -> Outcome {
+  claim if result is :converted(new_body, _) { @says_the_same(body, new_body) }
+  claim if @understand(body) is :unclear(problem) { result == :left(problem) }
+
+  match @understand(body) {
+    :unclear(problem) => :left(problem)
+    :understood(meaning, detected) => {
+      if @is_finished(body, meaning) { return :unchanged }
+      new_body = @labeled(@write(meaning))
+      if not @reads_back(new_body, meaning) { return :left(:reads_back_differently) }
+      :converted(new_body, detected)
+    }
+  }
+}
+
+// Whether both passages can be read, and have the same sounds and the same rule numbers.
+pub spec fn Converter.says_the_same(self, body: Str, new_body: Str) -> Bool {
+  @understand(body) is :understood(before, _)
+    and @understand(new_body) is :understood(after, _)
+    and after.sounds == before.sounds
+    and after.numbers == before.numbers
+}
+
+fn Converter.is_finished(self, body: Str, meaning: Meaning) -> Bool {
+  split_label(body).0 == @target.name
+    or meaning.sounds.all(stretch => stretch.all(sound => sound is :punctuation(_)))
+}
+
+// The scripts are proved to read back, but a new passage could still run into a rule number or
+// spell one of the marks. So it's read again, just as a later run would read it.
+fn Converter.reads_back(self, body: Str, meaning: Meaning) -> Bool {
+  marked = @marks.join([:passage(body)])
+  @marks.split(marked).has(:passage(body))
+    and @understand(body) is :understood(again, _)
+    and again == meaning
+}
+
+pub fn Converter.understand(self, body: Str) -> Understanding {
+  // The sounds are those that detection settled on, given the label or else the default scheme.
+  claim if result is :understood(meaning, _) {
+    spec (label, text) = split_label(body)
+    spec found = rule_numbers.separate(text)
+    meaning.numbers == found.numbers
+      and detection.detect(@notations, label else @default_scheme, found.stretches).agreed
+        == meaning.sounds
+  }
+
+  (label, text) = split_label(body)
+  declared = label else @default_scheme
+  if declared is some(name) and not @knows(name) { return :unclear(:unknown_scheme(name)) }
+  found = rule_numbers.separate(text) catch e { return :unclear(:number_touches_letters(e.number)) }
+  detected = detection.detect(@notations, declared, found.stretches)
+  fitting = detected.attempts.filter(attempt => attempt.fit is :fits(_))
+  if detected.agreed is some(sounds) {
+    return :understood(
+      Meaning { sounds, numbers: found.numbers },
+      fitting.map(attempt => attempt.name),
+    )
+  }
+
+  if fitting.is_empty() { return :unclear(:nothing_fits(detected.attempts)) }
+  :unclear(:ambiguous(@alternatives(fitting, found.numbers)))
+}
+
+pub fn Converter.knows(self, name: Str) -> Bool {
+  @notations.any(notation => notation.name() == name)
+}
+
+fn Converter.alternatives(self, attempts: [Attempt], numbers: [Text]) -> List<Alternative> {
+  var schemes_by_text = Map<Text, List<Text>>()
+  for attempt in attempts {
+    if attempt.fit is :fits(sounds) {
+      schemes_by_text.get_or_insert(@write(Meaning { sounds, numbers: copy numbers }), [])
+        .push(attempt.name)
+    }
+  }
+
+  schemes_by_text.map((text, names) => Alternative { text, schemes: names })
+}
+
+fn Converter.write(self, meaning: Meaning) -> Text {
+  stretches = meaning.sounds.map(sounds => @target.write(sounds))
+  Separated { stretches, numbers: meaning.numbers }.joined()
+}
+
+// Without a label, plain IAST such as chandas would be read by her tables in the next run.
+fn Converter.labeled(self, text: Str) -> Text {
+  gap = if text.starts_with("\n") or text.starts_with("\r") { "" } else { " " }
+  "{@target.name}:{gap}{text}"
+}
+
+// Splits "hk: rAma" into its label and its text.
+fn split_label(body: Str) -> (Text?, Str) {
+  start = body.trim_start_chars(" ")
+  if start.cut(':') is (name, some(text)) and schemes.is_name(name) {
+    return (name.lower_ascii(), text.trim_start_chars(" "))
+  }
+
+  (none, start)
+}

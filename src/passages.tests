@@ -1,0 +1,89 @@
+import ./samples
+import ./sounds
+
+fn outcome(target: Script, body: Str) -> Outcome { samples.converter(target).convert(body) }
+
+fn converted(target: Script, body: Str) -> Text? {
+  :converted(new_body, _) = outcome(target, body) else return none
+  new_body
+}
+
+test converted {
+  :iast, "rAma"                            => "iast: rāma"
+  :deva, "rAma"                            => "deva: राम"
+  :deva, " HK:ziva "                       => "deva: शिव "
+  :deva, "slp1: iko yaRaci 6.1.77 ."       => "deva: इको यणचि 6.1.77 ।"
+  :iast, "slp1: aiuR"                      => "iast: a·iuṇ"
+  :iast, "hk:\r\n  rAmo |\r\n  sItA ||1||" => "iast:\r\n  rāmo |\r\n  sītā ||1||"
+  :iast, "वृद्धिरादैच् १।१।१"                  => "iast: vṛddhirādaic १।१।१"
+  :deva, "iast: chandas"                   => "deva: छन्दस्"
+  :deva, "velthuis: o3.m"                  => "deva: ओ3\u{902}"
+}
+
+test "a passage that needs no work stays exactly as it is" {
+  expect outcome(:iast, each("iast:ra\u{304}ma", "", " 1.1.1 ", "hk: ?")) == :unchanged
+}
+
+test "an ambiguous passage has each reading once" {
+  expect outcome(:deva, "ziva 1.2") == :left(:ambiguous([
+    Alternative { text: "शिव 1.2", schemes: ["hk"] },
+    Alternative { text: "षिव 1.2", schemes: ["slp1"] },
+  ]))
+  expect outcome(:iast, "dharma") == :left(:ambiguous([
+    Alternative { text: "dharma", schemes: ["hk", "itrans", "velthuis"] },
+    Alternative { text: "d·harma", schemes: ["slp1"] },
+  ]))
+}
+
+test "a label wins over the default scheme" {
+  converter = Converter { ..samples.converter(:iast), default_scheme: "hk" }
+  expect converter.convert("ziva") == :converted("iast: śiva", ["hk"])
+  expect converter.convert("slp1: ziva") == :converted("iast: ṣiva", ["slp1"])
+}
+
+test "a wrong declaration isn't overruled by detection" {
+  expect outcome(:iast, "hk: vfdDi")
+    == :left(:nothing_fits([Attempt { name: "hk", fit: :stops_at('f') }]))
+  expect outcome(:iast, "iast: rAma")
+    == :left(:nothing_fits([Attempt { name: "iast", fit: :stops_at('A') }]))
+  expect outcome(:iast, "kh: rAma") == :left(:unknown_scheme("kh"))
+}
+
+test "a rule number with letters is left, even if the scheme is declared" {
+  expect outcome(:deva, "slp1: iko yaRaci VI.1.77") == :left(:number_touches_letters("1.77"))
+}
+
+test "a passage is left if converting it would change a rule number or spell a mark" {
+  expect outcome(:iast, `velthuis: 12"s`) == :left(:reads_back_differently)
+  converter = Converter { ..samples.converter(:iast), marks: Marks { open: "<", close: "|" } }
+  expect converter.convert("slp1: iti .") == :left(:reads_back_differently)
+}
+
+// SLP1 has one key for each sound, so a model needs no parsing. These are the sounds that run
+// together in one script or the other.
+table Key     | slp1: Str | letter: sounds.Letter {
+  a           | "a"       | :a
+  i           | "i"       | :i
+  u           | "u"       | :u
+  ai          | "E"       | :ai
+  k           | "k"       | :k
+  kh          | "K"       | :kh
+  h           | "h"       | :h
+  m           | "m"       | :m
+  candrabindu | "~"       | :candrabindu
+  visarga     | "H"       | :visarga
+  avagraha    | "'"       | :avagraha
+}
+
+type Keys = List<Key> where 1 <= it.size <= 30
+
+test "any sounds are converted, and keep through both scripts" (keys: Keys) {
+  typed = "slp1: {keys.map(key => key.slp1).join("")} 1.1.1"
+  roman = converted(:iast, typed) else panic("IAST was refused")
+  deva = converted(:deva, roman) else panic("Devanagari was refused")
+  expect converted(:deva, typed) == deva
+  expect converted(:iast, deva) == roman
+
+  letters = deva.trim_prefix("deva: ").trim_suffix(" 1.1.1")
+  expect Script.deva.read(letters) == keys.map(key => sounds.Sound.letter(key.letter))
+}
