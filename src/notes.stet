@@ -1,0 +1,51 @@
+// Converts the passages in one file of notes.
+import ./marks { Piece }
+import ./passages { Converter, Outcome }
+
+// What happened at an opening mark. `typed` is the passage as it was, with its marks.
+pub data Finding { line_number: Int, typed: Text, outcome: Outcome }
+
+pub data Conversion { text: Text, findings: List<Finding>, pieces: ProofOnly<List<Piece>> }
+
+pub fn convert(converter: Converter, notes: Str) -> Conversion {
+  // The new file is the old one, piece for piece, apart from passages that still say the same.
+  spec before = converter.marks.split(notes)
+  claim converter.marks.spelled(before) == notes.bytes
+  claim converter.marks.spelled(result.pieces) == result.text.bytes
+  claim result.pieces.size == before.size
+  claim every at, piece in before { is_faithful(converter, piece, result.pieces[at]) }
+
+  old_pieces = converter.marks.split(notes)
+  var pieces = List<Piece>(), findings = List<Finding>(), line_number = 1
+  for at, piece in old_pieces {
+    invariant pieces.size == at
+    invariant every done in 0..at { is_faithful(converter, old_pieces[done], pieces[done]) }
+
+    outcome = outcome_of(converter, piece)
+    pieces.push(if outcome is some(:converted(body, _)) { :passage(body) } else { piece })
+
+    typed = converter.marks.join([piece])
+    if outcome is some(found) {
+      findings.push(Finding { line_number, typed, outcome: found })
+    }
+
+    line_number += typed.count("\n")
+  }
+
+  Conversion { text: converter.marks.join(pieces), findings, pieces: proof_only(pieces) }
+}
+
+fn outcome_of(converter: Converter, piece: Piece) -> Outcome? {
+  match piece {
+    :commentary(_) => none
+    :passage(body) => converter.convert(body)
+    :unclosed => :left(:unclosed)
+  }
+}
+
+spec fn is_faithful(converter: Converter, before: Piece, after: Piece) -> Bool {
+  after == before
+    or (before is :passage(body)
+      and after is :passage(new_body)
+      and converter.says_the_same(body, new_body))
+}

@@ -1,0 +1,35 @@
+import ./samples
+import ./scripts { Script }
+
+test "commentary keeps its bytes, and findings have their lines" {
+  notes = "\u{feff}1.1.1 rAma\r\n\{\{hk: ziva\r\nca}}\tra\u{304}ma \{\{ziva}}\r\n\{\{ 6.1.77"
+  conversion = convert(samples.converter(:deva), notes)
+  expect conversion.text
+    == "\u{feff}1.1.1 rAma\r\n\{\{deva: शिव\r\nच}}\tra\u{304}ma \{\{ziva}}\r\n\{\{ 6.1.77"
+  expect conversion.findings.map(finding => finding.line_number) == [2, 3, 4]
+  expect conversion.findings[1].typed == "\{\{ziva}}"
+  expect conversion.findings[2].outcome == :left(:unclosed)
+}
+
+// Each fragment of a file, and what it should become in each script.
+table Fragment | typed: Str             | iast: Str               | deva: Str {
+  word         | "rAma "                | "rAma "                 | "rAma "
+  number       | "6.1.77"               | "6.1.77"                | "6.1.77"
+  line_end     | "\r\n"                 | "\r\n"                  | "\r\n"
+  unclosed     | "\{\{rAma\n\n"         | "\{\{rAma\n\n"          | "\{\{rAma\n\n"
+  stray_close  | "}}"                   | "}}"                    | "}}"
+  agreed       | `{{rAma}}`             | `{{iast: rāma}}`        | `{{deva: राम}}`
+  declared     | `{{slp1: Cando 1.2.}}` | `{{iast: chando 1.2.}}` | `{{deva: छन्दो 1.2.}}`
+  ambiguous    | `{{ziva}}`             | `{{ziva}}`              | `{{ziva}}`
+  unfit        | `{{r@ma}}`             | `{{r@ma}}`              | `{{r@ma}}`
+  pasted       | `{{वाक्}}`              | `{{iast: vāk}}`         | `{{deva: वाक्}}`
+}
+
+type Fragments = List<Fragment> where it.size <= 20
+
+test "matches a model, and a second run changes nothing" (fragments: Fragments, target: Script) {
+  converter = samples.converter(target)
+  expected = fragments.map(it => if target == :iast { it.iast } else { it.deva }).join("")
+  expect convert(converter, fragments.map(it => it.typed).join("")).text == expected
+  expect convert(converter, expected).text == expected
+}
