@@ -1,0 +1,44 @@
+import ./samples
+
+fn reported(text: Str, is_dry_run: Bool = false) -> List<Text> {
+  converter = samples.converter(:deva)
+  report = describe(converter, "n", notes.convert(converter, text).findings, is_dry_run)
+  report.lines().map(line => copy line)
+}
+
+test "an ambiguous passage is listed with each reading" {
+  expect reported(`{{rAma}} {{deva: च}} {{dharma}}`) == [
+    `n:1: {{dharma}} is ambiguous`,
+    "    hk, itrans, velthuis: धर्म",
+    "    slp1: द्हर्म",
+    "n: 1 converted, 1 unchanged, 1 left for you",
+  ]
+}
+
+test "a dry run shows each conversion on one line" {
+  expect reported("\n\{\{rAma\r\nrAma}}", true) == [
+    `n:2: {{rAma rAma}} would become {{deva: राम राम}} (hk, itrans, slp1)`,
+    "n: 1 to convert, 0 unchanged, 0 left for you",
+  ]
+}
+
+test "a passage that fits nothing shows where each scheme stopped" {
+  expect reported(`{{zf@}}`)[..5] == [
+    `n:1: {{zf@}} fits no scheme`,
+    "    hk can't read f",
+    "    itrans can't read z",
+    "    velthuis can't read z",
+    "    slp1 can't read @",
+  ]
+  expect reported("\{\{hk: a\u{1b}}}")[..2]
+    == ["n:1: \{\{hk: a\u{fffd}}} doesn't fit its scheme", "    hk can't read \u{fffd} (U+001B)"]
+}
+
+fn first_line(text: Str) -> Text { reported(text)[0] }
+
+test first_line {
+  `{{wx: rAma}}`   => `n:1: {{wx: rAma}} declares wx, which has no table`
+  `{{hk: 2.47ab}}` => `n:1: {{hk: 2.47ab}} has letters against the number 2.47`
+  `{{12"s}}`       => `n:1: {{12"s}} wouldn't read back the same once converted`
+  `{{rAma`         => `n:1: {{ isn't closed before the next passage or the end of its paragraph`
+}
