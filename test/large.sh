@@ -1,0 +1,27 @@
+#!/bin/sh
+# Runs the built program, $PROGRAM, on twenty years of notes, and on shapes that could make it slow.
+set -eu
+examples=$(dirname "$0")/../examples
+
+convert() { "$PROGRAM" --tables "$examples/schemes.txt" "$@"; }
+repeat() { yes "$2" | head -n "$1"; }
+
+# 200,000 passages in 11 MB.
+repeat 100000 'By 6.1.77 {{slp1: iko yaRaci}} and {{hk: vRddhir Adaic 1.1.1}}, which the Kasika glosses at some length.' > notes
+convert --to deva notes > report
+grep -qx 'notes: 200000 converted, 0 unchanged, 0 left for you' report
+convert --to iast notes > report
+repeat 100000 'By 6.1.77 {{iast: iko yaṇaci}} and {{iast: vṛddhir ādaic 1.1.1}}, which the Kasika glosses at some length.' |
+  cmp - notes
+
+# One passage of 2 MB, with a number on each line.
+{ printf '{{'; repeat 100000 'vfdDir AdEc 1.1.1 ..'; printf '}}'; } > long
+convert --to deva long > report
+{ printf '{{deva: '; repeat 100000 'वृद्धिर् आदैच् 1.1.1 ॥'; printf '}}'; } | cmp - long
+
+# Opening marks that are never closed.
+repeat 200000 '{{a' | tr -d '\n' > unclosed
+code=0
+convert --to deva unclosed > report || code=$?
+test "$code" = 1
+grep -qx 'unclosed: 0 converted, 0 unchanged, 200000 left for you' report
