@@ -13,3 +13,15 @@
 4. My commentary is never altered, by so much as a byte.
 5. My rule numbers are never altered, even inside a passage.
 6. A crash or a full disk leaves my notes as they were or fully converted, never half written.
+
+## Other rules
+- A passage may span lines, but has to be closed before a blank line or the next opening mark. Otherwise its opening mark is listed. A closing mark by itself is commentary.
+- A label is a name and a colon at the start of a passage, in either case. It wins over `--from`. A passage whose label has no table, or doesn't fit it, is listed, and no other scheme is tried.
+- Spaces before a passage's text or label aren't kept. All its other spaces and line breaks are.
+- IAST and Devanagari count as fitting only if they're declared, or the passage has a letter that isn't plain. IAST has to be in lower case.
+- A passage that has no letters, or is labeled with the target script, stays exactly as it is.
+- Inside a passage, a rule number is a run of digits, with any punctuation between them and a full stop after them. Its digits are never changed to another script's.
+- A passage is listed if a number in it touches a letter, directly or by a dot, as in `2.47ab` or `VI.1.77`. The exception is a 3 straight after a letter, which marks a prolonged vowel. Letters that a space parts from a number, as in `P. 1.1.1`, are read as Sanskrit, so they belong outside the marks.
+- Inside a passage, `. , ; ! ? ( ) [ ] - – — “ ” … / + = * < > → √ °` pass through unless the table spells a sound with them, though a dot straight before a letter doesn't. Any other character that the table lacks, such as a colon or a straight quote, means that the scheme doesn't fit.
+- ॐ, nukta letters and joiners can't be read, so a Devanagari passage with one is listed. The sounds oṃ are written ओं.
+- A mistake in the tables stops the run before any change. A file of notes that can't be read or saved is skipped, and so is the file of tables if it's named as notes.
