@@ -41,7 +41,6 @@ pub fn read(chars: [Char]) -> List<Sound> {
 
   var out = List<Sound>(), at = 0
   while at < chars.size {
-    invariant 0 <= at <= chars.size
     invariant if sounds_of(chars) is some(sounds) {
       sounds_of(chars[at..]) is some(rest) and out + rest == sounds
     }
@@ -119,7 +118,6 @@ proof fn reads_back(sounds: [Sound]) {
   later = sounds[glyph.sound_count..]
   reads_back(later)
   glyph_reads_back(sound, sounds.get(1), written(later).first())
-  prove written(sounds)[if glyph.mark is none { 1 } else { 2 }..] == written(later)
 }
 
 // Whatever is written can be read, and gives the same sounds.

@@ -42,7 +42,6 @@ pub fn read(chars: [Char]) -> List<Sound> {
 
   var out = List<Sound>(), at = 0
   while at < chars.size {
-    invariant 0 <= at <= chars.size
     invariant if sounds_of(chars) is some(sounds) {
       sounds_of(chars[at..]) is some(rest) and out + rest == sounds
     }
@@ -86,9 +85,6 @@ proof fn reads_back(sounds: [Sound]) {
   sound = sounds.first() else return
   reads_back(sounds[1..])
   one_reads_back(sound, sounds.get(1))
-  rest = written(sounds[1..])
-  prove rest.first() == sounds.get(1).map(next => first_char(next))
-  prove written(sounds)[if second_char(sound, sounds.get(1)) is none { 1 } else { 2 }..] == rest
 }
 
 proof fn one_reads_back(sound: Sound, next: Sound?) {

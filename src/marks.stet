@@ -56,9 +56,7 @@ pub fn Marks.join(self, pieces: [Piece]) -> Text {
   claim result.bytes == @spelled(pieces)
 
   var notes = ""
-  for at, piece in pieces {
-    invariant notes.bytes == @spelled(pieces[..at])
-
+  for piece in pieces {
     match piece {
       :commentary(text) => notes.add(text)
       :passage(body) => notes.add("{@open}{body}{@close}")
