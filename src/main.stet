@@ -35,6 +35,13 @@ Options is cli.Cli {
   dry_run as "-n --dry-run"
 }
 
+// A dry run writes no file.
+claim before io.update(_, _, _, _) {
+  any cli.read<Options>(_, _, _, _, _) returned options { not options.dry_run }
+}
+
+claim never uses files except [files.read, io.update]
+
 const all_converted: u8 = 0
 const some_left: u8 = 1
 const trouble: u8 = 2
@@ -93,8 +100,6 @@ fn process(converter: Converter, file: cli.File, options: Options) -> u8 {
 }
 
 fn convert_file(converter: Converter, path: Path, is_dry_run: Bool) -> List<Finding> {
-  claim if is_dry_run { io.update never called }
-
   if is_dry_run { return notes.convert(converter, io.read_text(path)).findings }
 
   var findings = List<Finding>()
@@ -109,8 +114,6 @@ fn convert_file(converter: Converter, path: Path, is_dry_run: Bool) -> List<Find
 
   findings
 }
-
-claim never uses files except [files.read, io.update]
 
 fn complain(message: Str) -> u8 {
   io.report(trouble, "sanskrit: {system.unquoted_line(message)}")
