@@ -62,10 +62,66 @@ test mistake_in {
 
 const sample_tables: [u8] = embed "../examples/schemes.txt"
 
-fn read_by_sample(name: Str, typed: Str) -> Text {
+fn sample(name: Str) -> Scheme {
   samples = parse(sample_tables.utf8_lossy())
-  scheme = samples.first_where(scheme => scheme.name == name) else panic("no such sample")
-  Script.deva.write(scheme.read(typed))
+  copy samples.first_where(scheme => scheme.name == name) else panic("no such sample")
+}
+
+fn read_by_sample(name: Str, typed: Str) -> Text { Script.deva.write(sample(name).read(typed)) }
+
+// The charts are in Devanagari, so that they share nothing with the IAST in the tables' rows.
+const alphabet = "अ आ इ ई उ ऊ ऋ ॠ ऌ ॡ ए ऐ ओ औ क् ख् ग् घ् ङ् च् छ् ज् झ् ञ् ट् ठ् ड् ढ् ण् "
+  + "त् थ् द् ध् न् प् फ् ब् भ् म् य् र् ल् व् श् ष् स् ह् ळ् \u{902} \u{901} \u{903} ऽ । ॥"
+
+// How a scheme spells the alphabet, its other spellings with what they stand for, and its breaks.
+data Chart { name: Text, alphabet: Text, others: Text, others_in_deva: Text, breaks: Text }
+
+const charts: List<Chart> = [
+  Chart {
+    name: "hk",
+    alphabet: "a A i I u U R RR lR lRR e ai o au k kh g gh G c ch j jh J T Th D Dh N "
+      + "t th d dh n p ph b bh m y r l v z S s h L M ~ H ' | ||",
+    others: "",
+    others_in_deva: "",
+    breaks: "_",
+  },
+  Chart {
+    name: "itrans",
+    alphabet: "a A i I u U RRi RRI LLi LLI e ai o au k kh g gh ~N ch Ch j jh ~n T Th D Dh N "
+      + "t th d dh n p ph b bh m y r l v sh Sh s h L M .N H .a | ||",
+    others: "aa ii uu R^i R^I L^i L^I N^ chh JN w shh .n .m x GY OM AUM",
+    others_in_deva: "आ ई ऊ ऋ ॠ ऌ ॡ ङ् छ् ञ् व् ष् \u{902} \u{902} क्ष् ज्ञ् ओं ओं",
+    breaks: "_ .h",
+  },
+  Chart {
+    name: "velthuis",
+    alphabet: `a aa i ii u uu .r .rr .l .ll e ai o au k kh g gh "n c ch j jh ~n .t .th .d .dh .n `
+      + `t th d dh n p ph b bh m y r l v "s .s s h L .m / .h .a | ||`,
+    others: ".R .L",
+    others_in_deva: "ॠ ॡ",
+    breaks: `{}`,
+  },
+  Chart {
+    name: "slp1",
+    alphabet: "a A i I u U f F x X e E o O k K g G N c C j J Y w W q Q R "
+      + "t T d D n p P b B m y r l v S z s h L M ~ H ' . ..",
+    others: "| Z V",
+    others_in_deva: "ळ्ह् ᳵ ᳶ",
+    breaks: "",
+  },
+]
+
+test "each sample table has exactly the spellings in its chart" {
+  expect parse(sample_tables.utf8_lossy()).map(table => table.name) == charts.map(it => it.name)
+
+  chart = charts[each(0..charts.size)]
+  expect read_by_sample(chart.name, chart.alphabet) == alphabet
+  expect read_by_sample(chart.name, chart.others) == chart.others_in_deva
+  for spelling in chart.breaks.words() { expect read_by_sample(chart.name, spelling) == "" }
+
+  // So a row can't be added without a check.
+  charted = "{chart.alphabet} {chart.others} {chart.breaks}"
+  expect sample(chart.name).spellings.keys().sorted() == charted.words().map(it => copy it).sorted()
 }
 
 test "each sample table reads the first line of the Gita" {
