@@ -9,22 +9,61 @@ pub type Scheme {
   spellings: Map<Text, List<Sound>> = Map(),
   longest_spelling: Size = 0,
 }
+  claim every spelling, _ in @spellings { spelling.size <= @longest_spelling }
 
 // Reads from left to right, and always takes the longest spelling that the table has.
 pub fn Scheme.read(self, text: Str) -> List<Sound> {
+  claim if @sounds_of(text) is some(sounds) { succeeds and result == sounds } else { fails }
+
   var out = List<Sound>(), rest = text
   loop {
+    invariant match @sounds_of(text) {
+      some(sounds) => @sounds_of(rest) is some(later) and out + later == sounds
+      none => @sounds_of(rest) is none
+    }
+
     if @spelling_at_start(rest) is some(spelling) {
       out.extend(@spellings[spelling])
       rest = rest[spelling.size..]
     } else {
-      character = rest.next_char() else return out
-      out.push(:punctuation(as_punctuation(character, rest) else fail Unreadable { character }))
+      (character, after) = split_first(rest) else return out
+      out.push(:punctuation(as_punctuation(character, after) else fail Unreadable { character }))
+      rest = after
     }
   }
 }
 
+// What a text spells, or none if it doesn't fit the table.
+spec fn Scheme.sounds_of(self, text: Str) -> [Sound]? {
+  decreases text.size
+
+  if text.size == 0 { return [] }
+  if @spelling_at_start(text) is some(spelling) {
+    return @spellings[spelling] + try @sounds_of(text[spelling.size..])
+  }
+
+  (character, after) = try split_first(text)
+  [Sound.punctuation(try as_punctuation(character, after))] + try @sounds_of(after)
+}
+
+fn split_first(text: Str) -> (Char, Str)? {
+  var rest = text
+  first = try rest.next_char()
+  (first, rest)
+}
+
 fn Scheme.spelling_at_start(self, text: Str) -> Str? {
+  claim if result is some(found) {
+    found.size > 0 and @spellings.has(found) and text.starts_with(found)
+  }
+
+  // No spelling is overlooked, however long it is.
+  claim every spelling, _ in @spellings {
+    if spelling.size > 0 and text.starts_with(spelling) {
+      result is some(found) and found.size >= spelling.size
+    }
+  }
+
   for size in reverse 1..=min(@longest_spelling, text.size) {
     if text.slice(0, size) is some(start) and @spellings.has(start) { return start }
   }
@@ -94,6 +133,9 @@ fn new_scheme(take name: Text, earlier: [Scheme]) -> Scheme {
 }
 
 fn Scheme.add_row(edit self, row: Str) {
+  // A later row never changes what a spelling stands for.
+  claim every spelling, sounds in old @spellings { @spellings.get(spelling) == sounds }
+
   (left, right) = row.cut('=')
   words = unicode.words(right else "")
   spellings = words[..words.find("#") else words.size]

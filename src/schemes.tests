@@ -32,6 +32,67 @@ test "a text doesn't fit if the table can't spell all of it" {
   expect to_iast("ka#") fails Unreadable { character: '#' }
 }
 
+test "a spelling may be long, and have characters that aren't plain" {
+  [scheme] = parse("[x]\na = a\nā = aaaaaaaaaaaaaaaaaaaa\nṣ = ß\nkṣ = ßßß\ni = aß")[..]
+    else panic("one table")
+  expect Script.iast.write(scheme.read("a".repeat(21))) == "āa"
+  expect Script.iast.write(scheme.read("ßßßßß aßß")) == "kṣṣṣ iṣ"
+}
+
+// With so few keys, one spelling often begins another. The dot is punctuation too.
+table Key | text: Str | is_letter: Bool {
+  plain   | "a"       | true
+  wide    | "ß"       | true
+  dot     | "."       | false
+}
+
+type Spelling = List<Key> where 1 <= it.size <= 6
+data Row { letter: sounds.Letter, keys: Spelling }
+type Rows = List<Row> where 1 <= it.size <= 8
+
+// A loose key, or the spelling of one of the rows.
+type Stroke = key(Key) | row(u8)
+type Strokes = List<Stroke> where it.size <= 12
+
+fn typed(keys: [Key]) -> Text { keys.map(key => key.text).join("") }
+
+fn read_by_model(rows: [Row], keys: [Key]) -> List<Sound>? {
+  if keys.is_empty() { return [] }
+  matching = rows.filter(row => keys.first_items(row.keys.size) == row.keys)
+  if matching.max_by(row => row.keys.size) is some(row) {
+    return [Sound.letter(row.letter)] + try read_by_model(rows, keys[row.keys.size..])
+  }
+
+  if keys[0] != :dot or keys.get(1)?.is_letter == true { return none }
+  [Sound.punctuation('.')] + try read_by_model(rows, keys[1..])
+}
+
+test "any table is parsed and read as a plain list of rows would be" (
+  rows: Rows,
+  strokes: Strokes,
+) {
+  lines = rows.map(row => "{Script.iast.write([:letter(row.letter)])} = {typed(row.keys)}")
+  file = "[x]\n{lines.join("\n")}"
+  if rows.any(one => rows.any(other => one.keys == other.keys and one.letter != other.letter)) {
+    expect mistake_in(file).ends_with("already spells something else in this table")
+    return
+  }
+
+  var keys = List<Key>()
+  for stroke in strokes {
+    match stroke {
+      :key(key) => keys.push(key)
+      :row(at) => keys.extend(rows[Int(at) % rows.size].keys)
+    }
+  }
+
+  scheme = parse(file)[0]
+  match read_by_model(rows, keys) {
+    some(expected) => expect scheme.read(typed(keys)) == expected
+    none => expect scheme.read(typed(keys)) fails Unreadable { .. }
+  }
+}
+
 test "a table may have a byte-order mark, CR LF and decomposed accents" {
   [scheme] = parse("\u{feff}[HK]\r\na\u{304} = A\r\n")[..] else panic("one table")
   expect scheme.name == "hk"
