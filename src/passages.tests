@@ -87,3 +87,43 @@ test "any sounds are converted, and keep through both scripts" (keys: Keys) {
   letters = deva.trim_prefix("deva: ").trim_suffix(" 1.1.1")
   expect Script.deva.read(letters) == keys.map(key => sounds.Sound.letter(key.letter))
 }
+
+table Digits | text: Str {
+  one        | "1"
+  three      | "3"
+  several    | "077"
+  devanagari | "४२"
+  kannada    | "೭"
+}
+
+// Some of these spell a sound in one scheme or another.
+table Joint | text: Str {
+  dot       | "."
+  two_dots  | ".."
+  bar       | "|"
+  danda     | "।"
+  slash     | "/"
+  dash      | "–"
+  comma     | ","
+  colon     | ":"
+}
+
+data RuleNumber { first: Digits, later: LaterParts, has_full_stop: Bool }
+type LaterParts = List<(Joint, Digits)> where it.size <= 4
+
+fn RuleNumber.text(self) -> Text {
+  later = @later.map(((joint, digits)) => "{joint.text}{digits.text}").join("")
+  "{@first.text}{later}{if @has_full_stop { "." } else { "" }}"
+}
+
+test "rule numbers keep every character, in every scheme" (first: RuleNumber, last: RuleNumber) {
+  (label, word) = each(
+    ("hk", "rAma"),
+    ("itrans", "raama"),
+    ("velthuis", "raama"),
+    ("slp1", "rAma"),
+    ("iast", "rāma"),
+  )
+  expect converted(:deva, "{label}: {first.text()} {word} ({last.text()}) {last.text()}")
+    == "deva: {first.text()} राम ({last.text()}) {last.text()}"
+}

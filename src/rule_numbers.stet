@@ -10,25 +10,64 @@ pub data Separated { stretches: List<Text>, numbers: List<Text> }
 pub data TouchesLetters { number: Text }
 
 pub fn separate(text: Str) -> Separated {
+  // Nothing is lost, changed or moved.
+  claim if succeeds { woven(result.stretches, result.numbers) == text.bytes }
+
+  // No scheme gets to see a digit, or the dots and bars between the parts of a number.
+  claim if succeeds {
+    every stretch in result.stretches { has_no_digit(stretch.char_list()) }
+  }
+
+  claim if succeeds {
+    every at in 1..result.numbers.size { has_gap(result.stretches[at].char_list()) }
+  }
+
+  // No letter is hidden from the schemes, and only letters against a number are refused.
+  claim if succeeds {
+    every number in result.numbers { is_number(number.char_list()) }
+  }
+
+  claim if fails {
+    not has_no_digit(text.char_list()) and text.char_list().any(c => is_letter(c))
+  }
+
   chars = text.char_list()
   var stretches = List<Text>(), numbers = List<Text>(), done = 0
   while chars[done..].find_where(c => unicode.is_digit(c)) is some(offset) {
+    invariant 0 <= done <= chars.size and stretches.size == numbers.size
+    invariant spells(woven(stretches, numbers), chars[..done])
+    invariant every stretch in stretches { has_no_digit(stretch.char_list()) }
+    invariant every number in numbers { is_number(number.char_list()) }
+    invariant every at in 1..stretches.size { has_gap(stretches[at].char_list()) }
+    invariant if numbers.size > 0 { has_gap_before_digit(chars[done..]) }
+
     start = done + offset
     end = start + number_size(chars[start..])
     number = Text.from_chars(chars[start..end])
     if touches_letters(chars[..start], number, chars[end..]) { fail TouchesLetters { number } }
+    proof chars_read_back(chars[done..start])
+    proof chars_read_back(chars[start..end])
+    proof spells_more(woven(stretches, numbers), chars, done, start)
     stretches.push(Text.from_chars(chars[done..start]))
+    proof spells_more(woven(stretches, numbers), chars, start, end)
     numbers.push(number)
     done = end
   }
 
+  proof chars_read_back(chars[done..])
+  proof spells_more(woven(stretches, numbers), chars, done, chars.size)
   stretches.push(Text.from_chars(chars[done..]))
+  proof utf8_back(woven(stretches, numbers), text.bytes)
   Separated { stretches, numbers }
 }
 
 pub fn Separated.joined(self) -> Text {
+  claim result.bytes == woven(@stretches, @numbers)
+
   var text = @stretches[0]
   for at, number in @numbers {
+    invariant text.bytes == woven(@stretches[..at + 1], @numbers[..at])
+
     text.add(number)
     text.add(@stretches[at + 1])
   }
@@ -38,12 +77,22 @@ pub fn Separated.joined(self) -> Text {
 
 // A number runs to the last digit that comes before a letter or a space, and takes a full stop too.
 fn number_size(chars: [Char]) -> Size {
+  require chars.first() is some(first) and unicode.is_digit(first)
+  claim result <= chars.size and is_number(chars[..result])
+  claim has_gap_before_digit(chars[result..])
+
+  // A full stop isn't left behind, where it could be read as a danda.
+  claim if chars.get(result) == '.' {
+    chars.get(result + 1) is some(next) and (next == '.' or is_letter(next))
+  }
+
   limit = chars.find_where(c => is_letter(c) or c.is_space()) else chars.size
   last_digit = chars[..limit].find_last_where(c => unicode.is_digit(c))
     else panic("a number begins with a digit")
   size = last_digit + 1
   has_full_stop = chars.get(size) == '.'
     and not (chars.get(size + 1) is some(next) and (next == '.' or is_letter(next)))
+  proof gap_follows(chars, if has_full_stop { size + 1 } else { size }, limit)
   if has_full_stop { size + 1 } else { size }
 }
 
@@ -63,3 +112,58 @@ fn leads_to_letter(chars: [Char]) -> Bool {
 fn is_letter(c: Char) -> Bool {
   unicode.is_letter(c) or unicode.category(c) is :nonspacing_mark | :spacing_mark
 }
+
+// The bytes of the first stretch, the first number, the second stretch, and so on.
+pub spec fn woven(stretches: [Text], numbers: [Text]) -> [u8] {
+  decreases stretches.size + numbers.size
+
+  if stretches.size > numbers.size {
+    return woven(stretches[..stretches.size - 1], numbers) + stretches[stretches.size - 1].bytes
+  }
+
+  number = numbers.last() else return []
+  woven(stretches, numbers[..numbers.size - 1]) + number.bytes
+}
+
+spec fn has_no_digit(chars: [Char]) -> Bool {
+  every c in chars { not unicode.is_digit(c) }
+}
+
+spec fn has_gap(chars: [Char]) -> Bool {
+  any c in chars { is_letter(c) or c.is_space() }
+}
+
+spec fn is_number(chars: [Char]) -> Bool {
+  chars.size > 0 and unicode.is_digit(chars[0]) and not has_gap(chars)
+}
+
+spec fn has_gap_before_digit(chars: [Char]) -> Bool {
+  every at, c in chars {
+    if unicode.is_digit(c) { has_gap(chars[..at]) }
+  }
+}
+
+proof fn gap_follows(chars: [Char], end: Int, limit: Int) {
+  require 0 <= end <= limit <= chars.size and has_no_digit(chars[end..limit])
+  require if chars.get(limit) is some(c) { is_letter(c) or c.is_space() }
+  claim has_gap_before_digit(chars[end..])
+
+  prove every at, c in chars[end..] {
+    if unicode.is_digit(c) {
+      at > limit - end and chars[end..][..at][limit - end] == chars[limit]
+    }
+  }
+}
+
+spec fn spells(bytes: [u8], chars: [Char]) -> Bool {
+  is_utf8(bytes) and utf8_chars(bytes) == chars.map(c => Int(u32(c)))
+}
+
+proof fn spells_more(bytes: [u8], chars: [Char], from: Int, to: Int) {
+  require 0 <= from <= to <= chars.size and spells(bytes, chars[..from])
+  claim spells(bytes + Text.from_chars(chars[from..to]).bytes, chars[..to])
+
+  utf8_chars_join(bytes, Text.from_chars(chars[from..to]).bytes)
+}
+
+proof fn chars_read_back(chars: [Char]) { claim Text.from_chars(chars).char_list() == chars }
