@@ -18,9 +18,29 @@ pub fn Marks.split(self, notes: Str) -> List<Piece> {
     if piece is :passage(body) { not body.contains(@open) and not body.contains(@close) }
   }
 
+  // Nor does it leave its paragraph.
+  claim every piece in result {
+    if piece is :passage(body) { not has_blank_line(body) }
+  }
+
+  // No passage is missed: every opening mark begins one, unless it really isn't closed.
+  claim every piece in result {
+    if piece is :commentary(text) { not text.contains(@open) }
+  }
+
+  claim every at, piece in result {
+    if piece is :unclosed {
+      result.get(at + 1) is some(:commentary(text)) and not @closes(text)
+    }
+  }
+
   var pieces = List<Piece>(), rest = notes
   loop {
     invariant @spelled(pieces) + rest.bytes == notes.bytes
+    invariant if pieces.last() is some(:unclosed) { not @closes(rest.cut_text(@open).0) }
+    invariant every at in 1..pieces.size {
+      if pieces[at - 1] is :unclosed { pieces[at] is :commentary(text) and not @closes(text) }
+    }
 
     (commentary, after_open) = rest.cut_text(@open)
     pieces.push(:commentary(commentary))
@@ -40,15 +60,30 @@ fn Marks.passage_at_start(self, text: Str) -> (Str, Str)? {
     text.bytes == body.bytes + @close.bytes + after.bytes
       and not body.contains(@open)
       and not body.contains(@close)
+      and not has_blank_line(body)
   }
+
+  claim (result is not none) == @closes(text.cut_text(@open).0)
 
   (body, some(_)) = text.cut_text(@open).0.cut_text(@close) else return none
   if has_blank_line(body) { return none }
   (body, text[body.size + @close.size..])
 }
 
+// Whether a text has a closing mark before any blank line.
+spec fn Marks.closes(self, text: Str) -> Bool {
+  text.contains(@close) and not has_blank_line(text.cut_text(@close).0)
+}
+
 fn has_blank_line(text: Str) -> Bool {
+  // The first and last parts share their lines with the marks.
+  spec parts = text.bytes.parts('\n')
+  claim result == any at in 1..parts.size - 1 {
+    every code in utf8_chars(parts[at]) { is_blank_char(code) }
+  }
+
   lines = text.split('\n').list()
+  prove lines.size == parts.size and every at, line in lines { line.bytes == parts[at] }
   lines.size > 2 and lines[1..lines.size - 1].any(line => line.is_blank())
 }
 
