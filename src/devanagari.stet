@@ -6,6 +6,8 @@ const virama: Char = '\u{94d}'
 
 pub fn write(sounds: [Sound]) -> List<Char> {
   claim result == written(sounds)
+  claim sounds_of(result) == sounds by { reads_back(sounds) }
+  claim every c in result { is_devanagari(c) }
 
   var out = List<Char>(), at = 0
   while at < sounds.size {
@@ -72,6 +74,11 @@ fn speak(base: Char, next: Char?) -> Spoken? {
 
 fn vowel_with_sign(mark: Char) -> Letter? {
   Letter.all.first_where(vowel => vowel.vowel_sign == mark)
+}
+
+// Punctuation, or a Devanagari letter or sign by Unicode's charts. That rules out every digit.
+pub spec fn is_devanagari(c: Char) -> Bool {
+  c is '\u{900}'..='\u{965}' | '\u{1cf5}' | '\u{1cf6}' or sounds.is_punctuation(c)
 }
 
 spec fn written(sounds: [Sound]) -> [Char] {

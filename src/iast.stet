@@ -6,6 +6,8 @@ const separator: Char = '·'
 
 pub fn write(sounds: [Sound]) -> List<Char> {
   claim result == written(sounds)
+  claim sounds_of(result) == sounds by { reads_back(sounds) }
+  claim every c in result { is_roman(c) }
 
   var out = List<Char>()
   for at, sound in sounds {
@@ -63,6 +65,12 @@ fn next_sound(first: Char, second: Char?) -> (Sound, Bool)? {
   }
 
   (:letter(try letter_spelled(first, none)), second == separator)
+}
+
+// Punctuation, or a Latin letter or accent by Unicode's charts. That rules out every digit.
+pub spec fn is_roman(c: Char) -> Bool {
+  c is 'a'..='z' | '\u{e0}'..='\u{17f}' | '\u{1e00}'..='\u{1eff}' | '\u{310}' | '\'' | '|' | '·'
+    or sounds.is_punctuation(c)
 }
 
 spec fn written(sounds: [Sound]) -> [Char] {

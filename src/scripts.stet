@@ -7,6 +7,9 @@ import ./sounds { Sound }
 pub type Script = iast | deva
 
 pub fn Script.write(self, sounds: [Sound]) -> Text {
+  claim @read(result) == sounds
+  claim every c in result.char_list() { @has(c) }
+
   Text.from_chars(match self {
     :iast => iast.write(sounds)
     :deva => devanagari.write(sounds)
@@ -17,5 +20,12 @@ pub fn Script.read(self, text: Str) -> List<Sound> {
   match self {
     :iast => iast.read(text.char_list())
     :deva => devanagari.read(text.char_list())
+  }
+}
+
+pub spec fn Script.has(self, c: Char) -> Bool {
+  match self {
+    :iast => iast.is_roman(c)
+    :deva => devanagari.is_devanagari(c)
   }
 }
