@@ -25,8 +25,20 @@ pub type Reading = List<List<Sound>>
 pub type Fit = fits(Reading) | stops_at(Char)
 
 pub fn Notation.read(self, stretches: [Text]) -> Fit {
+  claim if result is :fits(reading) {
+    reading.size == stretches.size
+      and every at, stretch in stretches { @sounds_in(stretch) == reading[at] }
+  }
+
+  claim if result is :stops_at(_) {
+    any stretch in stretches { @sounds_in(stretch) is none }
+  }
+
   var reading = List<List<Sound>>()
-  for stretch in stretches {
+  for at, stretch in stretches {
+    invariant reading.size == at
+    invariant every done in 0..at { @sounds_in(stretches[done]) == reading[done] }
+
     composed = unicode.nfc(stretch)
     sounds = match self {
       :scheme(scheme) => scheme.read(composed) catch e { return :stops_at(e.character) }
@@ -39,9 +51,24 @@ pub fn Notation.read(self, stretches: [Text]) -> Fit {
   :fits(reading)
 }
 
+spec fn Notation.sounds_in(self, stretch: Str) -> [Sound]? {
+  match self {
+    :scheme(scheme) => scheme.sounds_of(unicode.nfc(stretch))
+    :script(script) => if script.read(unicode.nfc(stretch)) returns sounds { sounds } else { none }
+  }
+}
+
 // Without a declaration, a passage in plain letters was typed in one of her schemes. That it would
 // also pass for IAST doesn't make it ambiguous.
-fn Notation.is_candidate(self, declared: Str?, stretches: [Text]) -> Bool {
+pub fn Notation.is_candidate(self, declared: Str?, stretches: [Text]) -> Bool {
+  claim if declared is some(name) { result == (@name() == name) }
+  claim if declared is none and self is :scheme(_) { result }
+  claim if declared is none and self is :script(_) {
+    result == any stretch in stretches {
+      any c in stretch.chars { Int(c) > 127 and not sounds.is_punctuation(c) }
+    }
+  }
+
   if declared is some(name) { return @name() == name }
   self is :scheme(_) or stretches.any(stretch => has_special_letter(stretch))
 }
@@ -80,6 +107,15 @@ pub fn detect(notations: [Notation], declared: Str?, stretches: [Text]) -> Detec
   claim every notation in notations {
     if notation.is_candidate(declared, stretches) {
       result.attempts.has(Attempt { name: notation.name(), fit: notation.read(stretches) })
+    }
+  }
+
+  // Nothing else is reported, so nothing else can keep a passage from being settled.
+  claim every attempt in result.attempts {
+    any notation in notations {
+      notation.is_candidate(declared, stretches)
+        and attempt.name == notation.name()
+        and attempt.fit == notation.read(stretches)
     }
   }
 

@@ -34,7 +34,7 @@ pub fn Scheme.read(self, text: Str) -> List<Sound> {
 }
 
 // What a text spells, or none if it doesn't fit the table.
-spec fn Scheme.sounds_of(self, text: Str) -> [Sound]? {
+pub spec fn Scheme.sounds_of(self, text: Str) -> [Sound]? {
   decreases text.size
 
   if text.size == 0 { return [] }
