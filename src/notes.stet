@@ -15,11 +15,18 @@ pub fn convert(converter: Converter, notes: Str) -> Conversion {
   claim result.pieces.size == before.size
   claim every at, piece in before { is_faithful(converter, piece, result.pieces[at]) }
 
+  // Every passage is reported once, as it was typed, with its line and what became of it.
+  claim result.findings.size == before.count(piece => piece is not :commentary(_))
+  claim every at in 0..before.size { is_reported(converter, before, at, result.findings) }
+
   old_pieces = converter.marks.split(notes)
   var pieces = List<Piece>(), findings = List<Finding>(), line_number = 1
   for at, piece in old_pieces {
     invariant pieces.size == at
     invariant every done in 0..at { is_faithful(converter, old_pieces[done], pieces[done]) }
+    invariant findings.size == old_pieces[..at].count(it => it is not :commentary(_))
+    invariant every done in 0..at { is_reported(converter, old_pieces, done, findings) }
+    invariant line_number == line_after(converter, old_pieces[..at])
 
     outcome = outcome_of(converter, piece)
     pieces.push(if outcome is some(:converted(body, _)) { :passage(body) } else { piece })
@@ -48,4 +55,21 @@ spec fn is_faithful(converter: Converter, before: Piece, after: Piece) -> Bool {
     or (before is :passage(body)
       and after is :passage(new_body)
       and converter.says_the_same(body, new_body))
+}
+
+spec fn is_reported(converter: Converter, pieces: [Piece], at: Int, findings: [Finding]) -> Bool {
+  require 0 <= at < pieces.size
+
+  pieces[at] is :commentary(_) or any finding in findings {
+    finding.line_number == line_after(converter, pieces[..at])
+      and finding.typed == converter.marks.spelled([pieces[at]])
+      and match pieces[at] {
+        :passage(body) => finding.outcome == converter.convert(body)
+        else => finding.outcome is :left(:unclosed)
+      }
+  }
+}
+
+spec fn line_after(converter: Converter, pieces: [Piece]) -> Int {
+  1 + converter.marks.spelled(pieces).count(byte => byte == '\n')
 }

@@ -80,6 +80,15 @@ pub fn Converter.understand(self, body: Str) -> Understanding {
         == meaning.sounds
   }
 
+  // A passage that can be read in two ways is ambiguous, and comes with each of its readings.
+  spec scheme = split_label(body).0 else @default_scheme
+  spec is_known = if scheme is some(name) { @knows(name) } else { true }
+  claim if is_known and rule_numbers.separate(split_label(body).1) returns found {
+    spec attempts = detection.detect(@notations, scheme, found.stretches).attempts
+    (result is :unclear(:ambiguous(_))) == has_two_readings(attempts)
+      and if result is :unclear(:ambiguous(listed)) { @lists(listed, attempts, found.numbers) }
+  }
+
   (label, text) = split_label(body)
   declared = label else @default_scheme
   if declared is some(name) and not @knows(name) { return :unclear(:unknown_scheme(name)) }
@@ -97,13 +106,62 @@ pub fn Converter.understand(self, body: Str) -> Understanding {
   :unclear(:ambiguous(@alternatives(fitting, found.numbers)))
 }
 
+spec fn has_two_readings(attempts: [Attempt]) -> Bool {
+  any one in attempts {
+    any other in attempts {
+      one.fit is :fits(_) and other.fit is :fits(_) and one.fit != other.fit
+    }
+  }
+}
+
+// Whether each scheme that fits is listed under its own reading, and nothing else is listed.
+spec fn Converter.lists(self, listed: [Alternative], attempts: [Attempt], numbers: [Text]) -> Bool {
+  (every attempt in attempts {
+    if attempt.fit is :fits(sounds) {
+      any it in listed {
+        it.schemes.has(attempt.name) and it.text == @spelled(sounds, numbers)
+      }
+    }
+  })
+    and every it in listed {
+      every name in it.schemes { @gives(attempts, numbers, name, it.text) }
+    }
+}
+
+spec fn Converter.gives(self, attempts: [Attempt], numbers: [Text], name: Str, text: Str) -> Bool {
+  any attempt in attempts {
+    attempt.name == name and attempt.fit is :fits(sounds) and text == @spelled(sounds, numbers)
+  }
+}
+
+// These sounds in the target script, with the numbers between them as they were typed.
+spec fn Converter.spelled(self, sounds: Reading, numbers: [Text]) -> [u8] {
+  rule_numbers.woven(sounds.map(stretch => @target.write(stretch)), numbers)
+}
+
 pub fn Converter.knows(self, name: Str) -> Bool {
+  claim result == any notation in @notations { notation.name() == name }
+
   @notations.any(notation => notation.name() == name)
 }
 
 fn Converter.alternatives(self, attempts: [Attempt], numbers: [Text]) -> List<Alternative> {
+  claim @lists(result, attempts, numbers)
+
   var schemes_by_text = Map<Text, List<Text>>()
-  for attempt in attempts {
+  for at, attempt in attempts {
+    invariant every done in attempts[..at] {
+      if done.fit is :fits(sounds) {
+        any text, names in schemes_by_text {
+          names.has(done.name) and text == @spelled(sounds, numbers)
+        }
+      }
+    }
+
+    invariant every text, names in schemes_by_text {
+      every name in names { @gives(attempts, numbers, name, text) }
+    }
+
     if attempt.fit is :fits(sounds) {
       schemes_by_text.get_or_insert(@write(Meaning { sounds, numbers: copy numbers }), [])
         .push(attempt.name)
@@ -114,6 +172,8 @@ fn Converter.alternatives(self, attempts: [Attempt], numbers: [Text]) -> List<Al
 }
 
 fn Converter.write(self, meaning: Meaning) -> Text {
+  claim result == @spelled(meaning.sounds, meaning.numbers)
+
   stretches = meaning.sounds.map(sounds => @target.write(sounds))
   Separated { stretches, numbers: meaning.numbers }.joined()
 }

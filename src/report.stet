@@ -5,28 +5,52 @@ import ./passages { Converter, Problem }
 
 // Lists the passages that were left, and in a dry run the conversions too, and then the counts.
 pub fn describe(converter: Converter, file: Str, findings: [Finding], is_dry_run: Bool) -> Text {
-  var lines = List<Text>()
+  claim every finding in findings {
+    result.contains(printed(entry(converter, file, finding, is_dry_run)))
+  }
+
+  var report = ""
   for finding in findings {
-    heading = "{file}:{finding.line_number}: {finding.typed}"
-    match finding.outcome {
-      :left(problem) => {
-        lines.push("{heading} {summary(problem)}")
-        for detail in details(problem) { lines.push("    {detail}") }
-      }
-      :converted(body, detected) => if is_dry_run {
-        marked = converter.marks.join([:passage(body)])
-        lines.push("{heading} would become {marked} ({detected.join(", ")})")
-      }
-      :unchanged => {}
-    }
+    report.add(printed(entry(converter, file, finding, is_dry_run)))
   }
 
   converted = findings.count(finding => finding.outcome is :converted(_, _))
   unchanged = findings.count(finding => finding.outcome is :unchanged)
   left = findings.count(finding => finding.outcome is :left(_))
   verb = if is_dry_run { "to convert" } else { "converted" }
-  lines.push("{file}: {converted} {verb}, {unchanged} unchanged, {left} left for you")
-  lines.map(line => "{on_one_line(line)}\n").join("")
+  report.add(printed(["{file}: {converted} {verb}, {unchanged} unchanged, {left} left for you"]))
+  report
+}
+
+// The lines about one passage.
+fn entry(converter: Converter, file: Str, finding: Finding, is_dry_run: Bool) -> List<Text> {
+  claim if finding.outcome is :left(_) {
+    result.size > 0 and result[0].starts_with("{file}:{finding.line_number}: {finding.typed} ")
+  }
+
+  claim if finding.outcome is :left(:ambiguous(readings)) {
+    result.size == 1 + readings.size and every at, reading in readings {
+      result[1 + at] == "    {reading.schemes.join(", ")}: {reading.text}"
+    }
+  }
+
+  heading = "{file}:{finding.line_number}: {finding.typed}"
+  match finding.outcome {
+    :left(problem) => ["{heading} {summary(problem)}"] + details(problem).map(it => "    {it}")
+    :converted(body, detected) if is_dry_run => {
+      marked = converter.marks.join([:passage(body)])
+      ["{heading} would become {marked} ({detected.join(", ")})"]
+    }
+    :converted(_, _) | :unchanged => []
+  }
+}
+
+fn printed(lines: [Text]) -> Text {
+  claim result == lines.flat_map(line => on_one_line(line).bytes + "\n")
+
+  var text = ""
+  for line in lines { text.add("{on_one_line(line)}\n") }
+  text
 }
 
 fn summary(problem: Problem) -> Text {

@@ -1,4 +1,6 @@
 import ./samples
+import ./scripts { Script }
+import ./sounds { Letter }
 
 fn reported(text: Str, is_dry_run: Bool = false) -> List<Text> {
   converter = samples.converter(:deva)
@@ -13,6 +15,21 @@ test "an ambiguous passage is listed with each reading" {
     "    slp1: द्हर्म",
     "n: 1 converted, 1 unchanged, 1 left for you",
   ]
+}
+
+test "three readings of a long passage are each listed in full, in a dry run too" {
+  count = each(1, 500)
+  expect reported("\{\{{"cha\r\n".repeat(count)}\t1.1.1}}", each(false, true))[..4] == [
+    "n:1: \{\{{"cha ".repeat(count)} 1.1.1}} is ambiguous",
+    "    hk, velthuis: {"छ ".repeat(count)} 1.1.1",
+    "    itrans: {"च ".repeat(count)} 1.1.1",
+    "    slp1: {"च्ह ".repeat(count)} 1.1.1",
+  ]
+}
+
+test "every letter is printed as it is, so that two readings can't look the same" {
+  text = each(Script.all).write([:letter(each(Letter.all))])
+  expect on_one_line(text) == text
 }
 
 test "a dry run shows each conversion on one line" {
