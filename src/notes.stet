@@ -15,6 +15,9 @@ pub fn convert(converter: Converter, notes: Str) -> Conversion {
   claim result.pieces.size == before.size
   claim every at, piece in before { is_faithful(converter, piece, result.pieces[at]) }
 
+  // Every passage that can be converted is, and the others stay as they were typed.
+  claim every at, piece in before { is_result_of(converter, piece, result.pieces[at]) }
+
   // Every passage is reported once, as it was typed, with its line and what became of it.
   claim result.findings.size == before.count(piece => piece is not :commentary(_))
   claim every at in 0..before.size { is_reported(converter, before, at, result.findings) }
@@ -24,6 +27,7 @@ pub fn convert(converter: Converter, notes: Str) -> Conversion {
   for at, piece in old_pieces {
     invariant pieces.size == at
     invariant every done in 0..at { is_faithful(converter, old_pieces[done], pieces[done]) }
+    invariant every done in 0..at { is_result_of(converter, old_pieces[done], pieces[done]) }
     invariant findings.size == old_pieces[..at].count(it => it is not :commentary(_))
     invariant every done in 0..at { is_reported(converter, old_pieces, done, findings) }
     invariant line_number == line_after(converter, old_pieces[..at])
@@ -55,6 +59,14 @@ spec fn is_faithful(converter: Converter, before: Piece, after: Piece) -> Bool {
     or (before is :passage(body)
       and after is :passage(new_body)
       and converter.says_the_same(body, new_body))
+}
+
+spec fn is_result_of(converter: Converter, before: Piece, after: Piece) -> Bool {
+  if before is :passage(body) and converter.convert(body) is :converted(new_body, _) {
+    after is :passage(saved) and saved == new_body
+  } else {
+    after == before
+  }
 }
 
 spec fn is_reported(converter: Converter, pieces: [Piece], at: Int, findings: [Finding]) -> Bool {

@@ -37,6 +37,19 @@ pub fn Converter.convert(self, body: Str) -> Outcome {
   claim if result is :converted(new_body, _) { @says_the_same(body, new_body) }
   claim if @understand(body) is :unclear(problem) { result == :left(problem) }
 
+  // A clear passage is converted to the target script, unless that's needless or unsafe.
+  claim if @understand(body) is :understood(meaning, _) {
+    spec is_needless = split_label(body).0 == @target.name or has_no_letters(meaning.sounds)
+    spec wanted = @labeled(@write(meaning))
+    if is_needless {
+      result is :unchanged
+    } else if @is_one_passage(wanted) and @says_the_same(body, wanted) {
+      result is :converted(new_body, _) and new_body == wanted
+    } else {
+      result is :left(:reads_back_differently)
+    }
+  }
+
   match @understand(body) {
     :unclear(problem) => :left(problem)
     :understood(meaning, detected) => {
@@ -54,6 +67,17 @@ pub spec fn Converter.says_the_same(self, body: Str, new_body: Str) -> Bool {
     and @understand(new_body) is :understood(after, _)
     and after.sounds == before.sounds
     and after.numbers == before.numbers
+}
+
+spec fn has_no_letters(reading: Reading) -> Bool {
+  every stretch in reading {
+    every sound in stretch { sound is not :letter(_) }
+  }
+}
+
+// Whether a later run would find this body between its marks.
+spec fn Converter.is_one_passage(self, body: Str) -> Bool {
+  @marks.split(@marks.join([:passage(body)])).has(:passage(body))
 }
 
 fn Converter.is_finished(self, body: Str, meaning: Meaning) -> Bool {
@@ -87,6 +111,12 @@ pub fn Converter.understand(self, body: Str) -> Understanding {
     spec attempts = detection.detect(@notations, scheme, found.stretches).attempts
     (result is :unclear(:ambiguous(_))) == has_two_readings(attempts)
       and if result is :unclear(:ambiguous(listed)) { @lists(listed, attempts, found.numbers) }
+  }
+
+  // Whatever detection settles is understood.
+  claim if is_known and rule_numbers.separate(split_label(body).1) returns found {
+    (result is :understood(_, _))
+      == (detection.detect(@notations, scheme, found.stretches).agreed is not none)
   }
 
   (label, text) = split_label(body)
@@ -180,12 +210,26 @@ fn Converter.write(self, meaning: Meaning) -> Text {
 
 // Without a label, plain IAST such as chandas would be read by her tables in the next run.
 fn Converter.labeled(self, text: Str) -> Text {
+  claim result == "{@target.name}: {text}" or result == "{@target.name}:{text}"
+
   gap = if text.starts_with("\n") or text.starts_with("\r") { "" } else { " " }
   "{@target.name}:{gap}{text}"
 }
 
 // Splits "hk: rAma" into its label and its text.
 fn split_label(body: Str) -> (Text?, Str) {
+  // Only spaces and the label are taken off, so no sound or rule number is lost with them.
+  claim body.ends_with(result.1)
+  spec dropped = body.bytes[..body.size - result.1.size].trim_chars(" ")
+  claim match result.0 {
+    some(label) => dropped.lower_ascii() == label.bytes + ":"
+    none => dropped.size == 0
+  }
+
+  // A label is never overlooked.
+  claim (result.0 is not none)
+    == (body.trim_start_chars(" ").cut(':') is (name, some(_)) and schemes.is_name(name))
+
   start = body.trim_start_chars(" ")
   if start.cut(':') is (name, some(text)) and schemes.is_name(name) {
     return (name.lower_ascii(), text.trim_start_chars(" "))

@@ -88,6 +88,30 @@ test "any sounds are converted, and keep through both scripts" (keys: Keys) {
   expect Script.deva.read(letters) == keys.map(key => sounds.Sound.letter(key.letter))
 }
 
+// The claims let a passage be left if it doesn't read back, which mustn't happen to mere sounds.
+test "no two sounds side by side keep a passage from being converted" {
+  var all = sounds.Letter.all.map(letter => sounds.Sound.letter(letter))
+  for code in 0..0x3000 {
+    if Char.of(u32(code)) is some(c) and sounds.Punctuation.of(c) is some(mark) {
+      all.push(:punctuation(mark))
+    }
+  }
+
+  // Two line breaks are left out, since a blank line ends a passage.
+  var pairs = List<sounds.Sound>()
+  for first in all {
+    for second in all {
+      if first == second and first == :punctuation('\n') { continue }
+      pairs.extend([:letter(:o), first, second])
+    }
+  }
+
+  roman = "iast: {Script.iast.write(pairs)}"
+  deva = "deva: {Script.deva.write(pairs)}"
+  expect converted(:deva, roman) == deva
+  expect converted(:iast, deva) == roman
+}
+
 table Digits | text: Str {
   one        | "1"
   three      | "3"
