@@ -42,6 +42,20 @@ claim before io.update(_, _, _, _) {
 
 claim never uses files except [files.read, io.update]
 
+// Only `convert_file` saves, and only as the options say.
+claim never uses io.update except [convert_file]
+
+claim before convert_file(converter, _, _) {
+  any cli.read<Options>(_, _, _, _, _) returned options { follows(converter, options) }
+}
+
+spec fn follows(converter: Converter, options: Options) -> Bool {
+  converter.target == options.to
+    and converter.marks.open == options.open
+    and converter.marks.close == options.close
+    and converter.default_scheme == options.from.map(name => name.lower_ascii())
+}
+
 const all_converted: u8 = 0
 const some_left: u8 = 1
 const trouble: u8 = 2
@@ -50,10 +64,16 @@ const trouble: u8 = 2
 data Trouble { message: Text }
 
 fn main() -> u8 {
+  // Trouble with one file doesn't keep the others from their turn.
+  claim every load_converter(options) returned _ { process.calls.size == options.files.size }
+  claim before process(_, file, options) { options.files.get(process.calls.size) == file }
+
   options = cli.read<Options>("sanskrit") catch e { return cli.report(e) }
   converter = load_converter(options) catch e { return complain(e.message) }
   var exit_code = all_converted
-  for file in options.files {
+  for at, file in options.files {
+    invariant process.calls.size == at
+
     exit_code = max(exit_code, process(converter, file, options))
   }
 
@@ -61,6 +81,15 @@ fn main() -> u8 {
 }
 
 fn load_converter(options: Options) -> Converter {
+  claim if succeeds { follows(result, options) }
+
+  // Every table is used, so none is left out of deciding whether a passage is ambiguous.
+  claim if succeeds {
+    any schemes.parse(_) returned tables {
+      every scheme in tables { result.notations.has(:scheme(scheme)) }
+    }
+  }
+
   text = io.read_text(options.tables.path()) catch e { fail Trouble { message: e.unquoted() } }
   tables = schemes.parse(text) catch e {
     fail Trouble { message: "{options.tables.text()}:{e.line_number}: {e.message}" }
@@ -82,6 +111,23 @@ fn load_converter(options: Options) -> Converter {
 
 // Converts and reports on one file, and returns its exit code.
 fn process(converter: Converter, file: cli.File, options: Options) -> u8 {
+  // Unless it says that there was trouble, the file was converted and its whole report printed.
+  claim if result != trouble {
+    last convert_file(_, path, is_dry_run) returned findings
+      and path == file.path()
+      and is_dry_run == options.dry_run
+      and io.printed() == report.describe(converter, file.text(), findings, is_dry_run).bytes
+      and (result == some_left) == findings.any(finding => finding.outcome is :left(_))
+  }
+
+  // The only trouble is the file of tables, or a failure to read or write.
+  claim if result == trouble {
+    io.is_same_file returned true
+      or io.is_same_file failed _
+      or convert_file failed _
+      or io.write_stdout failed _
+  }
+
   findings = {
     if io.is_same_file(file.path(), options.tables.path()) {
       return complain("{file.text()}: it's the file of tables, so it was skipped")
@@ -100,10 +146,23 @@ fn process(converter: Converter, file: cli.File, options: Options) -> u8 {
 }
 
 fn convert_file(converter: Converter, path: Path, is_dry_run: Bool) -> List<Finding> {
+  claim if succeeds and not is_dry_run { io.update(path: path) returned _ }
+  claim io.update.calls.size <= 1
+  claim if succeeds {
+    last notes.convert(_, _) returned conversion and result == conversion.findings
+  }
+
   if is_dry_run { return notes.convert(converter, io.read_text(path)).findings }
 
   var findings = List<Finding>()
   io.update(path, contents => {
+    // What's saved is the converted text of what the file held.
+    claim if succeeds {
+      contents is some(held)
+        and held.utf8() is some(text)
+        and result == notes.convert(converter, text).text.bytes
+    }
+
     bytes = contents else fail io.error(path, :missing)
 
     // Writing UTF-8 into a file in an older encoding would garble its commentary in any editor.
