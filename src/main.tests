@@ -102,6 +102,32 @@ test "whatever fails, the notes are the old ones or the new ones" with scenarios
   })
 }
 
+test "a disk that fills up leaves the notes as they were, and says so" with scenarios {
+  old_notes = `See {{rAma}} at 1.1.1. `.repeat(200)
+  new_notes = `See {{deva: राम}} at 1.1.1. `.repeat(200)
+  room = each(0, 1, old_notes.size, new_notes.size - 1)
+  with_notes(() => {
+    write_file("notes", old_notes)
+    scenarios.main_host().edit_disk((edit disk) => disk.free_bytes = room)
+    result = run_command("--tables tables --to deva notes")
+    expect result.exit_code == 2 and result.stdout == ""
+    expect result.stderr == "sanskrit: notes: the disk is full\n"
+    expect read_file("notes") == old_notes
+
+    scenarios.main_host().edit_disk((edit disk) => disk.free_bytes = 1_000_000)
+    expect run_command("--tables tables --to deva notes").exit_code == 0
+    expect read_file("notes") == new_notes
+  })
+}
+
+test "the exit code is the worst of the files', in any order" with scenarios {
+  (files, exit_code) = each(("good", 0), ("notes good", 1), ("good notes", 1), ("gone notes", 2))
+  with_notes(() => {
+    write_file("good", `{{rAma}}`)
+    expect run_command("--tables tables --to deva {files}").exit_code == exit_code
+  })
+}
+
 table Concurrent | arguments: Str {
   to_deva        | "--tables tables --to deva notes"
   to_iast        | "--tables tables --to iast --from hk notes"
