@@ -24,4 +24,5 @@
 - A passage is listed if a number in it touches a letter, directly or by a dot, as in `2.47ab` or `VI.1.77`. The exception is a 3 straight after a letter, which marks a prolonged vowel. Letters that a space parts from a number, as in `P. 1.1.1`, are read as Sanskrit, so they belong outside the marks.
 - Inside a passage, `. , ; ! ? ( ) [ ] - – — “ ” … / + = * < > → √ °` pass through unless the table spells a sound with them, though a dot straight before a letter doesn't. Any other character that the table lacks, such as a colon or a straight quote, means that the scheme doesn't fit.
 - ॐ, nukta letters and joiners can't be read, so a Devanagari passage with one is listed. The sounds oṃ are written ओं.
+- In a row of a table, a `#` by itself begins a comment. A spelling that begins with `#` has to be the last in its row, so that a comment that lacks its space can't add words as spellings.
 - A mistake in the tables stops the run before any change. A file of notes that can't be read or saved is skipped, and so is the file of tables if it's named as notes.

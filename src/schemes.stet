@@ -143,6 +143,11 @@ fn Scheme.add_row(edit self, row: Str) {
     fail Mistake { message: "expected a sound, = and its spellings, as in: ā = A aa" }
   }
 
+  // In "ṣ = S #not sh", the last word was surely meant as a comment, and not as a spelling of ṣ.
+  if spellings[..spellings.size - 1].first_where(it => it.starts_with("#")) is some(word) {
+    fail Mistake { message: "put a space after the # of a comment, or else put {word} last" }
+  }
+
   sounds = parse_sounds(unicode.trim(left))
   for spelling in spellings {
     if spelling.chars.any(c => unicode.is_digit(c)) {
