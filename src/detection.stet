@@ -36,6 +36,7 @@ pub fn Notation.read(self, stretches: [Text]) -> Fit {
 
   var reading = List<List<Sound>>()
   for at, stretch in stretches {
+    // Each stretch so far has its own sounds, in the same place.
     invariant reading.size == at
     invariant every done in 0..at { @sounds_in(stretches[done]) == reading[done] }
 

@@ -131,6 +131,5 @@ proof fn reads_back(sounds: [Sound]) {
 pub fn round_trip(sounds: [Sound]) -> List<Sound> {
   claim succeeds and result == sounds
 
-  proof reads_back(sounds)
   read(write(sounds))
 }

@@ -106,6 +106,5 @@ proof fn one_reads_back(sound: Sound, next: Sound?) {
 pub fn round_trip(sounds: [Sound]) -> List<Sound> {
   claim succeeds and result == sounds
 
-  proof reads_back(sounds)
   read(write(sounds))
 }

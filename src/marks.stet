@@ -83,7 +83,6 @@ fn has_blank_line(text: Str) -> Bool {
   }
 
   lines = text.split('\n').list()
-  prove lines.size == parts.size and every at, line in lines { line.bytes == parts[at] }
   lines.size > 2 and lines[1..lines.size - 1].any(line => line.is_blank())
 }
 

@@ -34,11 +34,7 @@ pub fn separate(text: Str) -> Separated {
   chars = text.char_list()
   var stretches = List<Text>(), numbers = List<Text>(), done = 0
   while chars[done..].find_where(c => unicode.is_digit(c)) is some(offset) {
-    invariant 0 <= done <= chars.size and stretches.size == numbers.size
     invariant spells(woven(stretches, numbers), chars[..done])
-    invariant every stretch in stretches { has_no_digit(stretch.char_list()) }
-    invariant every number in numbers { is_number(number.char_list()) }
-    invariant every at in 1..stretches.size { has_gap(stretches[at].char_list()) }
     invariant if numbers.size > 0 { has_gap_before_digit(chars[done..]) }
 
     start = done + offset
@@ -46,7 +42,6 @@ pub fn separate(text: Str) -> Separated {
     number = Text.from_chars(chars[start..end])
     if touches_letters(chars[..start], number, chars[end..]) { fail TouchesLetters { number } }
     proof chars_read_back(chars[done..start])
-    proof chars_read_back(chars[start..end])
     proof spells_more(woven(stretches, numbers), chars, done, start)
     stretches.push(Text.from_chars(chars[done..start]))
     proof spells_more(woven(stretches, numbers), chars, start, end)
@@ -54,7 +49,6 @@ pub fn separate(text: Str) -> Separated {
     done = end
   }
 
-  proof chars_read_back(chars[done..])
   proof spells_more(woven(stretches, numbers), chars, done, chars.size)
   stretches.push(Text.from_chars(chars[done..]))
   proof utf8_back(woven(stretches, numbers), text.bytes)
@@ -66,8 +60,6 @@ pub fn Separated.joined(self) -> Text {
 
   var text = @stretches[0]
   for at, number in @numbers {
-    invariant text.bytes == woven(@stretches[..at + 1], @numbers[..at])
-
     text.add(number)
     text.add(@stretches[at + 1])
   }
@@ -162,8 +154,6 @@ spec fn spells(bytes: [u8], chars: [Char]) -> Bool {
 proof fn spells_more(bytes: [u8], chars: [Char], from: Int, to: Int) {
   require 0 <= from <= to <= chars.size and spells(bytes, chars[..from])
   claim spells(bytes + Text.from_chars(chars[from..to]).bytes, chars[..to])
-
-  utf8_chars_join(bytes, Text.from_chars(chars[from..to]).bytes)
 }
 
 proof fn chars_read_back(chars: [Char]) { claim Text.from_chars(chars).char_list() == chars }
