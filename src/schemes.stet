@@ -47,6 +47,11 @@ pub spec fn Scheme.sounds_of(self, text: Str) -> [Sound]? {
 }
 
 fn split_first(text: Str) -> (Char, Str)? {
+  claim match result {
+    some((first, rest)) => utf8_chars(text) == [Int(first)] + utf8_chars(rest)
+    none => text.size == 0
+  }
+
   var rest = text
   first = try rest.next_char()
   (first, rest)
@@ -73,6 +78,9 @@ fn Scheme.spelling_at_start(self, text: Str) -> Str? {
 
 // A dot before a letter is some other scheme's spelling, as in k.r.s.na, and not a full stop.
 fn as_punctuation(character: Char, after: Str) -> Punctuation? {
+  claim if result is some(kept) { kept == character }
+  claim if character != '.' { (result is not none) == sounds.is_punctuation(character) }
+
   if character == '.' and after.first_chars(1).chars.any(c => unicode.is_letter(c)) { return none }
   Punctuation.of(character)
 }
