@@ -4,6 +4,7 @@
 - **How are her passages marked?** SPEC.md doesn't say. The program takes `{{…}}`, and `--open` and `--close` name other marks. The two have to differ, because with one mark for both ends, a single missing mark would turn commentary into a passage.
 - **What do her tables look like?** SPEC.md doesn't say, so README.md gives a format.
 - **Should an unlikely reading count as fitting?** It does: `kRSNa` fits SLP1, as *kṇśṅa*. Grammarians write such things as *kṅiti* on purpose, so the program never judges whether a reading is good Sanskrit. The price is a longer list of ambiguous passages.
+- **Does she put spaces inside a rule number?** A space ends a number, so `6. 1. 77` keeps its dots, but in `6 . 1 . 77` or `8 | 4 | 68` a scheme may read the marks as dandas, just as it does around a verse's number in `|| 47 ||`. The digits never change.
 - **Does she mark Vedic pitch accents?** "Accented Roman letters" is taken to mean IAST. There are no sounds for udātta, anudātta and svarita.
 
 ## Rules that must always hold
@@ -15,7 +16,7 @@
 6. A crash or a full disk leaves my notes as they were or fully converted, never half written.
 
 ## Other rules
-- A passage may span lines, but has to be closed before a blank line or the next opening mark. Otherwise its opening mark is listed. A closing mark by itself is commentary.
+- A passage may span lines, but has to be closed before a blank line or the next opening mark. Otherwise its opening mark is listed. A closing mark by itself is commentary. A line ends with LF or CR LF, and not with CR alone.
 - A label is a name and a colon at the start of a passage, in either case. It wins over `--from`. A passage whose label has no table, or doesn't fit it, is listed, and no other scheme is tried.
 - Spaces before a passage's text or label aren't kept. All its other spaces and line breaks are.
 - IAST and Devanagari count as fitting only if they're declared, or the passage has a letter that isn't plain. IAST has to be in lower case.

@@ -44,12 +44,25 @@ The longest spelling always wins, so `aa` is ā. A `break` has no sound, and kee
 Besides the usual letters there are `ḻ` (ळ), `m̐` (candrabindu), `ẖ` (jihvāmūlīya), `ḫ` (upadhmānīya), `'` (avagraha), and the dandas `|` and `||`. In IAST, a raised dot parts two sounds that would otherwise read as one: `pra·uga` is प्रउग, and `prauga` is प्रौग.
 
 ## What's proved and what's tested
+The proofs are about runs that finish, and not about one that runs out of memory.
+
 Proved:
-- Any sequence of sounds, written in IAST or in Devanagari, reads back as the same sequence.
-- A declared passage is converted only by the scheme that it names. Any other is converted only if some scheme or script fits it, and none of your tables reads it in another way.
-- Converting a file's text changes nothing outside its passages, and a passage never reaches over a mark.
-- A dry run writes no file.
+- **Finding passages.** Every opening mark begins a passage, unless it isn't closed before a blank line or the next opening mark. A passage never reaches over a mark or a blank line.
+- **Reading by a table.** The longest spelling always wins, however long it is, and a text fits exactly when it can be read to its end in that way. A later row never changes what a spelling stands for. That the rows of your file become the right spellings is only tested.
+- **Choosing the scheme.** A declared passage is converted only by the scheme that it names. Any other is converted only if some scheme or script fits it, and none of your tables reads it in another way.
+- **Ambiguous passages.** One that can be read in two ways stays as you typed it. The report has its line, and each scheme that fits with its own reading. A passage whose number touches letters is listed for that instead.
+- **Clear passages.** One that has a single reading is converted to the script that you asked for, unless it has no letters, has that script's label already, or fails the check below.
+- **The scripts.** Any sequence of sounds, written in IAST or in Devanagari, reads back as the same sequence, and has only that script's characters and punctuation. That each letter has the right shape is only tested.
+- **Rule numbers.** A converted passage has each number byte for byte, between the same stretches of text. No table gets to read a digit, or what's between two digits if there's no letter or space there. Noticing that a number touches letters, as in `VI.1.77`, is only tested.
+- **Commentary.** Converting a file's text changes nothing outside its passages.
+- **Saving.** The bytes that are handed over to be saved are the converted text of what the file held, and a dry run writes no file. Each file that you name gets its turn, and unless that ends in an error, its whole report is printed. The proof stops at Stet's `io.update`, which does the writing.
 
-Checked on every conversion: the new passage, with its label and marks, is read again, and has to give the same sounds and the same rule numbers. If it doesn't, the passage is left and listed.
+Checked on every conversion: the new passage, with its label and marks, is read again, and has to give the same sounds and the same rule numbers. If it doesn't, the passage is left and listed. That no sounds fail this check by themselves is only tested, on every pair of them.
 
-Only tested: that each letter has the right shape, parsing the tables and reading by them, finding labels and the rule numbers inside a passage, that a clear passage does get converted, the report, and saving. The tests of saving include crashes, a failing disk and two runs at once. A file of 100 MB took 14 seconds and 1.4 GB of memory.
+Also only tested:
+- Every spelling in examples/schemes.txt, against a chart of each scheme. The charts and the tables were both written from memory, and not compared with another converter.
+- What counts as a letter or as a label's name, and that a dot before a letter isn't a full stop.
+- That putting a reading on one line of the report keeps its letters, the wording of the other problems, the counts, and the exit code for several files.
+- That a crash, a power cut, or a failing or full disk leaves the old notes or the new ones, and that two runs at once take turns.
+
+A file of 100 MB took 14 seconds and 1.4 GB of memory.
