@@ -64,6 +64,9 @@ const trouble: u8 = 2
 data Trouble { message: Text }
 
 fn main() -> u8 {
+  // Only a command line that can't be used stops it before the tables.
+  claim cli.read<Options> failed _ or load_converter called
+
   // Trouble with one file doesn't keep the others from their turn.
   claim every load_converter(options) returned _ { process.calls.size == options.files.size }
   claim before process(_, file, options) { options.files.get(process.calls.size) == file }

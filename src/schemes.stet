@@ -141,6 +141,14 @@ fn new_scheme(take name: Text, earlier: [Scheme]) -> Scheme {
 }
 
 fn Scheme.add_row(edit self, row: Str) {
+  // Each word after the = and before any comment now spells the sounds on the left.
+  claim if succeeds and row.cut('=') is (left, some(right)) {
+    spec words = unicode.words(right)
+    every spelling in words[..words.find("#") else words.size] {
+      @spellings.get(spelling) == parse_sounds(unicode.trim(left))
+    }
+  }
+
   // A later row never changes what a spelling stands for.
   claim every spelling, sounds in old @spellings { @spellings.get(spelling) == sounds }
 
