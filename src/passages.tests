@@ -53,6 +53,15 @@ test "a rule number with letters is left, even if the scheme is declared" {
   expect outcome(:deva, "slp1: iko yaRaci VI.1.77") == :left(:number_touches_letters("1.77"))
 }
 
+test "a passage is left if it would change the marks of a rule number that has spaces" {
+  (target, body) = each(
+    (Script.deva, "slp1: iko yaRaci 6 . 1 . 77"),
+    (Script.deva, "hk: a a 8 | 4 | 68"),
+    (Script.iast, "अ अ ८। ४। ६८"),
+  )
+  expect outcome(target, body) is :left(_)
+}
+
 test "a passage is left if converting it would change a rule number or spell a mark" {
   expect outcome(:iast, `velthuis: 12"s`) == :left(:reads_back_differently)
   converter = Converter { ..samples.converter(:iast), marks: Marks { open: "<", close: "|" } }
