@@ -160,3 +160,31 @@ test "rule numbers keep every character, in every scheme" (first: RuleNumber, la
   expect converted(:deva, "{label}: {first.text()} {word} ({last.text()}) {last.text()}")
     == "deva: {first.text()} राम ({last.text()}) {last.text()}"
 }
+
+table Gap  | text: Str {
+  nothing  | ""
+  space    | " "
+  new_line | "\n"
+  no_break | "\u{a0}"
+}
+
+type SpacedParts = List<(Gap, Joint, Gap, Digits)> where 1 <= it.size <= 3
+
+test "however a rule number is spaced, it's kept or its passage is left" (
+  first: Digits,
+  later: SpacedParts,
+  target: Script,
+) {
+  label = each("hk", "itrans", "velthuis", "slp1", "iast")
+  number = later
+    .map(((before, joint, after, digits)) => "{before.text}{joint.text}{after.text}{digits.text}")
+    .join("")
+  word = if target == :iast { "iti" } else { "इति" }
+  match outcome(target, "{label}: iti {first.text}{number}") {
+    :converted(body, _) => expect body == "{target.name}: {word} {first.text}{number}"
+    :unchanged => expect label == target.name
+
+    // No scheme spells a sound with a comma or a dash.
+    :left(_) => expect later.any(part => part.1 is not :comma | :dash)
+  }
+}
