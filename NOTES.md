@@ -4,7 +4,7 @@
 - **How are her passages marked?** SPEC.md doesn't say. The program takes `{{…}}`, and `--open` and `--close` name other marks. The two have to differ, because with one mark for both ends, a single missing mark would turn commentary into a passage.
 - **What do her tables look like?** SPEC.md doesn't say, so README.md gives a format.
 - **Should an unlikely reading count as fitting?** It does: `kRSNa` fits SLP1, as *kṇśṅa*. Grammarians write such things as *kṅiti* on purpose, so the program never judges whether a reading is good Sanskrit. The price is a longer list of ambiguous passages.
-- **Does she put spaces inside a rule number?** A space ends a number, so `6. 1. 77` keeps its dots, but in `6 . 1 . 77` or `8 | 4 | 68` a scheme may read the marks as dandas, just as it does around a verse's number in `|| 47 ||`. The digits never change.
+- **Does she put dandas between two numbers?** In `8 | 4 | 68` the marks are part of a rule number, and in `|| 1.1.1 || 23 ||` they're dandas. The program can't tell which, so it lists a passage if converting would change them. The alternative is to convert it and keep those marks as typed.
 - **Does she mark Vedic pitch accents?** "Accented Roman letters" is taken to mean IAST. There are no sounds for udātta, anudātta and svarita.
 
 ## Rules that must always hold

@@ -57,7 +57,7 @@ Proved:
 - **Commentary.** Converting a file's text changes nothing outside its passages.
 - **Saving.** The bytes that are handed over to be saved are the converted text of what the file held, and a dry run writes no file. Each file that you name gets its turn, and unless that ends in an error, its whole report is printed. The proof stops at Stet's `io.update`, which does the writing.
 
-Checked on every conversion: the new passage, with its label and marks, is read again, and has to give the same sounds and the same rule numbers. If it doesn't, the passage is left and listed. That no sounds fail this check by themselves is only tested, on every pair of them.
+Checked on every conversion: the new passage, with its label and marks, is read again, and has to give the same sounds and the same rule numbers, with the same spaces and marks between any two that have no letter between them, as in `8 | 4 | 68`. If it doesn't, the passage is left and listed. That no sounds fail this check by themselves is only tested, on every pair of them.
 
 Also only tested:
 - Every spelling in examples/schemes.txt, against a chart of each scheme. The charts and the tables were both written from memory, and not compared with another converter.

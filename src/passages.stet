@@ -22,6 +22,7 @@ pub type Problem =
   | nothing_fits(List<Attempt>)
   | unknown_scheme(Text)
   | number_touches_letters(Text)
+  | marks_between_numbers
   | reads_back_differently
   | unclosed
 
@@ -29,7 +30,7 @@ pub type Problem =
 pub data Alternative { text: Text, schemes: List<Text> }
 
 // All that a passage says, whatever it's written in.
-pub data Meaning { sounds: Reading, numbers: List<Text> }
+pub data Meaning { sounds: Reading, numbers: List<Text>, joints: List<Text?> }
 
 pub type Understanding = understood(Meaning, detected: List<Text>) | unclear(Problem)
 
@@ -40,13 +41,13 @@ pub fn Converter.convert(self, body: Str) -> Outcome {
   // A clear passage is converted to the target script, unless that's needless or unsafe.
   claim if @understand(body) is :understood(meaning, _) {
     spec is_needless = split_label(body).0 == @target.name or has_no_letters(meaning.sounds)
-    spec wanted = @labeled(@write(meaning))
+    spec wanted = @labeled(@write(meaning.sounds, meaning.numbers))
     if is_needless {
       result is :unchanged
     } else if @is_one_passage(wanted) and @says_the_same(body, wanted) {
       result is :converted(new_body, _) and new_body == wanted
     } else {
-      result is :left(:reads_back_differently)
+      result is :left(:reads_back_differently | :marks_between_numbers)
     }
   }
 
@@ -54,8 +55,8 @@ pub fn Converter.convert(self, body: Str) -> Outcome {
     :unclear(problem) => :left(problem)
     :understood(meaning, detected) => {
       if @is_finished(body, meaning) { return :unchanged }
-      new_body = @labeled(@write(meaning))
-      if not @reads_back(new_body, meaning) { return :left(:reads_back_differently) }
+      new_body = @labeled(@write(meaning.sounds, meaning.numbers))
+      if @problem_reading_back(new_body, meaning) is some(problem) { return :left(problem) }
       :converted(new_body, detected)
     }
   }
@@ -67,6 +68,7 @@ pub spec fn Converter.says_the_same(self, body: Str, new_body: Str) -> Bool {
     and @understand(new_body) is :understood(after, _)
     and after.sounds == before.sounds
     and after.numbers == before.numbers
+    and after.joints == before.joints
 }
 
 spec fn has_no_letters(reading: Reading) -> Bool {
@@ -85,13 +87,15 @@ fn Converter.is_finished(self, body: Str, meaning: Meaning) -> Bool {
     or meaning.sounds.all(stretch => stretch.all(sound => sound is :punctuation(_)))
 }
 
-// The scripts are proved to read back, but a new passage could still run into a rule number or
-// spell one of the marks. So it's read again, just as a later run would read it.
-fn Converter.reads_back(self, body: Str, meaning: Meaning) -> Bool {
+// The scripts are proved to read back, but a new passage could still run into a rule number,
+// change what joins its parts, or spell one of the marks. So it's read again, just as a later run
+// would read it.
+fn Converter.problem_reading_back(self, body: Str, meaning: Meaning) -> Problem? {
   marked = @marks.join([:passage(body)])
-  @marks.split(marked).has(:passage(body))
-    and @understand(body) is :understood(again, _)
-    and again == meaning
+  if not @marks.split(marked).has(:passage(body)) { return :reads_back_differently }
+  :understood(again, _) = @understand(body) else return :reads_back_differently
+  if again.joints != meaning.joints { return :marks_between_numbers }
+  if again == meaning { none } else { :reads_back_differently }
 }
 
 pub fn Converter.understand(self, body: Str) -> Understanding {
@@ -100,6 +104,7 @@ pub fn Converter.understand(self, body: Str) -> Understanding {
     spec (label, text) = split_label(body)
     spec found = rule_numbers.separate(text)
     meaning.numbers == found.numbers
+      and meaning.joints == found.joints()
       and detection.detect(@notations, label else @default_scheme, found.stretches).agreed
         == meaning.sounds
   }
@@ -127,7 +132,7 @@ pub fn Converter.understand(self, body: Str) -> Understanding {
   fitting = detected.attempts.filter(attempt => attempt.fit is :fits(_))
   if detected.agreed is some(sounds) {
     return :understood(
-      Meaning { sounds, numbers: found.numbers },
+      Meaning { sounds, numbers: found.numbers, joints: found.joints() },
       fitting.map(attempt => attempt.name),
     )
   }
@@ -193,19 +198,18 @@ fn Converter.alternatives(self, attempts: [Attempt], numbers: [Text]) -> List<Al
     }
 
     if attempt.fit is :fits(sounds) {
-      schemes_by_text.get_or_insert(@write(Meaning { sounds, numbers: copy numbers }), [])
-        .push(attempt.name)
+      schemes_by_text.get_or_insert(@write(sounds, numbers), []).push(attempt.name)
     }
   }
 
   schemes_by_text.map((text, names) => Alternative { text, schemes: names })
 }
 
-fn Converter.write(self, meaning: Meaning) -> Text {
-  claim result == @spelled(meaning.sounds, meaning.numbers)
+fn Converter.write(self, reading: Reading, numbers: [Text]) -> Text {
+  claim result == @spelled(reading, numbers)
 
-  stretches = meaning.sounds.map(sounds => @target.write(sounds))
-  Separated { stretches, numbers: meaning.numbers }.joined()
+  stretches = reading.map(sounds => @target.write(sounds))
+  Separated { stretches, numbers: copy numbers }.joined()
 }
 
 // Without a label, plain IAST such as chandas would be read by her tables in the next run.

@@ -16,6 +16,8 @@ test converted {
   :iast, "slp1: aiuR"                      => "iast: a·iuṇ"
   :iast, "hk:\r\n  rAmo |\r\n  sItA ||1||" => "iast:\r\n  rāmo |\r\n  sītā ||1||"
   :iast, "वृद्धिरादैच् १।१।१"                  => "iast: vṛddhirādaic १।१।१"
+  :iast, "hk: a a 8 | 4 | 68"              => "iast: a a 8 | 4 | 68"
+  :deva, "hk: ca || 47 || ca || 48 ||"     => "deva: च ॥ 47 ॥ च ॥ 48 ॥"
   :deva, "iast: chandas"                   => "deva: छन्दस्"
   :deva, "velthuis: o3.m"                  => "deva: ओ3\u{902}"
 }
@@ -59,7 +61,7 @@ test "a passage is left if it would change the marks of a rule number that has s
     (Script.deva, "hk: a a 8 | 4 | 68"),
     (Script.iast, "अ अ ८। ४। ६८"),
   )
-  expect outcome(target, body) is :left(_)
+  expect outcome(target, body) == :left(:marks_between_numbers)
 }
 
 test "a passage is left if converting it would change a rule number or spell a mark" {

@@ -60,6 +60,7 @@ fn summary(problem: Problem) -> Text {
     :nothing_fits(_) => "fits no scheme"
     :unknown_scheme(name) => "declares {name}, which has no table"
     :number_touches_letters(number) => "has letters against the number {number}"
+    :marks_between_numbers => "has marks between numbers that may be part of a rule number"
     :reads_back_differently => "wouldn't read back the same once converted"
     :unclosed => "isn't closed before the next passage or the end of its paragraph"
   }
@@ -72,7 +73,7 @@ fn details(problem: Problem) -> List<Text> {
       :stops_at(c) = attempt.fit else return none
       "{attempt.name} can't read {shown(c)}"
     })
-    :unknown_scheme(_) | :number_touches_letters(_) | :reads_back_differently | :unclosed => []
+    else => []
   }
 }
 

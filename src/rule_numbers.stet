@@ -67,6 +67,20 @@ pub fn Separated.joined(self) -> Text {
   text
 }
 
+// The stretches that lie between two numbers and have no letter. Such a stretch may join the parts
+// of one rule number, as in 8 | 4 | 68, or be a danda between two. Every other stretch gives none.
+pub fn Separated.joints(self) -> List<Text?> {
+  claim result.size == @stretches.size
+  claim every at in 1..@numbers.size {
+    if not @stretches[at].chars.any(c => is_letter(c)) { result[at] == @stretches[at] }
+  }
+
+  List.filled_by(@stretches.size, at => {
+    is_joint = 0 < at < @numbers.size and not @stretches[at].chars.any(c => is_letter(c))
+    if is_joint { some(copy @stretches[at]) } else { none }
+  })
+}
+
 // A number runs to the last digit that comes before a letter or a space, and takes a full stop too.
 fn number_size(chars: [Char]) -> Size {
   require chars.first() is some(first) and unicode.is_digit(first)
