@@ -55,6 +55,11 @@ test "a rule number with letters is left, even if the scheme is declared" {
   expect outcome(:deva, "slp1: iko yaRaci VI.1.77") == :left(:number_touches_letters("1.77"))
 }
 
+test "a rule number's Roman numeral or initial isn't converted as Sanskrit" {
+  expect outcome(:deva, each("hk: rAma I. 1. 1", "rAma I-1-1", "vfdDi VI/1/77", "rAma 1.1.1 v3"))
+    is :left(:number_touches_letters(_))
+}
+
 test "a passage is left if it would change the marks of a rule number that has spaces" {
   (target, body) = each(
     (Script.deva, "slp1: iko yaRaci 6 . 1 . 77"),
