@@ -195,3 +195,39 @@ test "however a rule number is spaced, it's kept or its passage is left" (
     :left(_) => expect later.any(part => part.1 is not :comma | :dash)
   }
 }
+
+table Chapter | numeral: Str {
+  one         | "I"
+  two         | "II"
+  three       | "III"
+  four        | "IV"
+  five        | "V"
+  six         | "VI"
+  seven       | "VII"
+  eight       | "VIII"
+  ten         | "X"
+}
+
+test "a rule number with a Roman numeral is left, however it's joined" (
+  chapter: Chapter,
+  is_lower: Bool,
+  before: Gap,
+  joint: Joint,
+  after: Gap,
+) {
+  label = each("", "hk: ", "itrans: ", "velthuis: ", "slp1: ")
+  start = each("", "iti ", "iti (", "iti 6.", "iti 6-", "iti 6, ", "iti||")
+  numeral = if is_lower { chapter.numeral.lower_ascii() } else { copy chapter.numeral }
+  expect outcome(:deva, "{label}{start}{numeral}{before.text}{joint.text}{after.text}1.77")
+    is :left(:number_touches_letters(_))
+}
+
+test "a 3 after a letter is converted only if it can prolong a vowel" {
+  letter = each(sounds.Letter.all)
+  body = "iast: a {Script.iast.write([:letter(letter)])}3"
+  if letter.kind == :consonant {
+    expect outcome(:deva, body) == :left(:number_touches_letters("3"))
+  } else {
+    expect converted(:deva, body) == "deva: अ {letter.devanagari}3"
+  }
+}
