@@ -5,6 +5,7 @@
 - **What do her tables look like?** SPEC.md doesn't say, so README.md gives a format.
 - **Should an unlikely reading count as fitting?** It does: `kRSNa` fits SLP1, as *kṇśṅa*. Grammarians write such things as *kṅiti* on purpose, so the program never judges whether a reading is good Sanskrit. The price is a longer list of ambiguous passages.
 - **Does she put dandas between two numbers?** In `8 | 4 | 68` the marks are part of a rule number, and in `|| 1.1.1 || 23 ||` they're dandas. The program can't tell which, so it lists a passage if converting would change them. The alternative is to convert it and keep those marks as typed.
+- **Does she put other letters with a reference, inside a passage?** Those of `P. 1.1.1`, `2.47 a` and `2.47(a)` are converted as Sanskrit, so they belong outside the marks. The alternative is to list every passage that has a short word beside a number, and many sūtras do.
 - **Does she mark Vedic pitch accents?** "Accented Roman letters" is taken to mean IAST. There are no sounds for udātta, anudātta and svarita.
 
 ## Rules that must always hold
@@ -22,7 +23,8 @@
 - IAST and Devanagari count as fitting only if they're declared, or the passage has a letter that isn't plain. IAST has to be in lower case.
 - A passage that has no letters, or is labeled with the target script, stays exactly as it is.
 - Inside a passage, a rule number is a run of digits, with any punctuation between them and a full stop after them. Its digits are never changed to another script's.
-- A passage is listed if a number in it touches a letter, directly or by a dot, as in `2.47ab` or `VI.1.77`. The exception is a 3 straight after a letter, which marks a prolonged vowel. Letters that a space parts from a number, as in `P. 1.1.1`, are read as Sanskrit, so they belong outside the marks.
+- A passage is listed if a number in it touches a letter, directly or by a dot, as in `2.47ab` or `VI.1.77`. The exception is a 3 straight after a vowel, or a sign such as ṃ, which marks the vowel as prolonged.
+- A passage is also listed if a Roman numeral comes before a number, as in `I. 1. 1`, `VI 1.77` or `vi-1-77`. In lower case that takes a mark between them, other than an opening bracket, so `vi 1.4.58` and `vi (1.4.58)` are Sanskrit.
 - Inside a passage, `. , ; ! ? ( ) [ ] - – — “ ” … / + = * < > → √ °` pass through unless the table spells a sound with them, though a dot straight before a letter doesn't. Any other character that the table lacks, such as a colon or a straight quote, means that the scheme doesn't fit.
 - ॐ, nukta letters and joiners can't be read, so a Devanagari passage with one is listed. The sounds oṃ are written ओं.
 - In a row of a table, a `#` by itself begins a comment. A spelling that begins with `#` has to be the last in its row, so that a comment that lacks its space can't add words as spellings.

@@ -44,6 +44,8 @@ pub fn Converter.convert(self, body: Str) -> Outcome {
     spec wanted = @labeled(@write(meaning.sounds, meaning.numbers))
     if is_needless {
       result is :unchanged
+    } else if number_after_consonant(meaning) is some(number) {
+      result == :left(:number_touches_letters(number))
     } else if @is_one_passage(wanted) and @says_the_same(body, wanted) {
       result is :converted(new_body, _) and new_body == wanted
     } else {
@@ -55,6 +57,10 @@ pub fn Converter.convert(self, body: Str) -> Outcome {
     :unclear(problem) => :left(problem)
     :understood(meaning, detected) => {
       if @is_finished(body, meaning) { return :unchanged }
+      if number_after_consonant(meaning) is some(number) {
+        return :left(:number_touches_letters(number))
+      }
+
       new_body = @labeled(@write(meaning.sounds, meaning.numbers))
       if @problem_reading_back(new_body, meaning) is some(problem) { return :left(problem) }
       :converted(new_body, detected)
@@ -85,6 +91,21 @@ spec fn Converter.is_one_passage(self, body: Str) -> Bool {
 fn Converter.is_finished(self, body: Str, meaning: Meaning) -> Bool {
   split_label(body).0 == @target.name
     or meaning.sounds.all(stretch => stretch.all(sound => sound is :punctuation(_)))
+}
+
+// Only the sounds can tell the 3 of a prolonged vowel from that of a reference, such as v3.
+fn number_after_consonant(meaning: Meaning) -> Text? {
+  claim (result is not none) == any at in 0..min(meaning.numbers.size, meaning.sounds.size) {
+    meaning.sounds[at].last() is some(:letter(letter)) and letter.kind == :consonant
+  }
+
+  for at, number in meaning.numbers {
+    if meaning.sounds[at].last() is some(:letter(letter)) and letter.kind == :consonant {
+      return copy number
+    }
+  }
+
+  none
 }
 
 // The scripts are proved to read back, but a new passage could still run into a rule number,

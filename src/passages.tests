@@ -218,8 +218,12 @@ test "a rule number with a Roman numeral is left, however it's joined" (
   label = each("", "hk: ", "itrans: ", "velthuis: ", "slp1: ")
   start = each("", "iti ", "iti (", "iti 6.", "iti 6-", "iti 6, ", "iti||")
   numeral = if is_lower { chapter.numeral.lower_ascii() } else { copy chapter.numeral }
-  expect outcome(:deva, "{label}{start}{numeral}{before.text}{joint.text}{after.text}1.77")
-    is :left(:number_touches_letters(_))
+  body = "{label}{start}{numeral}{before.text}{joint.text}{after.text}1.77"
+  if body.starts_with("{numeral}:") {
+    expect outcome(:deva, body) == :left(:unknown_scheme(numeral.lower_ascii()))
+  } else {
+    expect outcome(:deva, body) is :left(:number_touches_letters(_))
+  }
 }
 
 test "a 3 after a letter is converted only if it can prolong a vowel" {

@@ -1,6 +1,7 @@
 // Takes the rule numbers out of a passage before any scheme sees it, so that the dots in 1.1.1
 // can't be read as dandas, and puts them back afterward.
 import unicode
+import ./sounds
 
 // A text as its numbers, and the stretches before, between and after them.
 pub data Separated { stretches: List<Text>, numbers: List<Text> }
@@ -106,8 +107,29 @@ fn touches_letters(before: [Char], number: Str, after: [Char]) -> Bool {
   // A 3 straight after a letter isn't a rule number. It marks a prolonged vowel, as in o3m.
   if before.last() is some(c) and is_letter(c) { return number.trim_suffix(".") is not "3" | "३" }
 
-  leads_to_letter(before.last_items(2).reversed()) or leads_to_letter(after)
+  leads_to_letter(before.last_items(2).reversed())
+    or leads_to_letter(after)
+    or ends_with_roman_numeral(before)
 }
+
+// Whether the last word is a chapter's numeral, as in I. 1. 1 or vi-1-77.
+fn ends_with_roman_numeral(chars: [Char]) -> Bool {
+  claim if result { chars.any(c => is_letter(c)) }
+
+  last = chars.find_last_where(c => is_letter(c) or unicode.is_digit(c)) else return false
+  if not is_letter(chars[last]) { return false }
+  border = chars[..last].find_last_where(c => not is_letter(c))
+
+  // The I of kR^I and the i of agnA3i only end a longer word.
+  if border is some(at) and not parts_words(chars[at]) { return false }
+  word = chars[border.map(at => at + 1) else 0..=last]
+
+  // Sanskrit has the words i and vi, so in lower case it takes a mark to join one to a number.
+  is_joined = chars[last + 1..].any(c => parts_words(c) and not c.is_space() and c is not '(' | '[')
+  word.all(c => c is 'I' | 'V' | 'X') or (is_joined and word.all(c => c is 'i' | 'v' | 'x'))
+}
+
+fn parts_words(c: Char) -> Bool { sounds.is_punctuation(c) or c is '|' | '।' | ':' }
 
 // Whether a letter comes first, or straight after a dot.
 fn leads_to_letter(chars: [Char]) -> Bool {

@@ -16,6 +16,12 @@ test bracketed {
   "2.47ab"                      => "2.47 touches letters"
   "1.1.a"                       => "1.1 touches letters"
   "P3.1.1"                      => "3.1.1 touches letters"
+  "I 1.1"                       => "1.1 touches letters"
+  "vi. 1. 77"                   => "1. touches letters"
+  "vi 1.4.58, i (2.36)"         => "vi <1.4.58>, i (<2.36>)"
+  "div, 7.1.84 kR^I 6.116"      => "div, <7.1.84> kR^I <6.116>"
+  "I3 agnA3i, 8.2.107"          => "I<3> agnA<3>i, <8.2.107>"
+  "i' 1.1.1"                    => "i' <1.1.1>"
   "3sg"                         => "3 touches letters"
 }
 
