@@ -15,6 +15,7 @@ test detected {
   none, `"siva.h`     => "śivaḥ by velthuis"
   none, "ziva"        => "? by hk slp1"
   none, "dharma"      => "? by hk itrans velthuis slp1"
+  none, "ziva...rAma" => "? by hk slp1"
   none, "r@ma"        => "? by "
   none, "rāma"        => "rāma by iast"
   none, "ra\u{304}ma" => "rāma by iast"
