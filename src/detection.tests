@@ -27,3 +27,12 @@ test detected {
   "hk", "vfdDi"       => "? by "
   "wx", "rAma"        => "? by "
 }
+
+test "punctuation between two words doesn't rule out a scheme" {
+  marks = ".,;!?()[]-–—“”…/+=*<>→√° \t\n".char_list()
+  between = "{marks[each(0..marks.size)]}".repeat(each(1..=4))
+
+  // A lone dot before a letter is taken for a spelling, as in k.r.s.na.
+  fitting = if between == "." { " by slp1" } else { " by hk slp1" }
+  expect detected(none, "ziva{between}rAma").ends_with(fitting)
+}
