@@ -4,6 +4,7 @@
 - **How are her passages marked?** SPEC.md doesn't say. The program takes `{{…}}`, and `--open` and `--close` name other marks. The two have to differ, because with one mark for both ends, a single missing mark would turn commentary into a passage.
 - **What do her tables look like?** SPEC.md doesn't say, so README.md gives a format.
 - **Should an unlikely reading count as fitting?** It does: `kRSNa` fits SLP1, as *kṇśṅa*. Grammarians write such things as *kṅiti* on purpose, so the program never judges whether a reading is good Sanskrit. The price is a longer list of ambiguous passages.
+- **Does she leave out the space after a full stop?** A lone dot before a letter rules out each scheme that has no such spelling, so that `k.r.s.na` isn't taken for Harvard-Kyoto. But then, if her tables include SLP1, `ziva.rAma` and `pA.sU.` fit only that, and are converted with dandas. The alternative is to let the dot pass, which makes most Velthuis passages ambiguous.
 - **Does she put dandas between two numbers?** In `8 | 4 | 68` the marks are part of a rule number, and in `|| 1.1.1 || 23 ||` they're dandas. The program can't tell which, so it lists a passage if converting would change them. The alternative is to convert it and keep those marks as typed.
 - **Does she put other letters with a reference, inside a passage?** Those of `P. 1.1.1`, `2.47 a` and `2.47(a)` are converted as Sanskrit, so they belong outside the marks. The alternative is to list every passage that has a short word beside a number, and many sūtras do.
 - **Does she mark Vedic pitch accents?** "Accented Roman letters" is taken to mean IAST. There are no sounds for udātta, anudātta and svarita.
@@ -25,7 +26,7 @@
 - Inside a passage, a rule number is a run of digits, with any punctuation between them and a full stop after them. Its digits are never changed to another script's.
 - A passage is listed if a number in it touches a letter, directly or by a dot, as in `2.47ab` or `VI.1.77`. The exception is a 3 straight after a vowel, or a sign such as ṃ, which marks the vowel as prolonged.
 - A passage is also listed if a Roman numeral comes before a number, as in `I. 1. 1`, `VI 1.77` or `vi-1-77`. In lower case that takes a mark between them, other than an opening bracket, so `vi 1.4.58` and `vi (1.4.58)` are Sanskrit.
-- Inside a passage, `. , ; ! ? ( ) [ ] - – — “ ” … / + = * < > → √ °` pass through unless the table spells a sound with them, though a dot straight before a letter doesn't. Any other character that the table lacks, such as a colon or a straight quote, means that the scheme doesn't fit.
+- Inside a passage, `. , ; ! ? ( ) [ ] - – — “ ” … / + = * < > → √ °` pass through unless the table spells a sound with them, though a lone dot straight before a letter doesn't. The last dot of `...` does. Any other character that the table lacks, such as a colon or a straight quote, means that the scheme doesn't fit.
 - ॐ, nukta letters and joiners can't be read, so a Devanagari passage with one is listed. The sounds oṃ are written ओं.
 - In a row of a table, a `#` by itself begins a comment. A spelling that begins with `#` has to be the last in its row, so that a comment that lacks its space can't add words as spellings.
 - A mistake in the tables stops the run before any change. A file of notes that can't be read or saved is skipped, and so is the file of tables if it's named as notes.

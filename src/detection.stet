@@ -54,7 +54,7 @@ pub fn Notation.read(self, stretches: [Text]) -> Fit {
 
 spec fn Notation.sounds_in(self, stretch: Str) -> [Sound]? {
   match self {
-    :scheme(scheme) => scheme.sounds_of(unicode.nfc(stretch))
+    :scheme(scheme) => scheme.sounds_of(unicode.nfc(stretch), follows_dot: false)
     :script(script) => if script.read(unicode.nfc(stretch)) returns sounds { sounds } else { none }
   }
 }

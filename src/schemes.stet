@@ -13,37 +13,45 @@ pub type Scheme {
 
 // Reads from left to right, and always takes the longest spelling that the table has.
 pub fn Scheme.read(self, text: Str) -> List<Sound> {
-  claim if @sounds_of(text) is some(sounds) { succeeds and result == sounds } else { fails }
+  claim if @sounds_of(text, follows_dot: false) is some(sounds) {
+    succeeds and result == sounds
+  } else {
+    fails
+  }
 
-  var out = List<Sound>(), rest = text
+  var out = List<Sound>(), rest = text, follows_dot = false
   loop {
-    invariant match @sounds_of(text) {
-      some(sounds) => @sounds_of(rest) is some(later) and out + later == sounds
-      none => @sounds_of(rest) is none
+    invariant match @sounds_of(text, follows_dot: false) {
+      some(sounds) => @sounds_of(rest, follows_dot) is some(later) and out + later == sounds
+      none => @sounds_of(rest, follows_dot) is none
     }
 
     if @spelling_at_start(rest) is some(spelling) {
       out.extend(@spellings[spelling])
       rest = rest[spelling.size..]
+      follows_dot = false
     } else {
       (character, after) = split_first(rest) else return out
-      out.push(:punctuation(as_punctuation(character, after) else fail Unreadable { character }))
+      mark = as_punctuation(character, after, follows_dot) else fail Unreadable { character }
+      out.push(:punctuation(mark))
       rest = after
+      follows_dot = character == '.'
     }
   }
 }
 
 // What a text spells, or none if it doesn't fit the table.
-pub spec fn Scheme.sounds_of(self, text: Str) -> [Sound]? {
+pub spec fn Scheme.sounds_of(self, text: Str, follows_dot: Bool) -> [Sound]? {
   decreases text.size
 
   if text.size == 0 { return [] }
   if @spelling_at_start(text) is some(spelling) {
-    return @spellings[spelling] + try @sounds_of(text[spelling.size..])
+    return @spellings[spelling] + try @sounds_of(text[spelling.size..], follows_dot: false)
   }
 
   (character, after) = try split_first(text)
-  [Sound.punctuation(try as_punctuation(character, after))] + try @sounds_of(after)
+  mark = try as_punctuation(character, after, follows_dot)
+  [Sound.punctuation(mark)] + try @sounds_of(after, character == '.')
 }
 
 fn split_first(text: Str) -> (Char, Str)? {
@@ -76,12 +84,15 @@ fn Scheme.spelling_at_start(self, text: Str) -> Str? {
   none
 }
 
-// A dot before a letter is some other scheme's spelling, as in k.r.s.na, and not a full stop.
-fn as_punctuation(character: Char, after: Str) -> Punctuation? {
+// A lone dot before a letter is some other scheme's spelling, as in k.r.s.na, and not a full stop.
+fn as_punctuation(character: Char, after: Str, follows_dot: Bool) -> Punctuation? {
   claim if result is some(kept) { kept == character }
-  claim if character != '.' { (result is not none) == sounds.is_punctuation(character) }
+  claim if character != '.' or follows_dot {
+    (result is not none) == sounds.is_punctuation(character)
+  }
 
-  if character == '.' and after.first_chars(1).chars.any(c => unicode.is_letter(c)) { return none }
+  is_lone_dot = character == '.' and not follows_dot
+  if is_lone_dot and after.first_chars(1).chars.any(c => unicode.is_letter(c)) { return none }
   Punctuation.of(character)
 }
 

@@ -21,6 +21,7 @@ test to_iast {
   "aaa"            => "āa"
   "khai"           => "khai"
   "k_ha_i"         => "k·ha·i"
+  "ka...ki...sa"   => "ka...ki..ṣa"
   "xak.sa"         => "kṣakṣa"
   "ka, (ki)-ka.\n" => "ka, (ki)-ka.\n"
 }
@@ -56,15 +57,15 @@ type Strokes = List<Stroke> where it.size <= 12
 
 fn typed(keys: [Key]) -> Text { keys.map(key => key.text).join("") }
 
-fn read_by_model(rows: [Row], keys: [Key]) -> List<Sound>? {
+fn read_by_model(rows: [Row], keys: [Key], follows_dot: Bool = false) -> List<Sound>? {
   if keys.is_empty() { return [] }
   matching = rows.filter(row => keys.first_items(row.keys.size) == row.keys)
   if matching.max_by(row => row.keys.size) is some(row) {
     return [Sound.letter(row.letter)] + try read_by_model(rows, keys[row.keys.size..])
   }
 
-  if keys[0] != :dot or keys.get(1)?.is_letter == true { return none }
-  [Sound.punctuation('.')] + try read_by_model(rows, keys[1..])
+  if keys[0] != :dot or (not follows_dot and keys.get(1)?.is_letter == true) { return none }
+  [Sound.punctuation('.')] + try read_by_model(rows, keys[1..], follows_dot: true)
 }
 
 test "any table is parsed and read as a plain list of rows would be" (
