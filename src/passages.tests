@@ -43,6 +43,17 @@ test "a label wins over the default scheme" {
   expect converter.convert("slp1: ziva") == :converted("iast: ṣiva", ["slp1"])
 }
 
+// Beside the sample tables, one that types a visarga as a colon.
+fn converter_with_colon() -> Converter {
+  mine = "[mine]\nḥ = :\n" + "adehiklmrsv".chars.map(c => "{c} = {c}\n").join("")
+  tables = schemes.parse(samples.tables.utf8_lossy() + mine)
+  Converter { ..samples.converter(:iast), notations: detection.notations(tables) }
+}
+
+test "a label on the next line isn't converted as Sanskrit" {
+  expect converter_with_colon().convert("\nhk: rama\n") is :left(_)
+}
+
 test "a wrong declaration isn't overruled by detection" {
   expect outcome(:iast, "hk: vfdDi")
     == :left(:nothing_fits([Attempt { name: "hk", fit: :stops_at('f') }]))
