@@ -54,6 +54,20 @@ test "a label on the next line isn't converted as Sanskrit" {
   expect converter_with_colon().convert("\nhk: rama\n") is :left(_)
 }
 
+test "however a label is spaced, it's obeyed or its passage is left" {
+  gaps = ["", " ", "\t", "\n", "\r\n  ", "\u{a0}"]
+  before = gaps[each(0..gaps.size)]
+  after = gaps[each(0..gaps.size)]
+  name = each("hk", "Mine", "velthuis")
+  converter = Converter { ..converter_with_colon(), default_scheme: each(none, some("mine")) }
+  found = converter.convert("{before}{name}{after}: rama")
+  if before is "" | " " and after == "" {
+    expect found == :converted("iast: rama", [name.lower_ascii()])
+  } else {
+    expect found is :left(_)
+  }
+}
+
 test "a wrong declaration isn't overruled by detection" {
   expect outcome(:iast, "hk: vfdDi")
     == :left(:nothing_fits([Attempt { name: "hk", fit: :stops_at('f') }]))
