@@ -5,6 +5,7 @@
 - **What do her tables look like?** SPEC.md doesn't say, so README.md gives a format.
 - **Should an unlikely reading count as fitting?** It does: `kRSNa` fits SLP1, as *kṇśṅa*. Grammarians write such things as *kṅiti* on purpose, so the program never judges whether a reading is good Sanskrit. The price is a longer list of ambiguous passages.
 - **Does she leave out the space after a full stop?** A lone dot before a letter rules out each scheme that has no such spelling, so that `k.r.s.na` isn't taken for Harvard-Kyoto. But then, if her tables include SLP1, `ziva.rAma` and `pA.sU.` fit only that, and are converted with dandas. The alternative is to let the dot pass, which makes most Velthuis passages ambiguous.
+- **Does she type a visarga as a colon?** Then a passage's first word can look like a label. `{{rAma: ca}}` is listed as declaring an unknown scheme, even with `--from`, and `{{deva:}}` is taken for an empty passage and stays as it is. `{{mine: rAma: ca}}` converts. The alternative is to read an unknown label as Sanskrit, which would convert a mistyped one.
 - **Does she put dandas between two numbers?** In `8 | 4 | 68` the marks are part of a rule number, and in `|| 1.1.1 || 23 ||` they're dandas. The program can't tell which, so it lists a passage if converting would change them. The alternative is to convert it and keep those marks as typed.
 - **Does she put other letters with a reference, inside a passage?** Those of `P. 1.1.1`, `2.47 a` and `2.47(a)` are converted as Sanskrit, so they belong outside the marks. The alternative is to list every passage that has a short word beside a number, and many sūtras do.
 - **Does she mark Vedic pitch accents?** "Accented Roman letters" is taken to mean IAST. There are no sounds for udātta, anudātta and svarita.
@@ -19,7 +20,7 @@
 
 ## Other rules
 - A passage may span lines, but has to be closed before a blank line or the next opening mark. Otherwise its opening mark is listed. A closing mark by itself is commentary. A line ends with LF or CR LF, and not with CR alone.
-- A label is a name and a colon at the start of a passage, in either case. It wins over `--from`. A passage whose label has no table, or doesn't fit it, is listed, and no other scheme is tried.
+- A label is a name and a colon at the start of a passage, in either case. It wins over `--from`. A passage whose label has no table, or doesn't fit it, is listed, and no other scheme is tried. So is one where a scheme's name comes after a tab or a line break, or has a space before its colon.
 - Spaces before a passage's text or label aren't kept. All its other spaces and line breaks are.
 - IAST and Devanagari count as fitting only if they're declared, or the passage has a letter that isn't plain. IAST has to be in lower case.
 - A passage that has no letters, or is labeled with the target script, stays exactly as it is.

@@ -1,4 +1,5 @@
 // Converts one passage, or says why it has to be left as it is.
+import unicode
 import ./detection { Attempt, Notation, Reading }
 import ./marks { Marks }
 import ./rule_numbers { Separated }
@@ -21,6 +22,7 @@ pub type Problem =
   | ambiguous(List<Alternative>)
   | nothing_fits(List<Attempt>)
   | unknown_scheme(Text)
+  | misplaced_label(Text)
   | number_touches_letters(Text)
   | marks_between_numbers
   | reads_back_differently
@@ -132,19 +134,21 @@ pub fn Converter.understand(self, body: Str) -> Understanding {
 
   // A passage that can be read in two ways is ambiguous, and comes with each of its readings.
   spec scheme = split_label(body).0 else @default_scheme
-  spec is_known = if scheme is some(name) { @knows(name) } else { true }
-  claim if is_known and rule_numbers.separate(split_label(body).1) returns found {
+  spec is_well_labeled =
+    (if scheme is some(name) { @knows(name) } else { true }) and @misplaced_label(body) is none
+  claim if is_well_labeled and rule_numbers.separate(split_label(body).1) returns found {
     spec attempts = detection.detect(@notations, scheme, found.stretches).attempts
     (result is :unclear(:ambiguous(_))) == has_two_readings(attempts)
       and if result is :unclear(:ambiguous(listed)) { @lists(listed, attempts, found.numbers) }
   }
 
   // Whatever detection settles is understood.
-  claim if is_known and rule_numbers.separate(split_label(body).1) returns found {
+  claim if is_well_labeled and rule_numbers.separate(split_label(body).1) returns found {
     (result is :understood(_, _))
       == (detection.detect(@notations, scheme, found.stretches).agreed is not none)
   }
 
+  if @misplaced_label(body) is some(name) { return :unclear(:misplaced_label(name)) }
   (label, text) = split_label(body)
   declared = label else @default_scheme
   if declared is some(name) and not @knows(name) { return :unclear(:unknown_scheme(name)) }
@@ -160,6 +164,18 @@ pub fn Converter.understand(self, body: Str) -> Understanding {
 
   if fitting.is_empty() { return :unclear(:nothing_fits(detected.attempts)) }
   :unclear(:ambiguous(@alternatives(fitting, found.numbers)))
+}
+
+// A scheme's name and a colon that only their spacing keeps from being a label. A table that types
+// a visarga as a colon would read them as Sanskrit.
+fn Converter.misplaced_label(self, body: Str) -> Text? {
+  claim if result is some(name) {
+    @knows(name) and body.has(':') and split_label(body).0 is none
+  }
+
+  (start, some(_)) = body.cut(':') else return none
+  name = unicode.trim(start).lower_ascii()
+  if @knows(name) and split_label(body).0 is none { name } else { none }
 }
 
 spec fn has_two_readings(attempts: [Attempt]) -> Bool {

@@ -64,7 +64,7 @@ test "however a label is spaced, it's obeyed or its passage is left" {
   if before is "" | " " and after == "" {
     expect found == :converted("iast: rama", [name.lower_ascii()])
   } else {
-    expect found is :left(_)
+    expect found == :left(:misplaced_label(name.lower_ascii()))
   }
 }
 

@@ -57,6 +57,7 @@ test first_line {
   `{{wx: rAma}}`   => `n:1: {{wx: rAma}} declares wx, which has no table`
   `{{hk: 2.47ab}}` => `n:1: {{hk: 2.47ab}} has letters against the number 2.47`
   `{{hk: 8 | 4}}`  => `n:1: {{hk: 8 | 4}} has marks between numbers that may be part of a rule number`
+  `{{hk : rAma}}`  => `n:1: {{hk : rAma}} needs "hk:" straight after its opening mark`
   `{{12"s}}`       => `n:1: {{12"s}} wouldn't read back the same once converted`
   `{{rAma`         => `n:1: {{ isn't closed before the next passage or the end of its paragraph`
 }
