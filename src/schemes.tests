@@ -105,6 +105,10 @@ fn mistake_in(file: Str) -> Text {
   "none"
 }
 
+test "the words of a comment or of a second row aren't taken for spellings" {
+  expect mistake_in("[x]\n{each("ṣ = S# not sh", "a = a  ā = A", "ā = A, aa")}") != "none"
+}
+
 test mistake_in {
   "[x]\na = a a\na = a\n[y]\ni = a" => "none"
   "# nothing"                       => "1: there are no tables"
