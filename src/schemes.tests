@@ -109,6 +109,23 @@ test "the words of a comment or of a second row aren't taken for spellings" {
   expect mistake_in("[x]\n{each("ṣ = S# not sh", "a = a  ā = A", "ā = A, aa")}") != "none"
 }
 
+test "however a row goes on after its spelling, it's refused or has just the ones meant" {
+  (mark, rest, meant) = each(
+    ("#", "not sh", "S"),
+    ("##", "not sh", "S"),
+    (",", " sh", "S sh"),
+    (" ś =", "sh", "S"),
+    (" ś=", "sh z", "S"),
+  )
+  row = "ṣ = S{each("", " ", "\t")}{mark}{each("", " ")}{rest}"
+  tables = parse("[x]\n{row}") catch e {
+    expect e.line_number == 2 and not row.words().has("#")
+    return
+  }
+
+  expect tables[0].spellings.keys().join(" ") == meant
+}
+
 test mistake_in {
   "[x]\na = a a\na = a\n[y]\ni = a" => "none"
   "# nothing"                       => "1: there are no tables"
