@@ -29,5 +29,5 @@
 - A passage is also listed if a Roman numeral comes before a number, as in `I. 1. 1`, `VI 1.77` or `vi-1-77`. In lower case that takes a mark between them, other than an opening bracket, so `vi 1.4.58` and `vi (1.4.58)` are Sanskrit.
 - Inside a passage, `. , ; ! ? ( ) [ ] - – — “ ” … / + = * < > → √ °` pass through unless the table spells a sound with them, though a lone dot straight before a letter doesn't. The last dot of `...` does. Any other character that the table lacks, such as a colon or a straight quote, means that the scheme doesn't fit.
 - ॐ, nukta letters and joiners can't be read, so a Devanagari passage with one is listed. The sounds oṃ are written ओं.
-- In a row of a table, a `#` by itself begins a comment. A spelling that begins with `#` has to be the last in its row, so that a comment that lacks its space can't add words as spellings.
+- In a row of a table, a `#` by itself begins a comment. A spelling that has a `#` or ends with a comma has to be the last in its row, and one that has an `=` the only one, so that a comment, a list with commas or a second row isn't taken for spellings. One sound may have several rows.
 - A mistake in the tables stops the run before any change. A file of notes that can't be read or saved is skipped, and so is the file of tables if it's named as notes.

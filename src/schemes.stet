@@ -171,8 +171,17 @@ fn Scheme.add_row(edit self, row: Str) {
   }
 
   // In "ṣ = S #not sh", the last word was surely meant as a comment, and not as a spelling of ṣ.
-  if spellings[..spellings.size - 1].first_where(it => it.starts_with("#")) is some(word) {
-    fail Mistake { message: "put a space after the # of a comment, or else put {word} last" }
+  all_but_last = spellings[..spellings.size - 1]
+  if all_but_last.first_where(it => it.has('#')) is some(word) {
+    fail Mistake { message: "put spaces around the # of a comment, or else put {word} last" }
+  }
+
+  if all_but_last.first_where(it => it.ends_with(",")) is some(word) {
+    fail Mistake { message: "leave out the commas between spellings, or else put {word} last" }
+  }
+
+  if spellings.size > 1 and spellings.any(it => it.has('=')) {
+    fail Mistake { message: "a row has one =, so a spelling with = needs a row of its own" }
   }
 
   sounds = parse_sounds(unicode.trim(left))

@@ -137,8 +137,11 @@ test mistake_in {
   "[x]\na a"                        => "2: expected a sound, = and its spellings, as in: ā = A aa"
   "[x]\na = # later"                => "2: expected a sound, = and its spellings, as in: ā = A aa"
   "[x]\n= a"                        => "2: expected a sound, = and its spellings, as in: ā = A aa"
-  "[x]\nṣ = S #not sh"              => "2: put a space after the # of a comment, or else put #not last"
+  "[x]\nṣ = S #not sh"              => "2: put spaces around the # of a comment, or else put #not last"
   "[x]\nṅ = G #n # not #g or n"     => "none"
+  "[x]\nā = A, aa"                  => "2: leave out the commas between spellings, or else put A, last"
+  "[x]\na = a  ā = A"               => "2: a row has one =, so a spelling with = needs a row of its own"
+  "[x]\nṣ = S s,\nā = a=\nṅ = G n#" => "none"
   "[x]\nA = ā"                      => "2: A isn't a sound in IAST"
   "[x]\nk h = K"                    => "2: k h isn't a sound in IAST"
   "[x]\nś = s1"                     => "2: s1 has a digit, and digits are kept for rule numbers"
