@@ -160,6 +160,14 @@ fn Scheme.add_row(edit self, row: Str) {
     }
   }
 
+  // Nothing else becomes a spelling, such as a word of the comment.
+  claim if succeeds and row.cut('=') is (_, some(right)) {
+    spec words = unicode.words(right)
+    every spelling, _ in @spellings {
+      (old @spellings).has(spelling) or words[..words.find("#") else words.size].has(spelling)
+    }
+  }
+
   // A later row never changes what a spelling stands for.
   claim every spelling, sounds in old @spellings { @spellings.get(spelling) == sounds }
 
@@ -200,6 +208,10 @@ fn Scheme.add_row(edit self, row: Str) {
 }
 
 fn parse_sounds(roman: Str) -> List<Sound> {
+  claim if succeeds {
+    if roman == "break" { result.is_empty() } else { result == iast.read(roman.char_list()) }
+  }
+
   if roman == "break" { return [] }
   not_iast = Mistake { message: "{roman} isn't a sound in IAST" }
   sounds = iast.read(roman.char_list()) catch _ { fail not_iast }
