@@ -48,11 +48,11 @@ The proofs are about runs that finish, and not about one that runs out of memory
 
 Proved:
 - **Finding passages.** Every opening mark begins a passage, unless it isn't closed before a blank line or the next opening mark. A passage never reaches over a mark or a blank line.
-- **Reading by a table.** The longest spelling always wins, however long it is, and a text fits exactly when it can be read to its end in that way. A row's spellings stand for the sounds on its left, and a later row never changes that. Dividing your file into tables and rows is only tested.
+- **Reading by a table.** The longest spelling always wins, however long it is, and a text fits exactly when it can be read to its end in that way. A row's spellings stand for the sounds on its left, it adds no others, and a later row never changes that. Dividing your file into tables and rows is only tested.
 - **Choosing the scheme.** A declared passage is converted only by the scheme that it names. Any other is converted only if some scheme or script fits it, and none of your tables reads it in another way.
 - **Ambiguous passages.** One that can be read in two ways stays as you typed it. The report has its line, and each scheme that fits with its own reading. A passage whose number touches letters, or whose label is unknown or misplaced, is listed for that instead.
 - **Clear passages.** One that has a single reading is converted to the script that you asked for, unless it has no letters, has that script's label already, has an unknown or misplaced label, has a number that touches letters, or fails the check below.
-- **The scripts.** Any sequence of sounds, written in IAST or in Devanagari, reads back as the same sequence, and has only that script's characters and punctuation. That each letter has the right shape is only tested.
+- **The scripts.** Any sequence of sounds, written in IAST or in Devanagari, reads back as the same sequence, and has only that script's characters and punctuation. Reading either script never skips a character that it doesn't know. That each letter has the right shape is only tested.
 - **Rule numbers.** A converted passage has each number byte for byte, between the same stretches of text. No table gets to read a digit, or what's between two digits if there's no letter or space there. Noticing that a number touches letters, as in `VI.1.77` or `I. 1. 1`, is only tested.
 - **Commentary.** Converting a file's text changes nothing outside its passages.
 - **Saving.** The bytes that are handed over to be saved are the converted text of what the file held, and a dry run writes no file. Each file that you name gets its turn, and unless that ends in an error, its whole report is printed. The proof stops at Stet's `io.update`, which does the writing.

@@ -39,12 +39,13 @@ fn glyph_for(sound: Sound, next: Sound?) -> Glyph {
 }
 
 pub fn read(chars: [Char]) -> List<Sound> {
-  claim if sounds_of(chars) is some(sounds) { succeeds and result == sounds }
+  claim if sounds_of(chars) is some(sounds) { succeeds and result == sounds } else { fails }
 
   var out = List<Sound>(), at = 0
   while at < chars.size {
-    invariant if sounds_of(chars) is some(sounds) {
-      sounds_of(chars[at..]) is some(rest) and out + rest == sounds
+    invariant match sounds_of(chars) {
+      some(sounds) => sounds_of(chars[at..]) is some(rest) and out + rest == sounds
+      none => sounds_of(chars[at..]) is none
     }
 
     spoken = speak(chars[at], chars.get(at + 1)) else fail Unreadable { character: chars[at] }

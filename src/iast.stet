@@ -40,12 +40,13 @@ fn letter_spelled(first: Char, second: Char?) -> Letter? {
 
 // The characters have to be composed, as in Unicode's form NFC.
 pub fn read(chars: [Char]) -> List<Sound> {
-  claim if sounds_of(chars) is some(sounds) { succeeds and result == sounds }
+  claim if sounds_of(chars) is some(sounds) { succeeds and result == sounds } else { fails }
 
   var out = List<Sound>(), at = 0
   while at < chars.size {
-    invariant if sounds_of(chars) is some(sounds) {
-      sounds_of(chars[at..]) is some(rest) and out + rest == sounds
+    invariant match sounds_of(chars) {
+      some(sounds) => sounds_of(chars[at..]) is some(rest) and out + rest == sounds
+      none => sounds_of(chars[at..]) is none
     }
 
     (sound, takes_second) = next_sound(chars[at], chars.get(at + 1))
