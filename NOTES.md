@@ -8,6 +8,8 @@
 - **Does she type a visarga as a colon?** Then a passage's first word can look like a label. `{{rAma: ca}}` is listed as declaring an unknown scheme, even with `--from`, and `{{deva:}}` is taken for an empty passage and stays as it is. `{{mine: rAma: ca}}` converts. The alternative is to read an unknown label as Sanskrit, which would convert a mistyped one.
 - **Does she put dandas between two numbers?** In `8 | 4 | 68` the marks are part of a rule number, and in `|| 1.1.1 || 23 ||` they're dandas. The program can't tell which, so it lists a passage if converting would change them. The alternative is to convert it and keep those marks as typed.
 - **Does she put other letters with a reference, inside a passage?** Those of `P. 1.1.1`, `2.47 a` and `2.47(a)` are converted as Sanskrit, so they belong outside the marks. The alternative is to list every passage that has a short word beside a number, and many sūtras do.
+- **Do any of her files end their lines with CR alone?** Such a file counts as one line, so a blank line doesn't end a passage whose closing mark is missing. The alternative is to take CR for a line's end.
+- **Does she paste Vedic text that has ḷ for ळ?** In IAST, ḷ is always read as the vowel, so `īḷe` becomes ईऌए, and ळ has to be `ḻ`. The alternative is to list a passage that has ḷ between vowels.
 - **Does she mark Vedic pitch accents?** "Accented Roman letters" is taken to mean IAST. There are no sounds for udātta, anudātta and svarita.
 
 ## Rules that must always hold
@@ -31,3 +33,4 @@
 - ॐ, nukta letters and joiners can't be read, so a Devanagari passage with one is listed. The sounds oṃ are written ओं.
 - In a row of a table, a `#` by itself begins a comment. A spelling that has a `#` or ends with a comma has to be the last in its row, and one that has an `=` the only one, so that a comment, a list with commas or a second row isn't taken for spellings. One sound may have several rows.
 - A mistake in the tables stops the run before any change. A file of notes that can't be read or saved is skipped, and so is the file of tables if it's named as notes.
+- Saving replaces the file. A symbolic link is followed, but another hard link to it keeps the old text.
