@@ -36,8 +36,9 @@ pub fn Notation.read(self, stretches: [Text]) -> Fit {
 
   var reading = List<List<Sound>>()
   for at, stretch in stretches {
-    // Each stretch so far has its own sounds, in the same place.
     invariant reading.size == at
+
+    // Each stretch so far has its own sounds, in the same place.
     invariant every done in 0..at { @sounds_in(stretches[done]) == reading[done] }
 
     composed = unicode.nfc(stretch)

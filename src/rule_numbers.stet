@@ -35,6 +35,7 @@ pub fn separate(text: Str) -> Separated {
   chars = text.char_list()
   var stretches = List<Text>(), numbers = List<Text>(), done = 0
   while chars[done..].find_where(c => unicode.is_digit(c)) is some(offset) {
+    // What has been taken out so far spells the text up to here.
     invariant spells(woven(stretches, numbers), chars[..done])
     invariant if numbers.size > 0 { has_gap_before_digit(chars[done..]) }
 
