@@ -1,35 +1,35 @@
 # Notes
 
 ## Open questions
-- **How are her passages marked?** SPEC.md doesn't say. The program takes `{{…}}`, and `--open` and `--close` name other marks. The two have to differ, because with one mark for both ends, a single missing mark would turn commentary into a passage.
-- **What do her tables look like?** SPEC.md doesn't say, so README.md gives a format.
-- **Should an unlikely reading count as fitting?** It does: `kRSNa` fits SLP1, as *kṇśṅa*. Grammarians write such things as *kṅiti* on purpose, so the program never judges whether a reading is good Sanskrit. The price is a longer list of ambiguous passages.
 - **Does she leave out the space after a full stop?** A lone dot before a letter rules out each scheme that has no such spelling, so that `k.r.s.na` isn't taken for Harvard-Kyoto. But then, if her tables include SLP1, `ziva.rAma` and `pA.sU.` fit only that, and are converted with dandas. The alternative is to let the dot pass, which makes most Velthuis passages ambiguous.
-- **Does she type a visarga as a colon?** Then a passage's first word can look like a label. `{{rAma: ca}}` is listed as declaring an unknown scheme, even with `--from`, and `{{deva:}}` is taken for an empty passage and stays as it is. `{{mine: rAma: ca}}` converts. The alternative is to read an unknown label as Sanskrit, which would convert a mistyped one.
-- **Does she put dandas between two numbers?** In `8 | 4 | 68` the marks are part of a rule number, and in `|| 1.1.1 || 23 ||` they're dandas. The program can't tell which, so it lists a passage if converting would change them. The alternative is to convert it and keep those marks as typed.
 - **Does she put other letters with a reference, inside a passage?** Those of `P. 1.1.1`, `2.47 a` and `2.47(a)` are converted as Sanskrit, so they belong outside the marks. The alternative is to list every passage that has a short word beside a number, and many sūtras do.
 - **Do any of her files end their lines with CR alone?** Such a file counts as one line, so a blank line doesn't end a passage whose closing mark is missing. The alternative is to take CR for a line's end.
 - **Does she paste Vedic text that has ḷ for ळ?** In IAST, ḷ is always read as the vowel, so `īḷe` becomes ईऌए, and ळ has to be `ḻ`. The alternative is to list a passage that has ḷ between vowels.
-- **Does she mark Vedic pitch accents?** "Accented Roman letters" is taken to mean IAST. There are no sounds for udātta, anudātta and svarita.
 
 ## Rules that must always hold
 1. A converted passage reads back as exactly the sounds that I typed.
 2. A passage is converted only if I declared its scheme, or every scheme that fits it reads it the same way.
 3. A passage that could be read in two ways is left as I typed it, and is listed with each reading.
-4. My commentary is never altered, by so much as a byte.
-5. My rule numbers are never altered, even inside a passage.
+4. My commentary is never altered, by so much as a byte, whichever line ends a file has.
+5. My rule numbers are never altered, even inside a passage, whichever line ends a file has.
 6. A crash or a full disk leaves my notes as they were or fully converted, never half written.
+7. A listed passage stays byte for byte as I typed it.
 
 ## Other rules
+- The opening and closing marks have to differ, because with one mark for both ends, a single missing mark would turn commentary into a passage.
 - A passage may span lines, but has to be closed before a blank line or the next opening mark. Otherwise its opening mark is listed. A closing mark by itself is commentary. A line ends with LF or CR LF, and not with CR alone.
 - A label is a name and a colon at the start of a passage, in either case. It wins over `--from`. A passage whose label has no table, or doesn't fit it, is listed, and no other scheme is tried. So is one where a scheme's name comes after a tab or a line break, or has a space before its colon.
+- A first word with a colon is a label, even if a table types a visarga as a colon. So `{{rAma: ca}}` is listed as declaring an unknown scheme, even with `--from`, and `{{deva:}}` is an empty passage. `{{mine: rAma: ca}}` converts.
+- No reading is judged unlikely. `kRSNa` fits SLP1, as *kṇśṅa*, since grammarians write such things as *kṅiti* on purpose.
 - Spaces before a passage's text or label aren't kept. All its other spaces and line breaks are.
 - IAST and Devanagari count as fitting only if they're declared, or the passage has a letter that isn't plain. IAST has to be in lower case.
 - A passage that has no letters, or is labeled with the target script, stays exactly as it is.
 - Inside a passage, a rule number is a run of digits, with any punctuation between them and a full stop after them. Its digits are never changed to another script's.
 - A passage is listed if a number in it touches a letter, directly or by a dot, as in `2.47ab` or `VI.1.77`. The exception is a 3 straight after a vowel, or a sign such as ṃ, which marks the vowel as prolonged.
 - A passage is also listed if a Roman numeral comes before a number, as in `I. 1. 1`, `VI 1.77` or `vi-1-77`. In lower case that takes a mark between them, other than an opening bracket, so `vi 1.4.58` and `vi (1.4.58)` are Sanskrit.
+- A passage is listed if converting would change the marks between two numbers. They may be part of one rule number, as in `8 | 4 | 68`, or dandas, as in `|| 1.1.1 || 23 ||`.
 - Inside a passage, `. , ; ! ? ( ) [ ] - – — “ ” … / + = * < > → √ °` pass through unless the table spells a sound with them, though a lone dot straight before a letter doesn't. The last dot of `...` does. Any other character that the table lacks, such as a colon or a straight quote, means that the scheme doesn't fit.
+- Pitch accents aren't read: there are no sounds for udātta, anudātta and svarita.
 - ॐ, nukta letters and joiners can't be read, so a Devanagari passage with one is listed. The sounds oṃ are written ओं.
 - In a row of a table, a `#` by itself begins a comment. A spelling that has a `#` or ends with a comma has to be the last in its row, and one that has an `=` the only one, so that a comment, a list with commas or a second row isn't taken for spellings. One sound may have several rows.
 - A mistake in the tables stops the run before any change. A file of notes that can't be read or saved is skipped, and so is the file of tables if it's named as notes.
