@@ -43,6 +43,39 @@ test "a dry run changes nothing" with scenarios {
   })
 }
 
+// Runs the command on notes that it mustn't change, with just these of the sample tables.
+fn expect_report(tables: [Str], options: Str, text: Str, exit_code: u8, report: [Str]) {
+  write_file("tables", samples.tables_named(tables))
+  write_file("notes", text)
+  expect run_command("--tables tables {options} notes")
+    == CommandResult { exit_code, stdout: report.join("\n") + "\n" }
+  expect read_file("notes") == text
+}
+
+test "a missing space after a full stop doesn't pick the scheme" with scenarios {
+  with_notes(() => {
+    text = "\{\{iti bhAvaH.atha zabdaH}}\n\{\{pA.sU.}}\n"
+      + "\{\{slp1: rAmaH.sItA}}\n\{\{Bavati. tfptiH}}\n"
+    expect_report(["hk", "slp1"], "--to deva -n", text, 1, [
+      `notes:1: {{iti bhAvaH.atha zabdaH}} has a dot straight before a letter, which may be a full stop`,
+      `notes:2: {{pA.sU.}} has a dot straight before a letter, which may be a full stop`,
+      `notes:3: {{slp1: rAmaH.sItA}} would become {{deva: रामः।सीता}} (slp1)`,
+      `notes:4: {{Bavati. tfptiH}} would become {{deva: भवति। तृप्तिः}} (slp1)`,
+      "notes: 2 to convert, 0 unchanged, 2 left for you",
+    ])
+
+    dotted = "\{\{k.r.s.na}}\n\{\{\"si.s.ta}}\n\{\{ziva.rAma}}\n"
+    expect_report(["hk", "velthuis", "slp1"], "--to iast -n", dotted, 1, [
+      `notes:1: {{k.r.s.na}} is ambiguous`,
+      "    velthuis: kṛṣṇa",
+      "    slp1: k|r|s|na",
+      `notes:2: {{"si.s.ta}} would become {{iast: śiṣṭa}} (velthuis)`,
+      `notes:3: {{ziva.rAma}} has a dot straight before a letter, which may be a full stop`,
+      "notes: 1 to convert, 0 unchanged, 2 left for you",
+    ])
+  })
+}
+
 test "takes other marks" with scenarios {
   with_notes(() => {
     write_file("old", `<s>rAma</s> {{rAma}}`)
