@@ -129,6 +129,50 @@ test "any sounds are converted, and keep through both scripts" (keys: Keys) {
   expect Script.deva.read(letters) == keys.map(key => sounds.Sound.letter(key.letter))
 }
 
+test "a full stop with no space after it is a danda only if that's declared" (
+  first: Keys,
+  second: Keys,
+  target: Script,
+) {
+  (before, after) = each(("", ""), ("iti 1.1 ", ""), ("", "a 1.1 iti"))
+  text =
+    "{before}{first.map(key => key.slp1).join("")}.a{second.map(key => key.slp1).join("")}" + after
+  expect converted(target, text) is none
+
+  declared = converted(target, "slp1: {text}") else panic("a label was refused")
+  expect declared.contains(target.write([:letter(:danda)]))
+  expect Converter { ..samples.converter(target), default_scheme: "slp1" }.convert(text)
+    == :converted(declared, ["slp1"])
+}
+
+// Every text that's made of this many of these characters.
+fn all_texts(characters: Str, size: Int) -> List<Text> {
+  if size == 0 { return [""] }
+  all_texts(characters, size - 1).flat_map(start => characters.chars.map(c => "{start}{c}"))
+}
+
+test "whatever a table spells with dots, only a lone one before a letter needs a label" {
+  rows = [each("", "| = ."), each("", "|| = .."), each("", "ṛ = .r"), each("", "ā = a.")]
+  tables = schemes.parse("[mine]\na = a\nr = r\n{rows.join("\n")}")
+  undeclared = Converter { ..samples.converter(:iast), notations: detection.notations(tables) }
+  declared = Converter { ..undeclared, default_scheme: "mine" }
+  for text in all_texts("ar. ", 4) {
+    padded = " {text} "
+    is_doubtful = rows.has("| = .") and any at in 1..=text.size {
+      padded[at] == '.'
+        and (padded[at - 1] is 'r' | ' ' or (padded[at - 1] == 'a' and not rows.has("ā = a.")))
+        and (padded[at + 1] == 'a' or (padded[at + 1] == 'r' and not rows.has("ṛ = .r")))
+    }
+
+    if is_doubtful {
+      expect declared.convert(text) is :converted(_, _)
+      expect undeclared.convert(text) is :left(_)
+    } else {
+      expect undeclared.convert(text) == declared.convert(text)
+    }
+  }
+}
+
 // The claims let a passage be left if it doesn't read back, which mustn't happen to mere sounds.
 test "no two sounds side by side keep a passage from being converted" {
   var all = sounds.Letter.all.map(letter => sounds.Sound.letter(letter))
