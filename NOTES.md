@@ -1,7 +1,6 @@
 # Notes
 
 ## Open questions
-- **Does she leave out the space after a full stop?** A lone dot before a letter rules out each scheme that has no such spelling, so that `k.r.s.na` isn't taken for Harvard-Kyoto. But then, if her tables include SLP1, `ziva.rAma` and `pA.sU.` fit only that, and are converted with dandas. The alternative is to let the dot pass, which makes most Velthuis passages ambiguous.
 - **Does she put other letters with a reference, inside a passage?** Those of `P. 1.1.1`, `2.47 a` and `2.47(a)` are converted as Sanskrit, so they belong outside the marks. The alternative is to list every passage that has a short word beside a number, and many sūtras do.
 - **Do any of her files end their lines with CR alone?** Such a file counts as one line, so a blank line doesn't end a passage whose closing mark is missing. The alternative is to take CR for a line's end.
 - **Does she paste Vedic text that has ḷ for ळ?** In IAST, ḷ is always read as the vowel, so `īḷe` becomes ईऌए, and ळ has to be `ḻ`. The alternative is to list a passage that has ḷ between vowels.

@@ -43,6 +43,13 @@ The longest spelling always wins, so `aa` is ā. A `break` has no sound, and kee
 
 Besides the usual letters there are `ḻ` (ळ), `m̐` (candrabindu), `ẖ` (jihvāmūlīya), `ḫ` (upadhmānīya), `'` (avagraha), and the dandas `|` and `||`. In IAST, a raised dot parts two sounds that would otherwise read as one: `pra·uga` is प्रउग, and `prauga` is प्रौग.
 
+## Where the text can't settle it
+These passages stay as you typed them and are listed, whichever script you convert to.
+
+**A dot straight before a letter.** `{{ziva.rAma}}` fits only SLP1, where the dot is a danda, but you may have left out a space. So an undeclared passage is listed if a table that fits it reads a lone dot before a letter as a whole spelling. If it's ambiguous, it's listed for that instead.
+- The limit: a dot that follows another dot doesn't count, nor does one in a longer spelling. So if Velthuis is the only table that fits `rama.tatra`, that's read as *ramaṭatra*.
+- The way around: if it's a danda, declare the scheme, by `{{slp1: rAmaH.sItA}}` or `--from`. If it's a full stop, add the space, since `{{hk: ziva.rAma}}` doesn't fit.
+
 ## What's proved and what's tested
 The proofs are about runs that finish, and not about one that runs out of memory.
 
@@ -51,7 +58,8 @@ Proved:
 - **Reading by a table.** The longest spelling always wins, however long it is, and a text fits exactly when it can be read to its end in that way. A row's spellings stand for the sounds on its left, it adds no others, and a later row never changes that. Dividing your file into tables and rows is only tested.
 - **Choosing the scheme.** A declared passage is converted only by the scheme that it names. Any other is converted only if some scheme or script fits it, and none of your tables reads it in another way.
 - **Ambiguous passages.** One that can be read in two ways stays as you typed it. The report has its line, and each scheme that fits with its own reading. A passage whose number touches letters, or whose label is unknown or misplaced, is listed for that instead.
-- **Clear passages.** One that has a single reading is converted to the script that you asked for, unless it has no letters, has that script's label already, has an unknown or misplaced label, has a number that touches letters, or fails the check below.
+- **Clear passages.** One that has a single reading is converted to the script that you asked for, unless it has no letters, has that script's label already, has an unknown or misplaced label, has a number that touches letters, is undeclared and in doubt, or fails the check below.
+- **Passages in doubt.** An undeclared passage is never converted if a doubt is noticed in any scheme that fits it, and a declared one is never listed for a doubt. Noticing the doubt, which is a dot before a letter, is only tested.
 - **The scripts.** Any sequence of sounds, written in IAST or in Devanagari, reads back as the same sequence, and has only that script's characters and punctuation. Reading either script never skips a character that it doesn't know. That each letter has the right shape is only tested.
 - **Rule numbers.** A converted passage has each number byte for byte, between the same stretches of text. No table gets to read a digit, or what's between two digits if there's no letter or space there. Noticing that a number touches letters, as in `VI.1.77` or `I. 1. 1`, is only tested.
 - **Commentary.** Converting a file's text changes nothing outside its passages.

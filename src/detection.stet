@@ -146,3 +146,29 @@ fn agreed_reading(attempts: [Attempt]) -> Reading? {
   :fits(reading) = first.fit else panic("it was chosen because it fits")
   reading
 }
+
+// A sign that a reading may not be what she meant, though no candidate reads it in another way.
+pub type Doubt = dot_before_letter
+
+// The doubt about an undeclared passage, if any notation that fits it has one.
+pub fn doubt(notations: [Notation], stretches: [Text]) -> Doubt? {
+  claim (result is none) == every notation in notations {
+    if notation.read(stretches) is :fits(_) { notation.doubt(stretches) is none }
+  }
+
+  for notation in notations {
+    if notation.doubt(stretches) is some(found) and notation.read(stretches) is :fits(_) {
+      return found
+    }
+  }
+
+  none
+}
+
+fn Notation.doubt(self, stretches: [Text]) -> Doubt? {
+  match self {
+    :scheme(scheme) if stretches.any(it => scheme.spells_lone_dot(unicode.nfc(it))) =>
+      :dot_before_letter
+    else => none
+  }
+}

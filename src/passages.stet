@@ -1,6 +1,6 @@
 // Converts one passage, or says why it has to be left as it is.
 import unicode
-import ./detection { Attempt, Notation, Reading }
+import ./detection { Attempt, Doubt, Notation, Reading }
 import ./marks { Marks }
 import ./rule_numbers { Separated }
 import ./schemes
@@ -20,6 +20,7 @@ pub type Outcome =
 
 pub type Problem =
   | ambiguous(List<Alternative>)
+  | doubtful(Doubt)
   | nothing_fits(List<Attempt>)
   | unknown_scheme(Text)
   | misplaced_label(Text)
@@ -142,10 +143,15 @@ pub fn Converter.understand(self, body: Str) -> Understanding {
       and if result is :unclear(:ambiguous(listed)) { @lists(listed, attempts, found.numbers) }
   }
 
-  // Whatever detection settles is understood.
+  // Whatever detection settles is understood, unless it's undeclared and there's a doubt about it.
   claim if is_well_labeled and rule_numbers.separate(split_label(body).1) returns found {
-    (result is :understood(_, _))
-      == (detection.detect(@notations, scheme, found.stretches).agreed is not none)
+    if detection.detect(@notations, scheme, found.stretches).agreed is none {
+      result is :unclear(:ambiguous(_) | :nothing_fits(_))
+    } else if scheme is none and detection.doubt(@notations, found.stretches) is some(doubt) {
+      result == :unclear(:doubtful(doubt))
+    } else {
+      result is :understood(_, _)
+    }
   }
 
   if @misplaced_label(body) is some(name) { return :unclear(:misplaced_label(name)) }
@@ -156,6 +162,10 @@ pub fn Converter.understand(self, body: Str) -> Understanding {
   detected = detection.detect(@notations, declared, found.stretches)
   fitting = detected.attempts.filter(attempt => attempt.fit is :fits(_))
   if detected.agreed is some(sounds) {
+    if declared is none and detection.doubt(@notations, found.stretches) is some(doubt) {
+      return :unclear(:doubtful(doubt))
+    }
+
     return :understood(
       Meaning { sounds, numbers: found.numbers, joints: found.joints() },
       fitting.map(attempt => attempt.name),

@@ -37,6 +37,10 @@ test "an ambiguous passage has each reading once" {
   ]))
 }
 
+test "a table that doesn't fit casts no doubt on a dot" {
+  expect converted(:iast, `"siva.h`) == "iast: śivaḥ"
+}
+
 test "a label wins over the default scheme" {
   converter = Converter { ..samples.converter(:iast), default_scheme: "hk" }
   expect converter.convert("ziva") == :converted("iast: śiva", ["hk"])
@@ -166,7 +170,7 @@ test "whatever a table spells with dots, only a lone one before a letter needs a
 
     if is_doubtful {
       expect declared.convert(text) is :converted(_, _)
-      expect undeclared.convert(text) is :left(_)
+      expect undeclared.convert(text) == :left(:doubtful(:dot_before_letter))
     } else {
       expect undeclared.convert(text) == declared.convert(text)
     }

@@ -92,8 +92,27 @@ fn as_punctuation(character: Char, after: Str, follows_dot: Bool) -> Punctuation
   }
 
   is_lone_dot = character == '.' and not follows_dot
-  if is_lone_dot and after.first_chars(1).chars.any(c => unicode.is_letter(c)) { return none }
+  if is_lone_dot and starts_with_letter(after) { return none }
   Punctuation.of(character)
+}
+
+// Whether reading a text takes a lone dot before a letter for a whole spelling, as SLP1 does in
+// ziva.rAma. The dot of a longer spelling doesn't count.
+pub fn Scheme.spells_lone_dot(self, text: Str) -> Bool {
+  if not (@spellings.has(".") and text.has('.')) { return false }
+  var rest = text, follows_dot = false
+  while not rest.is_empty() {
+    taken = @spelling_at_start(rest) else rest.first_chars(1)
+    rest = rest[taken.size..]
+    if taken == "." and not follows_dot and starts_with_letter(rest) { return true }
+    follows_dot = taken.ends_with(".")
+  }
+
+  false
+}
+
+fn starts_with_letter(text: Str) -> Bool {
+  text.first_chars(1).chars.any(c => unicode.is_letter(c))
 }
 
 // Whether a word has the form of a scheme's name.
