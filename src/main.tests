@@ -76,6 +76,33 @@ test "a missing space after a full stop doesn't pick the scheme" with scenarios 
   })
 }
 
+test "a citation isn't converted as Sanskrit" with scenarios {
+  with_notes(() => {
+    cited = "\{\{iko yaNaci (P. 6.1.77)}}\n\{\{slp1: agnim ILe RV 1.1.1}}\n"
+      + "\{\{hk: jayam Mbh. 1.1}}\n\{\{hk: te 2.47(a)}}\n\{\{hk: te 2.47 cd}}\n"
+      + "\{\{hk: te 2.47 [b] ca}}\n"
+    expect_report(["hk", "slp1"], "--to deva", cited, 1, [
+      `notes:1: {{iko yaNaci (P. 6.1.77)}} has letters against the number 6.1.77`,
+      `notes:2: {{slp1: agnim ILe RV 1.1.1}} has letters against the number 1.1.1`,
+      `notes:3: {{hk: jayam Mbh. 1.1}} has letters against the number 1.1`,
+      `notes:4: {{hk: te 2.47(a)}} has letters against the number 2.47`,
+      `notes:5: {{hk: te 2.47 cd}} has letters against the number 2.47`,
+      `notes:6: {{hk: te 2.47 [b] ca}} has letters against the number 2.47`,
+      "notes: 0 converted, 0 unchanged, 6 left for you",
+    ])
+
+    sanskrit = "\{\{slp1: kartari Sap 3.1.68}}\n\{\{hk: pA. 1.1.1}}\n\{\{hk: 8.4.68 a a}}\n"
+      + "\{\{hk: AdezaH. 1.1.56 ca}}\n"
+    expect_report(["hk", "slp1"], "--to deva -n", sanskrit, 0, [
+      `notes:1: {{slp1: kartari Sap 3.1.68}} would become {{deva: कर्तरि शप् 3.1.68}} (slp1)`,
+      `notes:2: {{hk: pA. 1.1.1}} would become {{deva: पा. 1.1.1}} (hk)`,
+      `notes:3: {{hk: 8.4.68 a a}} would become {{deva: 8.4.68 अ अ}} (hk)`,
+      `notes:4: {{hk: AdezaH. 1.1.56 ca}} would become {{deva: आदेशः. 1.1.56 च}} (hk)`,
+      "notes: 4 to convert, 0 unchanged, 0 left for you",
+    ])
+  })
+}
+
 test "takes other marks" with scenarios {
   with_notes(() => {
     write_file("old", `<s>rAma</s> {{rAma}}`)
