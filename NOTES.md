@@ -1,7 +1,6 @@
 # Notes
 
 ## Open questions
-- **Does she put other letters with a reference, inside a passage?** Those of `P. 1.1.1`, `2.47 a` and `2.47(a)` are converted as Sanskrit, so they belong outside the marks. The alternative is to list every passage that has a short word beside a number, and many sūtras do.
 - **Do any of her files end their lines with CR alone?** Such a file counts as one line, so a blank line doesn't end a passage whose closing mark is missing. The alternative is to take CR for a line's end.
 - **Does she paste Vedic text that has ḷ for ळ?** In IAST, ḷ is always read as the vowel, so `īḷe` becomes ईऌए, and ळ has to be `ḻ`. The alternative is to list a passage that has ḷ between vowels.
 
@@ -26,6 +25,7 @@
 - Inside a passage, a rule number is a run of digits, with any punctuation between them and a full stop after them. Its digits are never changed to another script's.
 - A passage is listed if a number in it touches a letter, directly or by a dot, as in `2.47ab` or `VI.1.77`. The exception is a 3 straight after a vowel, or a sign such as ṃ, which marks the vowel as prolonged.
 - A passage is also listed if a Roman numeral comes before a number, as in `I. 1. 1`, `VI 1.77` or `vi-1-77`. In lower case that takes a mark between them, other than an opening bracket, so `vi 1.4.58` and `vi (1.4.58)` are Sanskrit.
+- In a citation, the spaces may be on either side of the full stop, as in `P . 6.1.77`, and inside the brackets, as in `2.47( a )`. A no-break space counts. A word begins after a space, punctuation or a danda, so the last word of `Ch.Up. 6.1` is `Up`, but `kR^I 6.116` has no word `I`. The 3 of a prolonged vowel isn't part of a citation.
 - A passage is listed if converting would change the marks between two numbers. They may be part of one rule number, as in `8 | 4 | 68`, or dandas, as in `|| 1.1.1 || 23 ||`.
 - Inside a passage, `. , ; ! ? ( ) [ ] - – — “ ” … / + = * < > → √ °` pass through unless the table spells a sound with them, though a lone dot straight before a letter doesn't. The last dot of `...` does. Any other character that the table lacks, such as a colon or a straight quote, means that the scheme doesn't fit.
 - Pitch accents aren't read: there are no sounds for udātta, anudātta and svarita.

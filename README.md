@@ -50,6 +50,17 @@ These passages stay as you typed them and are listed, whichever script you conve
 - The limit: a dot that follows another dot doesn't count, nor does one in a longer spelling. So if Velthuis is the only table that fits `rama.tatra`, that's read as *ramaṭatra*.
 - The way around: if it's a danda, declare the scheme, by `{{slp1: rAmaH.sItA}}` or `--from`. If it's a full stop, add the space, since `{{hk: ziva.rAma}}` doesn't fit.
 
+**A citation.** A passage is listed as having letters against a number, even if it's declared or ambiguous, when it has one of these. Spaces include tabs and line breaks.
+
+| | |
+|-|-|
+| `RV 1.1.1`, `P. 6.1.77` | a word of plain capitals, and then only spaces, or a full stop and spaces, before a number |
+| `Mbh. 1.1` | a word of up to four plain letters that begins with a capital, and then only a full stop and spaces, before a number |
+| `2.47(a)`, `2.47 [b]`, `2.47 cd` | `a`, `b`, `c`, `d`, `ab` or `cd` after a number and any spaces, either alone in round or square brackets or at the end of the passage |
+
+- The limit: this goes by form alone. Sanskrit of that form is listed too, such as SLP1 `BU 1.3.1`, and so is a passage that would get that form in IAST, such as `8.4.68 अ`, since it wouldn't read back. A citation of any other form is converted as Sanskrit, such as `pA. 1.1.1`, `Mbh 1.1`, `RV (1.1.1)` or `(2.47 a)`.
+- The way around: put the citation, or just the number, outside the marks, as in `{{slp1: BU}} 1.3.1`.
+
 ## What's proved and what's tested
 The proofs are about runs that finish, and not about one that runs out of memory.
 
@@ -61,7 +72,7 @@ Proved:
 - **Clear passages.** One that has a single reading is converted to the script that you asked for, unless it has no letters, has that script's label already, has an unknown or misplaced label, has a number that touches letters, is undeclared and in doubt, or fails the check below.
 - **Passages in doubt.** An undeclared passage is never converted if a doubt is noticed in any scheme that fits it, and a declared one is never listed for a doubt. Noticing the doubt, which is a dot before a letter, is only tested.
 - **The scripts.** Any sequence of sounds, written in IAST or in Devanagari, reads back as the same sequence, and has only that script's characters and punctuation. Reading either script never skips a character that it doesn't know. That each letter has the right shape is only tested.
-- **Rule numbers.** A converted passage has each number byte for byte, between the same stretches of text. No table gets to read a digit, or what's between two digits if there's no letter or space there. Noticing that a number touches letters, as in `VI.1.77` or `I. 1. 1`, is only tested.
+- **Rule numbers.** A converted passage has each number byte for byte, between the same stretches of text. No table gets to read a digit, or what's between two digits if there's no letter or space there. Noticing that a number touches letters, as in `VI.1.77` or `I. 1. 1`, is only tested. Here that includes the citations above, such as `RV 1.1.1`.
 - **Commentary.** Converting a file's text changes nothing outside its passages.
 - **Saving.** The bytes that are handed over to be saved are the converted text of what the file held, and a dry run writes no file. Each file that you name gets its turn, and unless that ends in an error, its whole report is printed. The proof stops at Stet's `io.update`, which does the writing.
 

@@ -100,6 +100,7 @@ test "a passage is left if it would change the marks of a rule number that has s
 
 test "a passage is left if converting it would change a rule number or spell a mark" {
   expect outcome(:iast, `velthuis: 12"s`) == :left(:reads_back_differently)
+  expect outcome(:iast, "अ 8.4.68 अ") == :left(:reads_back_differently)
   converter = Converter { ..samples.converter(:iast), marks: Marks { open: "<", close: "|" } }
   expect converter.convert("slp1: iti .") == :left(:reads_back_differently)
 }
@@ -123,13 +124,13 @@ table Key     | slp1: Str | letter: sounds.Letter {
 type Keys = List<Key> where 1 <= it.size <= 30
 
 test "any sounds are converted, and keep through both scripts" (keys: Keys) {
-  typed = "slp1: {keys.map(key => key.slp1).join("")} 1.1.1"
+  typed = "slp1: {keys.map(key => key.slp1).join("")} (1.1.1)"
   roman = converted(:iast, typed) else panic("IAST was refused")
   deva = converted(:deva, roman) else panic("Devanagari was refused")
   expect converted(:deva, typed) == deva
   expect converted(:iast, deva) == roman
 
-  letters = deva.trim_prefix("deva: ").trim_suffix(" 1.1.1")
+  letters = deva.trim_prefix("deva: ").trim_suffix(" (1.1.1)")
   expect Script.deva.read(letters) == keys.map(key => sounds.Sound.letter(key.letter))
 }
 

@@ -22,6 +22,13 @@ test bracketed {
   "div, 7.1.84 kR^I 6.116"      => "div, <7.1.84> kR^I <6.116>"
   "I3 agnA3i, 8.2.107"          => "I<3> agnA<3>i, <8.2.107>"
   "i' 1.1.1"                    => "i' <1.1.1>"
+  "Ch.Up. 6.1"                  => "6.1 touches letters"
+  "1.1 BU 1.3.1"                => "1.3.1 touches letters"
+  "Ra\u{304}m. 1.1 Mbh 1.1"     => "Ra\u{304}m. <1.1> Mbh <1.1>"
+  "2.47. cd"                    => "2.47. touches letters"
+  "(2.47 a) 2.48 cd."           => "(<2.47> a) <2.48> cd."
+  "2.47 a\u{304}"               => "<2.47> a\u{304}"
+  "agnA3 a"                     => "agnA<3> a"
   "3sg"                         => "3 touches letters"
 }
 
