@@ -103,6 +103,23 @@ test "a citation isn't converted as Sanskrit" with scenarios {
   })
 }
 
+test "a CR by itself ends a line" with scenarios {
+  with_notes(() => {
+    text = "first\r\{\{hk: rAma\r\rthe name}} is\r\n\{\{ziva\rrAma}}\r\{\{hk: iti\r\nca}}\r"
+    expect_report(["hk", "slp1"], "--to deva -n", text, 1, [
+      `notes:2: {{ isn't closed before the next passage or the end of its paragraph`,
+      `notes:5: {{ziva rAma}} is ambiguous`,
+      "    hk: शिव राम",
+      "    slp1: षिव राम",
+      `notes:7: {{hk: iti ca}} would become {{deva: इति च}} (hk)`,
+      "notes: 1 to convert, 0 unchanged, 2 left for you",
+    ])
+
+    expect run_command("--tables tables --to deva notes").exit_code == 1
+    expect read_file("notes") == text.replace("hk: iti\r\nca", "deva: इति\r\nच")
+  })
+}
+
 test "takes other marks" with scenarios {
   with_notes(() => {
     write_file("old", `<s>rAma</s> {{rAma}}`)
