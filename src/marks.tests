@@ -22,3 +22,12 @@ test "other marks can be used" {
   expect outline(`\emph{see} \skt{rAma}`, `\skt{`, "}") == `\emph{see} <rAma>`
   expect outline("a «rAma» b", "«", "»") == "a <rAma> b"
 }
+
+test "any two line ends with only blanks between them end a passage" {
+  first = each("\n", "\r", "\r\n")
+  blanks = each("", " ", "\t\u{a0}")
+  second = each("\n", "\r", "\r\n")
+  body = "rAma{first}{blanks}{second}the name"
+  is_one_line_end = "{first}{blanks}{second}" == "\r\n"
+  expect outline("[[{body}]]") == if is_one_line_end { "<{body}>" } else { "?{body}]]" }
+}

@@ -39,6 +39,41 @@ test "a dry run shows each conversion on one line" {
   ]
 }
 
+table Line  | typed: Str {
+  empty     | ""
+  blank     | " \t"
+  english   | "the name 1.1.1"
+  opening   | `{{hk: rAma`
+  closing   | `the name}}`
+  ambiguous | `{{ziva}}`
+}
+
+table LineEnd | text: Str {
+  lf          | "\n"
+  cr          | "\r"
+  cr_lf       | "\r\n"
+}
+
+test "notes are reported and converted alike, whichever line ends they have" (
+  lines: List<(Line, LineEnd)>,
+) {
+  var text = "", with_lf = "", ends = List<Text>()
+  for (line, drawn) in lines {
+    // A CR and then an LF would be one line end, and not two.
+    end = if text.ends_with("\r") and line == :empty and drawn == :lf { LineEnd.cr } else { drawn }
+    text.add("{line.typed}{end.text}")
+    with_lf.add("{line.typed}\n")
+    ends.push(end.text)
+  }
+
+  expect reported(text, is_dry_run: true) == reported(with_lf, is_dry_run: true)
+
+  converter = samples.converter(:deva)
+  var expected = ""
+  for at, line in notes.convert(converter, with_lf).text.lines() { expected.add(line + ends[at]) }
+  expect notes.convert(converter, text).text == expected
+}
+
 test "a passage that fits nothing shows where each scheme stopped" {
   expect reported(`{{zf@}}`)[..5] == [
     `n:1: {{zf@}} fits no scheme`,
