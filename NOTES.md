@@ -1,7 +1,6 @@
 # Notes
 
 ## Open questions
-- **Do any of her files end their lines with CR alone?** Such a file counts as one line, so a blank line doesn't end a passage whose closing mark is missing. The alternative is to take CR for a line's end.
 - **Does she paste Vedic text that has ḷ for ळ?** In IAST, ḷ is always read as the vowel, so `īḷe` becomes ईऌए, and ळ has to be `ḻ`. The alternative is to list a passage that has ḷ between vowels.
 
 ## Rules that must always hold
@@ -15,7 +14,7 @@
 
 ## Other rules
 - The opening and closing marks have to differ, because with one mark for both ends, a single missing mark would turn commentary into a passage.
-- A passage may span lines, but has to be closed before a blank line or the next opening mark. Otherwise its opening mark is listed. A closing mark by itself is commentary. A line ends with LF or CR LF, and not with CR alone.
+- A passage may span lines, but has to be closed before a blank line or the next opening mark. Otherwise its opening mark is listed. A closing mark by itself is commentary.
 - A label is a name and a colon at the start of a passage, in either case. It wins over `--from`. A passage whose label has no table, or doesn't fit it, is listed, and no other scheme is tried. So is one where a scheme's name comes after a tab or a line break, or has a space before its colon.
 - A first word with a colon is a label, even if a table types a visarga as a colon. So `{{rAma: ca}}` is listed as declaring an unknown scheme, even with `--from`, and `{{deva:}}` is an empty passage. `{{mine: rAma: ca}}` converts.
 - No reading is judged unlikely. `kRSNa` fits SLP1, as *kṇśṅa*, since grammarians write such things as *kṅiti* on purpose.

@@ -61,11 +61,15 @@ These passages stay as you typed them and are listed, whichever script you conve
 - The limit: this goes by form alone. Sanskrit of that form is listed too, such as SLP1 `BU 1.3.1`, and so is a passage that would get that form in IAST, such as `8.4.68 अ`, since it wouldn't read back. A citation of any other form is converted as Sanskrit, such as `pA. 1.1.1`, `Mbh 1.1`, `RV (1.1.1)` or `(2.47 a)`.
 - The way around: put the citation, or just the number, outside the marks, as in `{{slp1: BU}} 1.3.1`.
 
+**A blank line before the closing mark.** The opening mark is listed as not closed, since what follows may be commentary. In notes, a line ends with LF, CR LF or a CR by itself, in any mix. Each counts once for line numbers, shows as one space in the report, and is saved as you typed it.
+- The limit: CR CR LF is two line ends, and so a blank line. If a closing mark is missing, and a stray one comes before any blank line or opening mark, all that's between is still taken for a passage. In the file of tables, a CR by itself doesn't end a line.
+- The way around: close the passage before the blank line, and give each paragraph of a long quotation its own marks. Save the tables with LF or CR LF.
+
 ## What's proved and what's tested
 The proofs are about runs that finish, and not about one that runs out of memory.
 
 Proved:
-- **Finding passages.** Every opening mark begins a passage, unless it isn't closed before a blank line or the next opening mark. A passage never reaches over a mark or a blank line.
+- **Finding passages.** Every opening mark begins a passage, unless it isn't closed before a blank line or the next opening mark. A passage never reaches over a mark or a blank line, whichever line ends the file has.
 - **Reading by a table.** The longest spelling always wins, however long it is, and a text fits exactly when it can be read to its end in that way. A row's spellings stand for the sounds on its left, it adds no others, and a later row never changes that. Dividing your file into tables and rows is only tested.
 - **Choosing the scheme.** A declared passage is converted only by the scheme that it names. Any other is converted only if some scheme or script fits it, and none of your tables reads it in another way.
 - **Ambiguous passages.** One that can be read in two ways stays as you typed it. The report has its line, and each scheme that fits with its own reading. A passage whose number touches letters, or whose label is unknown or misplaced, is listed for that instead.

@@ -1,4 +1,5 @@
 // Finds the marked passages in a file of notes.
+import ./lines { has_blank_line }
 
 // If one mark could be taken for the other, a missing mark would turn commentary into a passage.
 pub data Marks { open: Text, close: Text }
@@ -73,17 +74,6 @@ fn Marks.passage_at_start(self, text: Str) -> (Str, Str)? {
 // Whether a text has a closing mark before any blank line.
 spec fn Marks.closes(self, text: Str) -> Bool {
   text.contains(@close) and not has_blank_line(text.cut_text(@close).0)
-}
-
-fn has_blank_line(text: Str) -> Bool {
-  // The first and last parts share their lines with the marks.
-  spec parts = text.bytes.parts('\n')
-  claim result == any at in 1..parts.size - 1 {
-    every code in utf8_chars(parts[at]) { is_blank_char(code) }
-  }
-
-  lines = text.split('\n').list()
-  lines.size > 2 and lines[1..lines.size - 1].any(line => line.is_blank())
 }
 
 pub fn Marks.join(self, pieces: [Piece]) -> Text {

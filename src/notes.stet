@@ -1,4 +1,5 @@
 // Converts the passages in one file of notes.
+import ./lines
 import ./marks { Piece }
 import ./passages { Converter, Outcome }
 
@@ -20,17 +21,18 @@ pub fn convert(converter: Converter, notes: Str) -> Conversion {
 
   // Every passage is reported once, as it was typed, with its line and what became of it.
   claim result.findings.size == before.count(piece => piece is not :commentary(_))
-  claim every at in 0..before.size { is_reported(converter, before, at, result.findings) }
+  claim every at in 0..before.size { is_reported(converter, notes, before, at, result.findings) }
 
   old_pieces = converter.marks.split(notes)
-  var pieces = List<Piece>(), findings = List<Finding>(), line_number = 1
+  var pieces = List<Piece>(), findings = List<Finding>(), line_number = 1, offset = 0
   for at, piece in old_pieces {
     invariant pieces.size == at
     invariant every done in 0..at { is_faithful(converter, old_pieces[done], pieces[done]) }
     invariant every done in 0..at { is_result_of(converter, old_pieces[done], pieces[done]) }
     invariant findings.size == old_pieces[..at].count(it => it is not :commentary(_))
-    invariant every done in 0..at { is_reported(converter, old_pieces, done, findings) }
-    invariant line_number == line_after(converter, old_pieces[..at])
+    invariant every done in 0..at { is_reported(converter, notes, old_pieces, done, findings) }
+    invariant offset == converter.marks.spelled(old_pieces[..at]).size
+    invariant line_number == lines.number_at(notes, offset)
 
     outcome = outcome_of(converter, piece)
     pieces.push(if outcome is some(:converted(body, _)) { :passage(body) } else { piece })
@@ -40,7 +42,8 @@ pub fn convert(converter: Converter, notes: Str) -> Conversion {
       findings.push(Finding { line_number, typed, outcome: found })
     }
 
-    line_number += typed.count("\n")
+    line_number += lines.count_ends(notes, offset, offset + typed.size)
+    offset += typed.size
   }
 
   Conversion { text: converter.marks.join(pieces), findings, pieces: proof_only(pieces) }
@@ -69,19 +72,21 @@ spec fn is_result_of(converter: Converter, before: Piece, after: Piece) -> Bool 
   }
 }
 
-spec fn is_reported(converter: Converter, pieces: [Piece], at: Int, findings: [Finding]) -> Bool {
+spec fn is_reported(
+  converter: Converter,
+  notes: Str,
+  pieces: [Piece],
+  at: Int,
+  findings: [Finding],
+) -> Bool {
   require 0 <= at < pieces.size
 
   pieces[at] is :commentary(_) or any finding in findings {
-    finding.line_number == line_after(converter, pieces[..at])
+    finding.line_number == lines.number_at(notes, converter.marks.spelled(pieces[..at]).size)
       and finding.typed == converter.marks.spelled([pieces[at]])
       and match pieces[at] {
         :passage(body) => finding.outcome == converter.convert(body)
         else => finding.outcome is :left(:unclosed)
       }
   }
-}
-
-spec fn line_after(converter: Converter, pieces: [Piece]) -> Int {
-  1 + converter.marks.spelled(pieces).count(byte => byte == '\n')
 }

@@ -1,3 +1,4 @@
+import ./marks { Marks }
 import ./samples
 import ./scripts { Script }
 
@@ -9,6 +10,11 @@ test "commentary keeps its bytes, and findings have their lines" {
   expect conversion.findings.map(finding => finding.line_number) == [2, 3, 4]
   expect conversion.findings[1].typed == "\{\{ziva}}"
   expect conversion.findings[2].outcome == :left(:unclosed)
+}
+
+test "a CR LF is one line end, even if a mark divides it" {
+  converter = Converter { ..samples.converter(:deva), marks: Marks { open: "\n>", close: "<" } }
+  expect convert(converter, "a\r\n>ca<\r\n>ca<").findings.map(it => it.line_number) == [1, 2]
 }
 
 // Each fragment of a file, and what it should become in each script.

@@ -187,11 +187,11 @@ test "no two sounds side by side keep a passage from being converted" {
     }
   }
 
-  // Two line breaks are left out, since a blank line ends a passage.
+  // Two line ends are left out, since a blank line ends a passage. CR LF is only one.
   var pairs = List<sounds.Sound>()
   for first in all {
     for second in all {
-      if first == second and first == :punctuation('\n') { continue }
+      if Script.iast.write([first, second]) is "\n\n" | "\n\r" | "\r\r" { continue }
       pairs.extend([:letter(:o), first, second])
     }
   }

@@ -85,5 +85,6 @@ fn shown(c: Char) -> Text {
 }
 
 fn on_one_line(text: Str) -> Text {
-  printf.replace_control_chars(text.replace("\r\n", " ").replace("\n", " ").replace("\t", " "))
+  unbroken = text.replace("\r\n", " ").replace("\r", " ").replace("\n", " ")
+  printf.replace_control_chars(unbroken.replace("\t", " "))
 }
