@@ -120,6 +120,26 @@ test "a CR by itself ends a line" with scenarios {
   })
 }
 
+test "a Vedic ḷ doesn't become a vowel" with scenarios {
+  with_notes(() => {
+    text = "\{\{agnim īḷe}}\n\{\{mīḷhuṣe}}\n\{\{agnim īḻe}}\n\{\{iast: īḷe}}\n"
+      + "\{\{kḷpta gamḷ ṛḷk}}\n"
+    expect_report(["hk"], "--to deva -n", text, 1, [
+      `notes:1: {{agnim īḷe}} has a ḷ that may be the consonant ḻ`,
+      `notes:2: {{mīḷhuṣe}} has a ḷ that may be the consonant ḻ`,
+      `notes:3: {{agnim īḻe}} would become {{deva: अग्निम् ईळे}} (iast)`,
+      `notes:4: {{iast: īḷe}} would become {{deva: ईऌए}} (iast)`,
+      `notes:5: {{kḷpta gamḷ ṛḷk}} would become {{deva: कॢप्त गमॢ ऋऌक्}} (iast)`,
+      "notes: 3 to convert, 0 unchanged, 2 left for you",
+    ])
+
+    expect_report(["hk"], "--to iast", "\{\{mṛḷa}}\n", 1, [
+      `notes:1: {{mṛḷa}} has a ḷ that may be the consonant ḻ`,
+      "notes: 0 converted, 0 unchanged, 1 left for you",
+    ])
+  })
+}
+
 test "takes other marks" with scenarios {
   with_notes(() => {
     write_file("old", `<s>rAma</s> {{rAma}}`)
