@@ -178,6 +178,26 @@ test "whatever a table spells with dots, only a lone one before a letter needs a
   }
 }
 
+test "a ḷ needs a label just where it could be a consonant, between any two sounds" {
+  undeclared = samples.converter(each(Script.all))
+  declared = Converter { ..undeclared, default_scheme: "iast" }
+  spelling = each("ḷ", "l\u{323}")
+  vowels = "a ā i ī u ū ṛ ṝ ḷ ḹ e ai o au".split(' ').list()
+  neighbors = sounds.Letter.all.map(it => Script.iast.write([:letter(it)])) + ["", " ", "-"]
+  for before in neighbors {
+    for after in neighbors {
+      text = "1.1 {before}{spelling}{after}"
+      as_declared = declared.convert(text)
+      expect as_declared is :converted(_, _)
+      if vowels.has(before) and (vowels.has(after) or after == "h") {
+        expect undeclared.convert(text) is :left(_)
+      } else {
+        expect undeclared.convert(text) == as_declared
+      }
+    }
+  }
+}
+
 // The claims let a passage be left if it doesn't read back, which mustn't happen to mere sounds.
 test "no two sounds side by side keep a passage from being converted" {
   var all = sounds.Letter.all.map(letter => sounds.Sound.letter(letter))
