@@ -1,7 +1,7 @@
 # Notes
 
 ## Open questions
-- **Does she paste Vedic text that has ḷ for ळ?** In IAST, ḷ is always read as the vowel, so `īḷe` becomes ईऌए, and ळ has to be `ḻ`. The alternative is to list a passage that has ḷ between vowels.
+- **Should a passage with a citation show its readings too?** `{{ziva 2.47(a)}}` is listed for its number alone, as `{{ziva 2.47a}}` is, since it isn't settled which letters are Sanskrit. So rule 3's two readings show only once the citation is outside the marks.
 
 ## Rules that must always hold
 1. A converted passage reads back as exactly the sounds that I typed.

@@ -65,6 +65,10 @@ These passages stay as you typed them and are listed, whichever script you conve
 - The limit: CR CR LF is two line ends, and so a blank line. If a closing mark is missing, and a stray one comes before any blank line or opening mark, all that's between is still taken for a passage. In the file of tables, a CR by itself doesn't end a line.
 - The way around: close the passage before the blank line, and give each paragraph of a long quotation its own marks. Save the tables with LF or CR LF.
 
+**A ḷ that may be ḻ.** Vedic editions print `īḷe` for ईळे, but in IAST ḷ is the vowel ऌ. So an undeclared passage that's read as IAST is listed if a ḷ comes straight after a vowel, and straight before a vowel or h.
+- The limit: any other ḷ is the vowel, as in `kḷpta`, `gamḷ`, `ṛḷk` or `ī·ḷe`. So is every ḷ in a passage that's declared as `iast`, by `--from` or by a label, even one that an earlier run added.
+- The way around: for the consonant, type ḻ, as in `{{agnim īḻe}}`. For the vowel, declare the passage as `iast`.
+
 ## What's proved and what's tested
 The proofs are about runs that finish, and not about one that runs out of memory.
 
@@ -74,7 +78,7 @@ Proved:
 - **Choosing the scheme.** A declared passage is converted only by the scheme that it names. Any other is converted only if some scheme or script fits it, and none of your tables reads it in another way.
 - **Ambiguous passages.** One that can be read in two ways stays as you typed it. The report has its line, and each scheme that fits with its own reading. A passage whose number touches letters, or whose label is unknown or misplaced, is listed for that instead.
 - **Clear passages.** One that has a single reading is converted to the script that you asked for, unless it has no letters, has that script's label already, has an unknown or misplaced label, has a number that touches letters, is undeclared and in doubt, or fails the check below.
-- **Passages in doubt.** An undeclared passage is never converted if a doubt is noticed in any scheme that fits it, and a declared one is never listed for a doubt. Noticing the doubt, which is a dot before a letter, is only tested.
+- **Passages in doubt.** An undeclared passage is never converted if a doubt is noticed in any scheme that fits it, and a declared one is never listed for a doubt. Noticing the two doubts, a dot before a letter and a ḷ that may be ḻ, is only tested.
 - **The scripts.** Any sequence of sounds, written in IAST or in Devanagari, reads back as the same sequence, and has only that script's characters and punctuation. Reading either script never skips a character that it doesn't know. That each letter has the right shape is only tested.
 - **Rule numbers.** A converted passage has each number byte for byte, between the same stretches of text. No table gets to read a digit, or what's between two digits if there's no letter or space there. Noticing that a number touches letters, as in `VI.1.77` or `I. 1. 1`, is only tested. Here that includes the citations above, such as `RV 1.1.1`.
 - **Commentary.** Converting a file's text changes nothing outside its passages.

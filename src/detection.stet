@@ -1,5 +1,6 @@
 // Decides what sounds a passage stands for, or that this can't be decided.
 import unicode
+import ./iast
 import ./schemes { Scheme }
 import ./scripts { Script }
 import ./sounds { Sound }
@@ -148,7 +149,7 @@ fn agreed_reading(attempts: [Attempt]) -> Reading? {
 }
 
 // A sign that a reading may not be what she meant, though no candidate reads it in another way.
-pub type Doubt = dot_before_letter
+pub type Doubt = dot_before_letter | vedic_l
 
 // The doubt about an undeclared passage, if any notation that fits it has one.
 pub fn doubt(notations: [Notation], stretches: [Text]) -> Doubt? {
@@ -169,6 +170,7 @@ fn Notation.doubt(self, stretches: [Text]) -> Doubt? {
   match self {
     :scheme(scheme) if stretches.any(it => scheme.spells_lone_dot(unicode.nfc(it))) =>
       :dot_before_letter
+    :script(:iast) if stretches.any(it => iast.has_vedic_l(unicode.nfc(it).char_list())) => :vedic_l
     else => none
   }
 }

@@ -68,6 +68,18 @@ fn next_sound(first: Char, second: Char?) -> (Sound, Bool)? {
   (:letter(try letter_spelled(first, none)), second == separator)
 }
 
+// Whether a ḷ stands where Vedic editions print it for the consonant ḻ, as in īḷe and mīḷhuṣe.
+// The characters have to be composed.
+pub fn has_vedic_l(chars: [Char]) -> Bool {
+  any at in 1..chars.size - 1 {
+    chars[at] == 'ḷ'
+      and is_vowel(chars[at - 1])
+      and (is_vowel(chars[at + 1]) or chars[at + 1] == 'h')
+  }
+}
+
+fn is_vowel(c: Char) -> Bool { letter_spelled(c, none)?.kind == :vowel }
+
 // Punctuation, or a Latin letter or accent by Unicode's charts. That rules out every digit.
 pub spec fn is_roman(c: Char) -> Bool {
   c is 'a'..='z' | '\u{e0}'..='\u{17f}' | '\u{1e00}'..='\u{1eff}' | '\u{310}' | '\'' | '|' | '·'

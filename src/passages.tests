@@ -41,6 +41,12 @@ test "a table that doesn't fit casts no doubt on a dot" {
   expect converted(:iast, `"siva.h`) == "iast: śivaḥ"
 }
 
+test "a ḷ is in doubt only where it's typed as one, straight between the other letters" {
+  expect converted(:deva, "mfxa") == "deva: मृऌअ"
+  expect converted(:iast, "ईऌए") == "iast: īḷe"
+  expect converted(:deva, "ī·ḷe") == "deva: ईऌए"
+}
+
 test "a label wins over the default scheme" {
   converter = Converter { ..samples.converter(:iast), default_scheme: "hk" }
   expect converter.convert("ziva") == :converted("iast: śiva", ["hk"])
@@ -190,7 +196,7 @@ test "a ḷ needs a label just where it could be a consonant, between any two so
       as_declared = declared.convert(text)
       expect as_declared is :converted(_, _)
       if vowels.has(before) and (vowels.has(after) or after == "h") {
-        expect undeclared.convert(text) is :left(_)
+        expect undeclared.convert(text) == :left(:doubtful(:vedic_l))
       } else {
         expect undeclared.convert(text) == as_declared
       }
