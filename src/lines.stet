@@ -40,6 +40,17 @@ pub fn has_blank_line(text: Str) -> Bool {
 
   var last_end: Int? = none
   for at in 0..text.size {
+    invariant if last_end is some(it) { 0 <= it < at and ends_at(text, it) }
+    invariant every done in 0..at {
+      if ends_at(text, done) { last_end is some(it) and done <= it }
+    }
+
+    invariant every end in 0..at {
+      every previous in 0..end {
+        if is_line(text, previous, end) { not text[previous + 1..end].is_blank() }
+      }
+    }
+
     if not ends_at(text, at) { continue }
     if last_end is some(previous) and text[previous + 1..at].is_blank() { return true }
     last_end = at
