@@ -154,23 +154,27 @@ pub type Doubt = dot_before_letter | vedic_l
 // The doubt about an undeclared passage, if any notation that fits it has one.
 pub fn doubt(notations: [Notation], stretches: [Text]) -> Doubt? {
   claim (result is none) == every notation in notations {
-    if notation.read(stretches) is :fits(_) { notation.doubt(stretches) is none }
+    if notation.read(stretches) is :fits(_) {
+      every stretch in stretches { notation.doubt(unicode.nfc(stretch)) is none }
+    }
   }
 
+  composed = stretches.map(stretch => unicode.nfc(stretch))
   for notation in notations {
-    if notation.doubt(stretches) is some(found) and notation.read(stretches) is :fits(_) {
-      return found
+    for stretch in composed {
+      found = notation.doubt(stretch) else continue
+      if notation.read(stretches) is :fits(_) { return found }
+      break
     }
   }
 
   none
 }
 
-fn Notation.doubt(self, stretches: [Text]) -> Doubt? {
+fn Notation.doubt(self, composed: Str) -> Doubt? {
   match self {
-    :scheme(scheme) if stretches.any(it => scheme.spells_lone_dot(unicode.nfc(it))) =>
-      :dot_before_letter
-    :script(:iast) if stretches.any(it => iast.has_vedic_l(unicode.nfc(it).char_list())) => :vedic_l
+    :scheme(scheme) if scheme.spells_lone_dot(composed) => :dot_before_letter
+    :script(:iast) if composed.contains("ḷ") and iast.has_vedic_l(composed.char_list()) => :vedic_l
     else => none
   }
 }

@@ -25,3 +25,8 @@ code=0
 convert --to deva unclosed > report || code=$?
 test "$code" = 1
 grep -qx 'unclosed: 0 converted, 0 unchanged, 200000 left for you' report
+
+# One passage of 2 MB with CR line ends, where SLP1 doubts every line and only fails at the end.
+{ printf '{{'; repeat 100000 'k.r.s.na 1.1.1 iti' | tr '\n' '\r'; printf '"siva}}'; } > dotted
+convert --to iast dotted > report
+{ printf '{{iast: '; repeat 100000 'kṛṣṇa 1.1.1 iti' | tr '\n' '\r'; printf 'śiva}}'; } | cmp - dotted
