@@ -27,6 +27,7 @@
 - In a citation, the spaces may be on either side of the full stop, as in `P . 6.1.77`, and inside the brackets, as in `2.47( a )`. A no-break space counts. A word begins after a space, punctuation or a danda, so the last word of `Ch.Up. 6.1` is `Up`, but `kR^I 6.116` has no word `I`. The 3 of a prolonged vowel isn't part of a citation.
 - A passage is listed if converting would change the marks between two numbers. They may be part of one rule number, as in `8 | 4 | 68`, or dandas, as in `|| 1.1.1 || 23 ||`.
 - Inside a passage, `. , ; ! ? ( ) [ ] - – — “ ” … / + = * < > → √ °` pass through unless the table spells a sound with them, though a lone dot straight before a letter doesn't. The last dot of `...` does. Any other character that the table lacks, such as a colon or a straight quote, means that the scheme doesn't fit.
+- A passage with several problems is listed for one. A doubtful dot or ḷ comes after a citation or an ambiguity, and before a 3 that follows a consonant or a change to the marks between numbers.
 - Pitch accents aren't read: there are no sounds for udātta, anudātta and svarita.
 - ॐ, nukta letters and joiners can't be read, so a Devanagari passage with one is listed. The sounds oṃ are written ओं.
 - In a row of a table, a `#` by itself begins a comment. A spelling that has a `#` or ends with a comma has to be the last in its row, and one that has an `=` the only one, so that a comment, a list with commas or a second row isn't taken for spellings. One sound may have several rows.

@@ -88,7 +88,7 @@ Checked on every conversion: the new passage, with its label and marks, is read 
 
 Also only tested:
 - Every spelling in examples/schemes.txt, against a chart of each scheme. The charts and the tables were both written from memory, and not compared with another converter.
-- What counts as a letter or as a label's name, noticing a misplaced label, and that a lone dot before a letter isn't a full stop.
+- What counts as a letter, a line end or a label's name, noticing a misplaced label, and that a lone dot before a letter isn't a full stop.
 - That putting a reading on one line of the report keeps its letters, the wording of the other problems, the counts, and the exit code for several files.
 - That a crash, a power cut, or a failing or full disk leaves the old notes or the new ones, and that two runs at once take turns.
 

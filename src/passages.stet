@@ -154,6 +154,13 @@ pub fn Converter.understand(self, body: Str) -> Understanding {
     }
   }
 
+  // Only a declaration gets a passage past a doubt, and it always does.
+  claim if result is :understood(_, _) and scheme is none {
+    detection.doubt(@notations, rule_numbers.separate(split_label(body).1).stretches) is none
+  }
+
+  claim if result is :unclear(:doubtful(_)) { scheme is none }
+
   if @misplaced_label(body) is some(name) { return :unclear(:misplaced_label(name)) }
   (label, text) = split_label(body)
   declared = label else @default_scheme
