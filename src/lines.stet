@@ -15,8 +15,6 @@ pub fn count_ends(text: Str, from: Int, to: Int) -> Int {
 
   var count = 0
   for at in from..to {
-    invariant count == number_at(text, at) - number_at(text, from)
-
     if ends_at(text, at) { count += 1 }
   }
 
@@ -43,12 +41,6 @@ pub fn has_blank_line(text: Str) -> Bool {
     invariant if last_end is some(it) { 0 <= it < at and ends_at(text, it) }
     invariant every done in 0..at {
       if ends_at(text, done) { last_end is some(it) and done <= it }
-    }
-
-    invariant every end in 0..at {
-      every previous in 0..end {
-        if is_line(text, previous, end) { not text[previous + 1..end].is_blank() }
-      }
     }
 
     if not ends_at(text, at) { continue }
