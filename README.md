@@ -52,7 +52,7 @@ These passages stay as you typed them and are listed, whichever script you conve
 
 **A citation.** A passage is listed as having letters against a number, even if it's declared or ambiguous, when it has one of these. Spaces include tabs and line breaks.
 
-| | |
+| Example | Form |
 |-|-|
 | `RV 1.1.1`, `P. 6.1.77` | a word of plain capitals, and then only spaces, or a full stop and spaces, before a number |
 | `Mbh. 1.1` | a word of up to four plain letters that begins with a capital, and then only a full stop and spaces, before a number |

@@ -343,11 +343,11 @@ fn Spacing.text(self) -> Text {
 }
 
 // Expects the passage to be listed for its number, or else converted with the number kept.
-fn expect_citation(is_cited: Bool, target: Script, body: Str, number: Str) {
+fn expect_citation(is_cited: Bool, converter: Converter, body: Str, number: Str) {
   if is_cited {
-    expect outcome(target, body) == :left(:number_touches_letters(number))
+    expect converter.convert(body) == :left(:number_touches_letters(number))
   } else {
-    expect converted(target, body) is some(new_body) and new_body.contains(number)
+    expect converter.convert(body) is :converted(new_body, _) and new_body.contains(number)
   }
 }
 
@@ -356,6 +356,8 @@ test "a word before a number is Sanskrit unless it has the form of a source" (
   space: Space,
   target: Script,
 ) {
+  converter = samples.converter(target)
+
   // Only SLP1 has an f, so the passage is clear without a label too.
   opening = each("slp1: ", "kft (", "slp1: 2.1 kft,{start.text()}")
   size = each(1..=5)
@@ -370,7 +372,7 @@ test "a word before a number is Sanskrit unless it has the form of a source" (
       ("..{space.text}", false),
       ("{space.text}(", false),
     ] {
-      expect_citation(is_cited, target, "{opening}{word}{between}6.1.77 iti", "6.1.77")
+      expect_citation(is_cited, converter, "{opening}{word}{between}6.1.77 iti", "6.1.77")
     }
   }
 }
@@ -380,6 +382,7 @@ test "letters after a number are Sanskrit unless they have the form of a verse's
   padding: Spacing,
   target: Script,
 ) {
+  converter = samples.converter(target)
   opening = each("slp1: te ", "kft ")
   (open, close) = each(("(", ")"), ("[", "]"), (" ", ""), ("(", "]"), ("(", ""), (" ", ")"))
   for letters in all_texts("abcde", 1) + all_texts("abcd", 2) + ["A", "abc"] {
@@ -387,7 +390,7 @@ test "letters after a number are Sanskrit unless they have the form of a verse's
       is_alone = "{open}{close}" is "()" | "[]" or (open == " " and close == "" and rest == "")
       is_cited = is_alone and letters is "a" | "b" | "c" | "d" | "ab" | "cd"
       body = "{opening}2.47{gap.text()}{open}{letters}{padding.text()}{close}{rest}"
-      expect_citation(is_cited, target, body, "2.47")
+      expect_citation(is_cited, converter, body, "2.47")
     }
   }
 }
