@@ -1,25 +1,28 @@
 # Notes
 
 ## Open questions
-- **Should a passage with a citation show its readings too?** `{{ziva 2.47(a)}}` is listed for its number alone, as `{{ziva 2.47a}}` is, since it isn't settled which letters are Sanskrit. So rule 3's two readings show only once the citation is outside the marks.
+- **Should a passage that's decided as the target script get its label?** A settled passage is treated as if it had the decision's label, and one that's labeled with the target script stays exactly as it is. So with `--to iast`, the decision `{{iast: dharma}}` leaves `{{dharma}}` unchanged, and it's ambiguous again in a run without the decisions. `{{hk: dharma}}` converts and labels it.
 
 ## Rules that must always hold
 1. A converted passage reads back as exactly the sounds that I typed.
-2. A passage is converted only if I declared its scheme, or every scheme that fits it reads it the same way.
-3. A passage that could be read in two ways is left as I typed it, and is listed with each reading.
+2. A passage is converted only if I labeled it, declared it by `--from` or decided it, or if every scheme that's tried and fits reads it the same way.
+3. A passage that could be read in two ways, and that I haven't decided, is left as I typed it, and is listed with each reading. One with a citation is listed without its readings.
 4. My commentary is never altered, by so much as a byte, whichever line ends a file has.
 5. My rule numbers are never altered, even inside a passage, whichever line ends a file has.
 6. A crash or a full disk leaves my notes as they were or fully converted, never half written.
 7. A listed passage stays byte for byte as I typed it.
+8. A heading affects only the unlabeled passages between it and the next heading, in its own file. It stays as I typed it.
+9. A decision only chooses among the readings that would have been listed. It never changes what happens to a passage that wasn't ambiguous.
+10. `--questions` changes no file, and no run changes the file of decisions.
 
 ## Other rules
 - The opening and closing marks have to differ, because with one mark for both ends, a single missing mark would turn commentary into a passage.
 - A passage may span lines, but has to be closed before a blank line or the next opening mark. Otherwise its opening mark is listed. A closing mark by itself is commentary.
-- A label is a name and a colon at the start of a passage, in either case. It wins over `--from`. A passage whose label has no table, or doesn't fit it, is listed, and no other scheme is tried. So is one where a scheme's name comes after a tab or a line break, or has a space before its colon.
+- A label is a name and a colon at the start of a passage, in either case. It wins over a heading and `--from`. A passage whose label has no table, or doesn't fit it, is listed, and no other scheme is tried. So is one where a scheme's name comes after a tab or a line break, or has a space before its colon.
 - A first word with a colon is a label, even if a table types a visarga as a colon. So `{{rAma: ca}}` is listed as declaring an unknown scheme, even with `--from`, and `{{deva:}}` is an empty passage. `{{mine: rAma: ca}}` converts.
 - No reading is judged unlikely. `kRSNa` fits SLP1, as *kṇśṅa*, since grammarians write such things as *kṅiti* on purpose.
 - Spaces before a passage's text or label aren't kept. All its other spaces and line breaks are.
-- IAST and Devanagari count as fitting only if they're declared, or the passage has a letter that isn't plain. IAST has to be in lower case.
+- IAST and Devanagari count as fitting only if they're declared or named by the heading, or the passage has a letter that isn't plain. IAST has to be in lower case.
 - A passage that has no letters, or is labeled with the target script, stays exactly as it is.
 - Inside a passage, a rule number is a run of digits, with any punctuation between them and a full stop after them. Its digits are never changed to another script's.
 - A passage is listed if a number in it touches a letter, directly or by a dot, as in `2.47ab` or `VI.1.77`. The exception is a 3 straight after a vowel, or a sign such as ṃ, which marks the vowel as prolonged.
@@ -28,8 +31,15 @@
 - A passage is listed if converting would change the marks between two numbers. They may be part of one rule number, as in `8 | 4 | 68`, or dandas, as in `|| 1.1.1 || 23 ||`.
 - Inside a passage, `. , ; ! ? ( ) [ ] - – — “ ” … / + = * < > → √ °` pass through unless the table spells a sound with them, though a lone dot straight before a letter doesn't. The last dot of `...` does. Any other character that the table lacks, such as a colon or a straight quote, means that the scheme doesn't fit.
 - A passage with several problems is listed for one. A doubtful dot or ḷ comes after a citation or an ambiguity, and before a 3 that follows a consonant or a change to the marks between numbers.
+- A heading's names may also be parted by tabs, line breaks and no-break spaces. Their order doesn't matter, and one with only commas is `{{from:}}`.
+- An opening mark that isn't closed is a heading if the next word is `from` and a colon follows, however they're spaced.
+- Under a heading that can't be used, an unlabeled passage is listed for that even if it has no letters or has a citation. One whose label is misplaced is listed for its label.
+- In a spelling, a no-break space is a character like any other, and case matters.
+- A question has a space before its closing mark if its spelling would run into that mark, as in `[[?: guNa [ca] ]]`.
+- A decision needs its own label: `--from` doesn't give it one, and a heading among the decisions is a mistake. So is a decision with a citation, and any opening mark that isn't closed, even before `?:`.
+- Of two decisions that give a spelling the same sounds, the first is used.
 - Pitch accents aren't read: there are no sounds for udātta, anudātta and svarita.
 - ॐ, nukta letters and joiners can't be read, so a Devanagari passage with one is listed. The sounds oṃ are written ओं.
 - In a row of a table, a `#` by itself begins a comment. A spelling that has a `#` or ends with a comma has to be the last in its row, and one that has an `=` the only one, so that a comment, a list with commas or a second row isn't taken for spellings. One sound may have several rows.
-- A mistake in the tables stops the run before any change. A file of notes that can't be read or saved is skipped, and so is the file of tables if it's named as notes.
+- A mistake in the tables, such as one named `from`, stops the run before any change. A file of notes that can't be read or saved is skipped, and so is the file of tables or of decisions if it's named as notes.
 - Saving replaces the file. A symbolic link is followed, but another hard link to it keeps the old text.
