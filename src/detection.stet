@@ -61,19 +61,31 @@ spec fn Notation.sounds_in(self, stretch: Str) -> [Sound]? {
   }
 }
 
-// Without a declaration, a passage in plain letters was typed in one of her schemes. That it would
-// also pass for IAST doesn't make it ambiguous.
-pub fn Notation.is_candidate(self, declared: Str?, stretches: [Text]) -> Bool {
-  claim if declared is some(name) { result == (@name() == name) }
-  claim if declared is none and self is :scheme(_) { result }
-  claim if declared is none and self is :script(_) {
-    result == any stretch in stretches {
-      any c in stretch.chars { Int(c) > 127 and not sounds.is_punctuation(c) }
-    }
+// What she has said about how a passage was typed.
+pub type Source =
+  | declared(Text)
+  | one_of(List<Text>)  // the names in a heading
+  | unstated
+
+// Unless she names a script, a passage in plain letters was typed in one of her schemes. That it
+// would also pass for IAST doesn't make it ambiguous.
+pub fn Notation.is_candidate(self, source: Source, stretches: [Text]) -> Bool {
+  claim if source is :declared(name) { result == (@name() == name) }
+  claim if source is :unstated and self is :scheme(_) { result }
+  claim if source is :one_of(names) and self is :scheme(_) { result == names.has(@name()) }
+  claim if source is not :declared(_) and self is :script(_) {
+    result
+      == ((source is :one_of(names) and names.has(@name())) or any stretch in stretches {
+        any c in stretch.chars { Int(c) > 127 and not sounds.is_punctuation(c) }
+      })
   }
 
-  if declared is some(name) { return @name() == name }
-  self is :scheme(_) or stretches.any(stretch => has_special_letter(stretch))
+  match source {
+    :declared(name) => @name() == name
+    :one_of(names) if names.has(@name()) => true
+    :unstated if self is :scheme(_) => true
+    else => self is :script(_) and stretches.any(stretch => has_special_letter(stretch))
+  }
 }
 
 fn has_special_letter(text: Str) -> Bool {
@@ -85,19 +97,28 @@ pub data Attempt { name: Text, fit: Fit }
 // What each candidate made of a passage, and the reading that they settle on, if they do.
 pub data Detection { attempts: List<Attempt>, agreed: Reading? }
 
-pub fn detect(notations: [Notation], declared: Str?, stretches: [Text]) -> Detection {
+pub fn detect(notations: [Notation], source: Source, stretches: [Text]) -> Detection {
   // The reading comes from a real scheme or script, and from the declared one if there is one.
   claim if result.agreed is some(reading) {
     any notation in notations {
-      (declared is none or declared == notation.name())
+      (if source is :declared(name) { name == notation.name() } else { true })
         and notation.read(stretches) == :fits(reading)
     }
   }
 
   // No table of hers reads an undeclared passage in any other way.
-  claim if declared is none and result.agreed is some(reading) {
+  claim if source is :unstated and result.agreed is some(reading) {
     every notation in notations {
       if notation is :scheme(_) and notation.read(stretches) is :fits(other) { other == reading }
+    }
+  }
+
+  // Nor does any that its heading names.
+  claim if source is :one_of(names) and result.agreed is some(reading) {
+    every notation in notations {
+      if names.has(notation.name()) and notation.read(stretches) is :fits(other) {
+        other == reading
+      }
     }
   }
 
@@ -108,7 +129,7 @@ pub fn detect(notations: [Notation], declared: Str?, stretches: [Text]) -> Detec
 
   // Every candidate is reported, with its own reading.
   claim every notation in notations {
-    if notation.is_candidate(declared, stretches) {
+    if notation.is_candidate(source, stretches) {
       result.attempts.has(Attempt { name: notation.name(), fit: notation.read(stretches) })
     }
   }
@@ -116,7 +137,7 @@ pub fn detect(notations: [Notation], declared: Str?, stretches: [Text]) -> Detec
   // Nothing else is reported, so nothing else can keep a passage from being settled.
   claim every attempt in result.attempts {
     any notation in notations {
-      notation.is_candidate(declared, stretches)
+      notation.is_candidate(source, stretches)
         and attempt.name == notation.name()
         and attempt.fit == notation.read(stretches)
     }
@@ -124,7 +145,7 @@ pub fn detect(notations: [Notation], declared: Str?, stretches: [Text]) -> Detec
 
   var attempts = List<Attempt>()
   for notation in notations {
-    if notation.is_candidate(declared, stretches) {
+    if notation.is_candidate(source, stretches) {
       attempts.push(Attempt { name: notation.name(), fit: notation.read(stretches) })
     }
   }
@@ -151,16 +172,17 @@ fn agreed_reading(attempts: [Attempt]) -> Reading? {
 // A sign that a reading may not be what she meant, though no candidate reads it in another way.
 pub type Doubt = dot_before_letter | vedic_l
 
-// The doubt about an undeclared passage, if any notation that fits it has one.
-pub fn doubt(notations: [Notation], stretches: [Text]) -> Doubt? {
+// The doubt about an undeclared passage, if any candidate that fits it has one.
+pub fn doubt(notations: [Notation], source: Source, stretches: [Text]) -> Doubt? {
   claim (result is none) == every notation in notations {
-    if notation.read(stretches) is :fits(_) {
+    if notation.is_candidate(source, stretches) and notation.read(stretches) is :fits(_) {
       every stretch in stretches { notation.doubt(unicode.nfc(stretch)) is none }
     }
   }
 
   composed = stretches.map(stretch => unicode.nfc(stretch))
   for notation in notations {
+    if not notation.is_candidate(source, stretches) { continue }
     for stretch in composed {
       found = notation.doubt(stretch) else continue
       if notation.read(stretches) is :fits(_) { return found }

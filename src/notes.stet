@@ -61,7 +61,7 @@ spec fn is_faithful(converter: Converter, before: Piece, after: Piece) -> Bool {
   after == before
     or (before is :passage(body)
       and after is :passage(new_body)
-      and converter.says_the_same(body, new_body))
+      and converter.says_the_same(body, :absent, new_body))
 }
 
 spec fn is_result_of(converter: Converter, before: Piece, after: Piece) -> Bool {

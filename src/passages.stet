@@ -1,6 +1,6 @@
 // Converts one passage, or says why it has to be left as it is.
 import unicode
-import ./detection { Attempt, Doubt, Notation, Reading }
+import ./detection { Attempt, Doubt, Notation, Reading, Source }
 import ./marks { Marks }
 import ./rule_numbers { Separated }
 import ./schemes
@@ -10,8 +10,14 @@ pub data Converter {
   notations: List<Notation>,
   marks: Marks,
   target: Script,
-  default_scheme: Text? = none,  // declared for every passage that has no label
+  default_scheme: Text? = none,  // declared for every passage with no label and no heading
 }
+
+// What the last heading says about the unlabeled passages under it.
+pub type Heading =
+  | absent  // There has been none, or it named nothing.
+  | names(List<Text>)
+  | unusable(Problem)
 
 pub type Outcome =
   | converted(body: Text, detected: List<Text>)
@@ -24,6 +30,7 @@ pub type Problem =
   | nothing_fits(List<Attempt>)
   | unknown_scheme(Text)
   | misplaced_label(Text)
+  | under_unusable_heading
   | number_touches_letters(Text)
   | marks_between_numbers
   | reads_back_differently
@@ -37,26 +44,26 @@ pub data Meaning { sounds: Reading, numbers: List<Text>, joints: List<Text?> }
 
 pub type Understanding = understood(Meaning, detected: List<Text>) | unclear(Problem)
 
-pub fn Converter.convert(self, body: Str) -> Outcome {
-  claim if result is :converted(new_body, _) { @says_the_same(body, new_body) }
-  claim if @understand(body) is :unclear(problem) { result == :left(problem) }
+pub fn Converter.convert(self, body: Str, heading: Heading = :absent) -> Outcome {
+  claim if result is :converted(new_body, _) { @says_the_same(body, heading, new_body) }
+  claim if @understand(body, heading) is :unclear(problem) { result == :left(problem) }
 
   // A clear passage is converted to the target script, unless that's needless or unsafe.
-  claim if @understand(body) is :understood(meaning, _) {
+  claim if @understand(body, heading) is :understood(meaning, _) {
     spec is_needless = split_label(body).0 == @target.name or has_no_letters(meaning.sounds)
     spec wanted = @labeled(@write(meaning.sounds, meaning.numbers))
     if is_needless {
       result is :unchanged
     } else if number_after_consonant(meaning) is some(number) {
       result == :left(:number_touches_letters(number))
-    } else if @is_one_passage(wanted) and @says_the_same(body, wanted) {
+    } else if @is_one_passage(wanted) and @says_the_same(body, heading, wanted) {
       result is :converted(new_body, _) and new_body == wanted
     } else {
       result is :left(:reads_back_differently | :marks_between_numbers)
     }
   }
 
-  match @understand(body) {
+  match @understand(body, heading) {
     :unclear(problem) => :left(problem)
     :understood(meaning, detected) => {
       if @is_finished(body, meaning) { return :unchanged }
@@ -71,10 +78,11 @@ pub fn Converter.convert(self, body: Str) -> Outcome {
   }
 }
 
-// Whether both passages can be read, and have the same sounds and the same rule numbers.
-pub spec fn Converter.says_the_same(self, body: Str, new_body: Str) -> Bool {
-  @understand(body) is :understood(before, _)
-    and @understand(new_body) is :understood(after, _)
+// Whether both passages can be read, and have the same sounds and the same rule numbers. The
+// new one has a label, so it needs no heading.
+pub spec fn Converter.says_the_same(self, body: Str, heading: Heading, new_body: Str) -> Bool {
+  @understand(body, heading) is :understood(before, _)
+    and @understand(new_body, :absent) is :understood(after, _)
     and after.sounds == before.sounds
     and after.numbers == before.numbers
     and after.joints == before.joints
@@ -117,37 +125,41 @@ fn number_after_consonant(meaning: Meaning) -> Text? {
 fn Converter.problem_reading_back(self, body: Str, meaning: Meaning) -> Problem? {
   marked = @marks.join([:passage(body)])
   if not @marks.split(marked).has(:passage(body)) { return :reads_back_differently }
-  :understood(again, _) = @understand(body) else return :reads_back_differently
+  :understood(again, _) = @understand(body, :absent) else return :reads_back_differently
   if again.joints != meaning.joints { return :marks_between_numbers }
   if again == meaning { none } else { :reads_back_differently }
 }
 
-pub fn Converter.understand(self, body: Str) -> Understanding {
-  // The sounds are those that detection settled on, given the label or else the default scheme.
+pub fn Converter.understand(self, body: Str, heading: Heading) -> Understanding {
+  // The sounds are those that detection settled on, given what she has said about the passage.
+  spec stated = @source(split_label(body).0, heading)
   claim if result is :understood(meaning, _) {
-    spec (label, text) = split_label(body)
-    spec found = rule_numbers.separate(text)
+    spec found = rule_numbers.separate(split_label(body).1)
     meaning.numbers == found.numbers
       and meaning.joints == found.joints()
-      and detection.detect(@notations, label else @default_scheme, found.stretches).agreed
-        == meaning.sounds
+      and stated is some(source)
+      and detection.detect(@notations, source, found.stretches).agreed == meaning.sounds
   }
 
   // A passage that can be read in two ways is ambiguous, and comes with each of its readings.
-  spec scheme = split_label(body).0 else @default_scheme
-  spec is_well_labeled =
-    (if scheme is some(name) { @knows(name) } else { true }) and @misplaced_label(body) is none
-  claim if is_well_labeled and rule_numbers.separate(split_label(body).1) returns found {
-    spec attempts = detection.detect(@notations, scheme, found.stretches).attempts
+  spec is_well_labeled = (if stated is some(:declared(name)) { @knows(name) } else { true })
+    and @misplaced_label(body) is none
+  claim if is_well_labeled
+      and stated is some(source)
+      and rule_numbers.separate(split_label(body).1) returns found {
+    spec attempts = detection.detect(@notations, source, found.stretches).attempts
     (result is :unclear(:ambiguous(_))) == has_two_readings(attempts)
       and if result is :unclear(:ambiguous(listed)) { @lists(listed, attempts, found.numbers) }
   }
 
   // Whatever detection settles is understood, unless it's undeclared and there's a doubt about it.
-  claim if is_well_labeled and rule_numbers.separate(split_label(body).1) returns found {
-    if detection.detect(@notations, scheme, found.stretches).agreed is none {
+  claim if is_well_labeled
+      and stated is some(source)
+      and rule_numbers.separate(split_label(body).1) returns found {
+    if detection.detect(@notations, source, found.stretches).agreed is none {
       result is :unclear(:ambiguous(_) | :nothing_fits(_))
-    } else if scheme is none and detection.doubt(@notations, found.stretches) is some(doubt) {
+    } else if source is not :declared(_)
+        and detection.doubt(@notations, source, found.stretches) is some(doubt) {
       result == :unclear(:doubtful(doubt))
     } else {
       result is :understood(_, _)
@@ -155,21 +167,27 @@ pub fn Converter.understand(self, body: Str) -> Understanding {
   }
 
   // Only a declaration gets a passage past a doubt, and it always does.
-  claim if result is :understood(_, _) and scheme is none {
-    detection.doubt(@notations, rule_numbers.separate(split_label(body).1).stretches) is none
+  claim if result is :understood(_, _) and stated is some(source) and source is not :declared(_) {
+    spec found = rule_numbers.separate(split_label(body).1)
+    detection.doubt(@notations, source, found.stretches) is none
   }
 
-  claim if result is :unclear(:doubtful(_)) { scheme is none }
+  claim if result is :unclear(:doubtful(_)) { stated is not some(:declared(_)) }
+
+  // Under a heading that can't be used, only a label gets a passage read.
+  claim (result is :unclear(:under_unusable_heading))
+    == (heading is :unusable(_) and split_label(body).0 is none and @misplaced_label(body) is none)
 
   if @misplaced_label(body) is some(name) { return :unclear(:misplaced_label(name)) }
   (label, text) = split_label(body)
-  declared = label else @default_scheme
-  if declared is some(name) and not @knows(name) { return :unclear(:unknown_scheme(name)) }
+  source = @source(label, heading) else return :unclear(:under_unusable_heading)
+  if source is :declared(name) and not @knows(name) { return :unclear(:unknown_scheme(name)) }
   found = rule_numbers.separate(text) catch e { return :unclear(:number_touches_letters(e.number)) }
-  detected = detection.detect(@notations, declared, found.stretches)
+  detected = detection.detect(@notations, source, found.stretches)
   fitting = detected.attempts.filter(attempt => attempt.fit is :fits(_))
   if detected.agreed is some(sounds) {
-    if declared is none and detection.doubt(@notations, found.stretches) is some(doubt) {
+    if source is not :declared(_)
+        and detection.doubt(@notations, source, found.stretches) is some(doubt) {
       return :unclear(:doubtful(doubt))
     }
 
@@ -181,6 +199,25 @@ pub fn Converter.understand(self, body: Str) -> Understanding {
 
   if fitting.is_empty() { return :unclear(:nothing_fits(detected.attempts)) }
   :unclear(:ambiguous(@alternatives(fitting, found.numbers)))
+}
+
+// A label wins over a heading, and a heading over the default scheme.
+fn Converter.source(self, take label: Text?, heading: Heading) -> Source? {
+  // Only a label, or the default where there's no heading, declares a scheme.
+  claim every name: Text {
+    (result == :declared(name))
+      == (label == name or (label is none and heading is :absent and @default_scheme == name))
+  }
+
+  claim if label is none and heading is :names(names) { result == :one_of(names) }
+  claim if result is some(:one_of(names)) { heading == :names(names) }
+
+  if label is some(name) { return :declared(name) }
+  match heading {
+    :absent => if @default_scheme is some(name) { :declared(name) } else { :unstated }
+    :names(names) => :one_of(names)
+    :unusable(_) => none
+  }
 }
 
 // A scheme's name and a colon that only their spacing keeps from being a label. A table that types

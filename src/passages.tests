@@ -53,6 +53,45 @@ test "a label wins over the default scheme" {
   expect converter.convert("slp1: ziva") == :converted("iast: ṣiva", ["slp1"])
 }
 
+// What becomes of a passage under a heading with these names, though SLP1 is the default.
+fn under(names: Str, body: Str) -> Outcome {
+  converter = Converter { ..samples.converter(:iast), default_scheme: "slp1" }
+  converter.convert(body, :names(names.words().map(name => copy name)))
+}
+
+test under {
+  "hk", "ziva"           => :converted("iast: śiva", ["hk"])
+  "hk", "slp1: ziva"     => :converted("iast: ṣiva", ["slp1"])
+  "slp1 hk", "rAma"      => :converted("iast: rāma", ["hk", "slp1"])
+  "hk", "vfdDi"          => :left(:nothing_fits([Attempt { name: "hk", fit: :stops_at('f') }]))
+  "hk", "dhātu"          => :converted("iast: dhātu", ["iast"])
+  "hk", "धातु"            => :converted("iast: dhātu", ["deva"])
+  "iast", "dharma"       => :converted("iast: dharma", ["iast"])
+  "deva", "dharma"       => :left(:nothing_fits([Attempt { name: "deva", fit: :stops_at('d') }]))
+  "slp1", "pA.sU."       => :left(:doubtful(:dot_before_letter))
+  "iast", "agnim īḷe"    => :left(:doubtful(:vedic_l))
+  "hk", "agnim īḷe"      => :left(:doubtful(:vedic_l))
+  "velthuis", "k.r.s.na" => :converted("iast: kṛṣṇa", ["velthuis"])
+}
+
+test "a script that a heading names can make plain letters ambiguous" {
+  expect under("iast itrans", "chandas") == :left(:ambiguous([
+    Alternative { text: "candas", schemes: ["itrans"] },
+    Alternative { text: "chandas", schemes: ["iast"] },
+  ]))
+}
+
+test "under a heading that can't be used, only a label gets a passage read" {
+  converter = Converter { ..samples.converter(:iast), default_scheme: each(none, some("hk")) }
+  heading = Heading.unusable(:unclosed)
+  for body in ["ca", "च", "1.1.1", "ca 2.47a"] {
+    expect converter.convert(body, heading) == :left(:under_unusable_heading)
+  }
+
+  expect converter.convert("hk: ca", heading) == :converted("iast: ca", ["hk"])
+  expect converter.convert("hk : ca", heading) == :left(:misplaced_label("hk"))
+}
+
 // Beside the sample tables, one that types a visarga as a colon.
 fn converter_with_colon() -> Converter {
   mine = "[mine]\nḥ = :\n" + "adehiklmrsv".chars.map(c => "{c} = {c}\n").join("")
