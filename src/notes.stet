@@ -1,7 +1,8 @@
 // Converts the passages in one file of notes.
+import ./headings
 import ./lines
 import ./marks { Piece }
-import ./passages { Converter, Outcome }
+import ./passages { Converter, Heading, Outcome }
 
 // What happened at an opening mark. `typed` is the passage as it was, with its marks.
 pub data Finding { line_number: Int, typed: Text, outcome: Outcome }
@@ -14,27 +15,37 @@ pub fn convert(converter: Converter, notes: Str) -> Conversion {
   claim converter.marks.spelled(before) == notes.bytes
   claim converter.marks.spelled(result.pieces) == result.text.bytes
   claim result.pieces.size == before.size
-  claim every at, piece in before { is_faithful(converter, piece, result.pieces[at]) }
+  claim every at in 0..before.size { is_faithful(converter, before, at, result.pieces[at]) }
 
-  // Every passage that can be converted is, and the others stay as they were typed.
-  claim every at, piece in before { is_result_of(converter, piece, result.pieces[at]) }
+  // Every passage that can be converted under its heading is. The others, and the headings, stay as
+  // they were typed.
+  claim every at in 0..before.size { is_result_of(converter, before, at, result.pieces[at]) }
 
   // Every passage is reported once, as it was typed, with its line and what became of it.
-  claim result.findings.size == before.count(piece => piece is not :commentary(_))
+  claim result.findings.size == before.count(piece => not is_silent(converter, piece))
   claim every at in 0..before.size { is_reported(converter, notes, before, at, result.findings) }
 
   old_pieces = converter.marks.split(notes)
   var pieces = List<Piece>(), findings = List<Finding>(), line_number = 1, offset = 0
+  var heading = Heading.absent
   for at, piece in old_pieces {
     invariant pieces.size == at
-    invariant every done in 0..at { is_faithful(converter, old_pieces[done], pieces[done]) }
-    invariant every done in 0..at { is_result_of(converter, old_pieces[done], pieces[done]) }
-    invariant findings.size == old_pieces[..at].count(it => it is not :commentary(_))
+    invariant every done in 0..at { is_faithful(converter, old_pieces, done, pieces[done]) }
+    invariant every done in 0..at { is_result_of(converter, old_pieces, done, pieces[done]) }
+    invariant findings.size == old_pieces[..at].count(it => not is_silent(converter, it))
     invariant every done in 0..at { is_reported(converter, notes, old_pieces, done, findings) }
     invariant offset == converter.marks.spelled(old_pieces[..at]).size
     invariant line_number == lines.number_at(notes, offset)
+    invariant heading == heading_above(converter, old_pieces, at)
 
-    outcome = outcome_of(converter, piece)
+    next_heading = headings.at(converter, old_pieces, at)
+    outcome: Outcome? = match next_heading {
+      some(:unusable(problem)) => :left(problem)
+      some(_) => none
+      none => outcome_of(converter, piece, heading)
+    }
+
+    if next_heading is some(next) { heading = next }
     pieces.push(if outcome is some(:converted(body, _)) { :passage(body) } else { piece })
 
     typed = converter.marks.join([piece])
@@ -49,27 +60,45 @@ pub fn convert(converter: Converter, notes: Str) -> Conversion {
   Conversion { text: converter.marks.join(pieces), findings, pieces: proof_only(pieces) }
 }
 
-fn outcome_of(converter: Converter, piece: Piece) -> Outcome? {
+fn outcome_of(converter: Converter, piece: Piece, heading: Heading) -> Outcome? {
   match piece {
     :commentary(_) => none
-    :passage(body) => converter.convert(body)
+    :passage(body) => converter.convert(body, heading)
     :unclosed => :left(:unclosed)
   }
 }
 
-spec fn is_faithful(converter: Converter, before: Piece, after: Piece) -> Bool {
-  after == before
-    or (before is :passage(body)
-      and after is :passage(new_body)
-      and converter.says_the_same(body, :absent, new_body))
+// The last heading before this piece, in its own file.
+spec fn heading_above(converter: Converter, pieces: [Piece], at: Int) -> Heading {
+  if not (0 < at <= pieces.size) { return :absent }
+  headings.at(converter, pieces, at - 1) else heading_above(converter, pieces, at - 1)
 }
 
-spec fn is_result_of(converter: Converter, before: Piece, after: Piece) -> Bool {
-  if before is :passage(body) and converter.convert(body) is :converted(new_body, _) {
+spec fn is_faithful(converter: Converter, pieces: [Piece], at: Int, after: Piece) -> Bool {
+  require 0 <= at < pieces.size
+
+  after == pieces[at]
+    or (pieces[at] is :passage(body)
+      and after is :passage(new_body)
+      and converter.says_the_same(body, heading_above(converter, pieces, at), new_body))
+}
+
+spec fn is_result_of(converter: Converter, pieces: [Piece], at: Int, after: Piece) -> Bool {
+  require 0 <= at < pieces.size
+
+  if pieces[at] is :passage(body)
+      and headings.read(converter, body) is none
+      and converter.convert(body, heading_above(converter, pieces, at)) is :converted(new_body, _) {
     after is :passage(saved) and saved == new_body
   } else {
-    after == before
+    after == pieces[at]
   }
+}
+
+// Only commentary, and a heading that can be used, aren't reported.
+spec fn is_silent(converter: Converter, piece: Piece) -> Bool {
+  piece is :commentary(_)
+    or (piece is :passage(body) and headings.read(converter, body) is some(:absent | :names(_)))
 }
 
 spec fn is_reported(
@@ -81,11 +110,14 @@ spec fn is_reported(
 ) -> Bool {
   require 0 <= at < pieces.size
 
-  pieces[at] is :commentary(_) or any finding in findings {
+  is_silent(converter, pieces[at]) or any finding in findings {
     finding.line_number == lines.number_at(notes, converter.marks.spelled(pieces[..at]).size)
       and finding.typed == converter.marks.spelled([pieces[at]])
       and match pieces[at] {
-        :passage(body) => finding.outcome == converter.convert(body)
+        :passage(body) if headings.read(converter, body) is some(:unusable(problem)) =>
+          finding.outcome == :left(problem)
+        :passage(body) =>
+          finding.outcome == converter.convert(body, heading_above(converter, pieces, at))
         else => finding.outcome is :left(:unclosed)
       }
   }

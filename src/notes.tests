@@ -39,3 +39,32 @@ test "matches a model, and a second run changes nothing" (fragments: Fragments, 
   expect convert(converter, fragments.map(it => it.typed).join("")).text == expected
   expect convert(converter, expected).text == expected
 }
+
+// Each heading, and what {{Sap}} becomes under it. With no heading, that depends on the default.
+table Section | heading: Str           | sap: Str? {
+  hk          | `{{from: hk}}`         | `{{iast: ṣap}}`
+  slp1        | `{{From: slp1, iast}}` | `{{iast: śap}}`
+  both        | `{{from: hk slp1}}`    | `{{Sap}}`
+  reset       | `{{from:}}`            | none
+  unknown     | `{{from: hk wx}}`      | `{{Sap}}`
+  unclosed    | `{{from: hk}`          | `{{Sap}}`
+  misplaced   | `{{from : hk}}`        | `{{Sap}}`
+}
+
+test "a heading reaches just the unlabeled passages before the next one" (
+  sections: List<Section>,
+  has_default: Bool,
+) {
+  default_scheme: Text? = if has_default { "slp1" } else { none }
+  converter = Converter { ..samples.converter(:iast), default_scheme }
+  at_first = if has_default { `{{iast: śap}}` } else { `{{Sap}}` }
+  var typed = `{{Sap}}`, expected = copy at_first
+  for section in sections {
+    sap = section.sap else at_first
+    typed.add("{section.heading} \{\{Sap}} \{\{hk: Sap}} \{\{Sap\n\n\{\{Sap}}")
+    expected.add("{section.heading} {sap} \{\{iast: ṣap}} \{\{Sap\n\n{sap}")
+  }
+
+  expect convert(converter, typed).text == expected
+  expect convert(converter, expected).text == expected
+}

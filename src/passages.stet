@@ -312,7 +312,7 @@ fn Converter.labeled(self, text: Str) -> Text {
 }
 
 // Splits "hk: rAma" into its label and its text.
-fn split_label(body: Str) -> (Text?, Str) {
+pub fn split_label(body: Str) -> (Text?, Str) {
   // Only spaces and the label are taken off, so no sound or rule number is lost with them.
   claim body.ends_with(result.1)
   spec dropped = body.bytes[..body.size - result.1.size].trim_chars(" ")

@@ -122,6 +122,9 @@ pub fn is_name(word: Str) -> Bool {
     and word.bytes.all(b => b.is_letter() or b.is_digit() or b is '-' | '_')
 }
 
+// The label of a heading in the notes, which no table can have as its name.
+pub const heading_label = "from"
+
 // A mistake in the tables.
 pub data TableError { line_number: Int, message: Text }
 
@@ -163,6 +166,7 @@ fn new_scheme(take name: Text, earlier: [Scheme]) -> Scheme {
   }
 
   if Script.from_name(name) is not none { fail Mistake { message: "{name} is a script's name" } }
+  if name == heading_label { fail Mistake { message: "{name} is kept for headings" } }
   if earlier.any(scheme => scheme.name == name) {
     fail Mistake { message: "there's already a table named {name}" }
   }

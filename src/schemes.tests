@@ -133,6 +133,7 @@ test mistake_in {
   "[x]\na = a\n[y]\n[z]\na = a"     => "3: this table is empty"
   "[my own]"                        => "1: a name is a plain letter, and then letters, digits, - or _"
   "[deva]"                          => "1: deva is a script's name"
+  "[x]\na = a\n[From]\na = a"       => "3: from is kept for headings"
   "[x]\na = a\n[X]"                 => "3: there's already a table named x"
   "[x]\na a"                        => "2: expected a sound, = and its spellings, as in: ā = A aa"
   "[x]\na = # later"                => "2: expected a sound, = and its spellings, as in: ā = A aa"
