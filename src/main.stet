@@ -6,6 +6,7 @@ import ./detection
 import ./marks { Marks }
 import ./notes { Finding }
 import ./passages { Converter }
+import ./questions { Questions }
 import ./report
 import ./schemes
 import ./scripts { Script }
@@ -19,6 +20,7 @@ data Options {
   open: Text = "\{\{",  // the mark that begins a passage
   close: Text = "}}",   // the mark that ends a passage
   dry_run: Bool,        // show what would be converted, and change nothing
+  questions: Bool,      // list each ambiguous spelling once, and change nothing
 }
   where not open.contains(close) and not close.contains(open),
     "--open and --close can't be empty or the same, and one can't be part of the other"
@@ -32,12 +34,15 @@ Options is cli.Cli {
   from as "--from SCHEME",
   open as "--open MARK",
   close as "--close MARK",
-  dry_run as "-n --dry-run"
+  dry_run as "-n --dry-run",
+  questions as "--questions"
 }
 
-// A dry run writes no file.
+// A dry run writes no file, and nor does a run for questions.
 claim before io.update(_, _, _, _) {
-  any cli.read<Options>(_, _, _, _, _) returned options { not options.dry_run }
+  any cli.read<Options>(_, _, _, _, _) returned options {
+    not options.dry_run and not options.questions
+  }
 }
 
 claim never uses files except [files.read, io.update]
@@ -68,11 +73,15 @@ fn main() -> u8 {
   claim cli.read<Options> failed _ or load_converter called
 
   // Trouble with one file doesn't keep the others from their turn.
-  claim every load_converter(options) returned _ { process.calls.size == options.files.size }
+  claim every load_converter(options) returned _ {
+    if options.questions { ask.calls.size == 1 } else { process.calls.size == options.files.size }
+  }
+
   claim before process(_, file, options) { options.files.get(process.calls.size) == file }
 
   options = cli.read<Options>("sanskrit") catch e { return cli.report(e) }
   converter = load_converter(options) catch e { return complain(e.message) }
+  if options.questions { return ask(converter, options) }
   var exit_code = all_converted
   for at, file in options.files {
     invariant process.calls.size == at
@@ -114,6 +123,8 @@ fn load_converter(options: Options) -> Converter {
 
 // Converts and reports on one file, and returns its exit code.
 fn process(converter: Converter, file: cli.File, options: Options) -> u8 {
+  require not options.questions
+
   // Unless it says that there was trouble, the file was converted and its whole report printed.
   claim if result != trouble {
     last convert_file(_, path, is_dry_run) returned findings
@@ -131,21 +142,52 @@ fn process(converter: Converter, file: cli.File, options: Options) -> u8 {
       or io.write_stdout failed _
   }
 
-  findings = {
-    if io.is_same_file(file.path(), options.tables.path()) {
-      return complain("{file.text()}: it's the file of tables, so it was skipped")
-    }
-
-    convert_file(converter, file.path(), options.dry_run)
-  } catch e {
-    return complain(e.unquoted())
-  }
+  findings = take_turn(converter, file, options) catch e { return complain(e.message) }
 
   io.write_stdout(report.describe(converter, file.text(), findings, options.dry_run)) catch e {
     return complain("the report on {file.text()} was lost: {e.unquoted()}")
   }
 
   if findings.any(finding => finding.outcome is :left(_)) { some_left } else { all_converted }
+}
+
+// Prints the questions of all the files together, and returns the exit code.
+fn ask(converter: Converter, options: Options) -> u8 {
+  // Trouble with one file doesn't keep the others from their turn.
+  claim take_turn.calls.size == options.files.size
+  claim before take_turn(_, file, _) { options.files.get(take_turn.calls.size) == file }
+
+  var questions = Questions(), exit_code = all_converted
+  for at, file in options.files {
+    invariant take_turn.calls.size == at
+
+    findings = take_turn(converter, file, options) catch e {
+      exit_code = complain(e.message)
+      continue
+    }
+
+    questions.add(converter.marks, file.text(), findings)
+  }
+
+  ranked = questions.ranked()
+  io.write_stdout(report.ask(converter, ranked)) catch e {
+    return complain("the questions were lost: {e.unquoted()}")
+  }
+
+  max(exit_code, if ranked.is_empty() { all_converted } else { some_left })
+}
+
+// Converts a file that's named as notes, or says why it has to be skipped.
+fn take_turn(converter: Converter, file: cli.File, options: Options) -> List<Finding> {
+  {
+    if io.is_same_file(file.path(), options.tables.path()) {
+      fail Trouble { message: "{file.text()}: it's the file of tables, so it was skipped" }
+    }
+
+    convert_file(converter, file.path(), options.dry_run or options.questions)
+  } catch io.Error(e) {
+    fail Trouble { message: e.unquoted() }
+  }
 }
 
 fn convert_file(converter: Converter, path: Path, is_dry_run: Bool) -> List<Finding> {

@@ -209,6 +209,50 @@ test "a heading wins over --from, in its own file, even if it can't be used" wit
   })
 }
 
+test "asks about each ambiguous spelling once, and changes no file" with scenarios {
+  with_notes(() => {
+    a = as_lines([
+      `{{from: itrans slp1}} {{dhAtu}} {{from:}}`,
+      `{{Ad guNaH}} and {{ca}} and {{guNa}}`,
+      `{{hk: guNa}} and {{ guNa }} and {{hk: q}}`,
+    ])
+    write_file("a.txt", a)
+    write_file("b.txt", as_lines([`{{Ad`, `  guNaH}} {{guNa}} {{dhAtu}}`, `{{Ad guNaH 6.1.87}}`]))
+    stdout = as_lines([
+      `{{?: guNa}} 3 left, first at a.txt:2`,
+      "    hk, itrans: गुण",
+      "    slp1: गुङ",
+      `{{?: dhAtu}} 2 left, first at a.txt:1`,
+      "    hk, itrans: धातु",
+      "    slp1: द्हातु",
+      `{{?: Ad guNaH}} 2 left, first at a.txt:2`,
+      "    hk, itrans: आद् गुणः",
+      "    slp1: आद् गुङः",
+      `{{?: Ad guNaH 6.1.87}} 1 left, first at b.txt:3`,
+      "    hk, itrans: आद् गुणः 6.1.87",
+      "    slp1: आद् गुङः 6.1.87",
+    ])
+    expect run_command("--tables tables --to deva --questions a.txt b.txt")
+      == CommandResult { exit_code: 1, stdout }
+    expect run_command("--tables tables --to deva --questions -n gone a.txt tables b.txt")
+      == CommandResult {
+        exit_code: 2,
+        stdout,
+        stderr: "sanskrit: gone: no such file or folder\n"
+          + "sanskrit: tables: it's the file of tables, so it was skipped\n",
+      }
+
+    expect read_file("a.txt") == a
+  })
+}
+
+test "a passage that's left for another reason isn't a question" with scenarios {
+  with_notes(() => {
+    write_file("notes", `{{ca}} {{hk: q}} {{ziva 2.47(a)}} {{pA.sU.}} {{from: wx}} {{ziva}} {{ziva`)
+    expect run_command("--tables tables --to deva --questions notes") == CommandResult {}
+  })
+}
+
 test "takes other marks" with scenarios {
   with_notes(() => {
     write_file("old", `<s>rAma</s> {{rAma}}`)
@@ -298,6 +342,7 @@ table Concurrent | arguments: Str {
   to_deva        | "--tables tables --to deva notes"
   to_iast        | "--tables tables --to iast --from hk notes"
   dry_run        | "--tables tables --to iast -n notes"
+  questions      | "--tables tables --to iast --questions notes"
 }
 
 test "two runs at once act as if one ran after the other" (first: Concurrent, second: Concurrent)

@@ -271,6 +271,16 @@ pub fn Converter.knows(self, name: Str) -> Bool {
   @notations.any(notation => notation.name() == name)
 }
 
+// The readings of an ambiguous passage's spelling by these schemes, as a report would list them.
+pub fn Converter.readings(self, spelling: Str, take names: List<Text>) -> List<Alternative> {
+  found = rule_numbers.separate(spelling) catch _ {
+    panic("whether a number touches letters doesn't depend on which spaces are around it")
+  }
+
+  detected = detection.detect(@notations, :one_of(names), found.stretches)
+  @alternatives(detected.attempts, found.numbers)
+}
+
 fn Converter.alternatives(self, attempts: [Attempt], numbers: [Text]) -> List<Alternative> {
   claim @lists(result, attempts, numbers)
 
@@ -309,6 +319,13 @@ fn Converter.labeled(self, text: Str) -> Text {
 
   gap = if text.starts_with("\n") or text.starts_with("\r") { "" } else { " " }
   "{@target.name}:{gap}{text}"
+}
+
+const blanks = ascii_set(" \t\r\n")
+
+// A passage's text, with each run of blanks as one space and none at its ends.
+pub fn spelling(text: Str) -> Text {
+  text.split_in(blanks).filter(word => not word.is_empty()).join(" ")
 }
 
 // Splits "hk: rAma" into its label and its text.

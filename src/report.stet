@@ -1,7 +1,8 @@
-// Words what happened to a file's passages.
+// Words what happened to a file's passages, or the questions that they leave.
 import printf
 import ./notes { Finding }
 import ./passages { Converter, Problem }
+import ./questions { Question }
 
 // Lists the passages that were left, and in a dry run the conversions too, and then the counts.
 pub fn describe(converter: Converter, file: Str, findings: [Finding], is_dry_run: Bool) -> Text {
@@ -43,6 +44,24 @@ fn entry(converter: Converter, file: Str, finding: Finding, is_dry_run: Bool) ->
     }
     :converted(_, _) | :unchanged => []
   }
+}
+
+// Lists the questions in her own marks, so that she can save the list and answer them in it.
+pub fn ask(converter: Converter, questions: [Question]) -> Text {
+  var list = ""
+  for question in questions { list.add(printed(question_lines(converter, question))) }
+  list
+}
+
+fn question_lines(converter: Converter, question: Question) -> List<Text> {
+  // Without a gap, the ] of "guNa [ca]" would be read back as the start of the closing mark ]].
+  close = converter.marks.close
+  runs_into_mark = (question.spelling + close).cut_text(close).0 != question.spelling
+  gap = if runs_into_mark { " " } else { "" }
+  marked = converter.marks.join([:passage("?: {question.spelling}{gap}")])
+  readings = converter.readings(question.spelling, question.schemes)
+  ["{marked} {question.count} left, first at {question.file}:{question.line_number}"]
+    + details(:ambiguous(readings)).map(it => "    {it}")
 }
 
 fn printed(lines: [Text]) -> Text {

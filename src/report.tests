@@ -1,3 +1,6 @@
+import ./lines
+import ./marks { Marks }
+import ./questions { Questions }
 import ./samples
 import ./scripts { Script }
 import ./sounds { Letter }
@@ -95,4 +98,54 @@ test first_line {
   `{{hk : rAma}}`  => `n:1: {{hk : rAma}} needs "hk:" straight after its opening mark`
   `{{12"s}}`       => `n:1: {{12"s}} wouldn't read back the same once converted`
   `{{rAma`         => `n:1: {{ isn't closed before the next passage or the end of its paragraph`
+}
+
+fn asked(converter: Converter, text: Str) -> List<Text> {
+  var all = Questions()
+  all.add(converter.marks, "n", notes.convert(converter, text).findings)
+  ask(converter, all.ranked()).lines().map(line => copy line)
+}
+
+test "a question has just the schemes that were listed, in the order of the tables" {
+  text = `{{from: iast slp1}} {{cha}} {{from: slp1 itrans}} {{cha}} {{from: hk}} {{cha}}`
+  expect asked(samples.converter(:deva), text)
+    == [`{{?: cha}} 2 left, first at n:1`, "    itrans: च", "    slp1: च्ह", "    iast: छ"]
+}
+
+test "a question's spelling doesn't run into its closing mark" {
+  converter = Converter { ..samples.converter(:iast), marks: Marks { open: "[[", close: "]]" } }
+  expect asked(converter, "[[guNa [ca]\n]]")[0] == "[[?: guNa [ca] ]] 1 left, first at n:1"
+}
+
+table Token  | text: Str {
+  word       | "cha"
+  capital    | "I"
+  verse_part | "a"
+  number     | "1.3"
+  three      | "3"
+  dot        | "."
+  opening    | "("
+  closing    | ")"
+  space      | " "
+  tab        | "\t"
+  line_break | " \r\n"
+  no_break   | "\u{a0}"
+}
+
+type Tokens = List<Token> where it.size <= 6
+
+test "however a passage is spaced, its question has the readings of its report" (
+  before: Tokens,
+  after: Tokens,
+  target: Script,
+) {
+  converter = samples.converter(target)
+  body = "{before.map(it => it.text).join("")} cha {after.map(it => it.text).join("")}"
+  list = asked(converter, "\{\{{body}}}")
+  if not lines.has_blank_line(body) and converter.convert(body) is :left(:ambiguous(listed)) {
+    expect list[1..]
+      == listed.map(it => "    {it.schemes.join(", ")}: {passages.spelling(it.text)}")
+  } else {
+    expect list.is_empty()
+  }
 }

@@ -1,0 +1,38 @@
+// Gathers the ambiguous passages of several files by their spelling, so that each is asked once.
+import ./marks { Marks }
+import ./notes { Finding }
+import ./passages
+
+pub data Question {
+  spelling: Text,
+  file: Text,  // where it first appears
+  line_number: Int,
+  count: Int = 0,
+  schemes: List<Text> = [],  // each that was listed for it anywhere
+}
+
+pub type Questions { by_spelling: Map<Text, Question> = Map() }
+
+pub fn Questions.new() -> Questions { Questions {} }
+
+pub fn Questions.add(edit self, marks: Marks, file: Str, findings: [Finding]) {
+  for finding in findings {
+    :left(:ambiguous(readings)) = finding.outcome else continue
+    spelling = passages.spelling(finding.typed.trim_prefix(marks.open).trim_suffix(marks.close))
+    edit question = @by_spelling.get_or_insert(spelling, Question {
+      spelling,
+      file,
+      line_number: finding.line_number,
+    })
+
+    question.count += 1
+    for reading in readings {
+      for name in reading.schemes { question.schemes.push_unique(name) }
+    }
+  }
+}
+
+// The most frequent comes first. The map and the sort keep ties in order of first appearance.
+pub fn Questions.ranked(self) -> List<Question> {
+  @by_spelling.values().sorted_by(question => -question.count)
+}
