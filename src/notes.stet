@@ -1,4 +1,5 @@
 // Converts the passages in one file of notes.
+import ./decisions
 import ./headings
 import ./lines
 import ./marks { Piece }
@@ -63,7 +64,7 @@ pub fn convert(converter: Converter, notes: Str) -> Conversion {
 fn outcome_of(converter: Converter, piece: Piece, heading: Heading) -> Outcome? {
   match piece {
     :commentary(_) => none
-    :passage(body) => converter.convert(body, heading)
+    :passage(body) => decisions.convert(converter, body, heading)
     :unclosed => :left(:unclosed)
   }
 }
@@ -77,10 +78,14 @@ spec fn heading_above(converter: Converter, pieces: [Piece], at: Int) -> Heading
 spec fn is_faithful(converter: Converter, pieces: [Piece], at: Int, after: Piece) -> Bool {
   require 0 <= at < pieces.size
 
+  heading = heading_above(converter, pieces, at)
   after == pieces[at]
     or (pieces[at] is :passage(body)
       and after is :passage(new_body)
-      and converter.says_the_same(body, heading_above(converter, pieces, at), new_body))
+      and match decisions.settled(converter, body, heading) {
+        some(labeled) => converter.says_the_same(labeled, :absent, new_body)
+        none => converter.says_the_same(body, heading, new_body)
+      })
 }
 
 spec fn is_result_of(converter: Converter, pieces: [Piece], at: Int, after: Piece) -> Bool {
@@ -88,7 +93,8 @@ spec fn is_result_of(converter: Converter, pieces: [Piece], at: Int, after: Piec
 
   if pieces[at] is :passage(body)
       and headings.read(converter, body) is none
-      and converter.convert(body, heading_above(converter, pieces, at)) is :converted(new_body, _) {
+      and decisions.convert(converter, body, heading_above(converter, pieces, at))
+        is :converted(new_body, _) {
     after is :passage(saved) and saved == new_body
   } else {
     after == pieces[at]
@@ -116,8 +122,8 @@ spec fn is_reported(
       and match pieces[at] {
         :passage(body) if headings.read(converter, body) is some(:unusable(problem)) =>
           finding.outcome == :left(problem)
-        :passage(body) =>
-          finding.outcome == converter.convert(body, heading_above(converter, pieces, at))
+        :passage(body) => finding.outcome
+          == decisions.convert(converter, body, heading_above(converter, pieces, at))
         else => finding.outcome is :left(:unclosed)
       }
   }

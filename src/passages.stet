@@ -10,7 +10,8 @@ pub data Converter {
   notations: List<Notation>,
   marks: Marks,
   target: Script,
-  default_scheme: Text? = none,  // declared for every passage with no label and no heading
+  default_scheme: Text? = none,        // declared for every passage with no label and no heading
+  decisions: Map<Text, Text> = Map(),  // the scheme that she chose for each spelling
 }
 
 // What the last heading says about the unlabeled passages under it.
@@ -261,7 +262,7 @@ spec fn Converter.gives(self, attempts: [Attempt], numbers: [Text], name: Str, t
 }
 
 // These sounds in the target script, with the numbers between them as they were typed.
-spec fn Converter.spelled(self, sounds: Reading, numbers: [Text]) -> [u8] {
+pub spec fn Converter.spelled(self, sounds: Reading, numbers: [Text]) -> [u8] {
   rule_numbers.woven(sounds.map(stretch => @target.write(stretch)), numbers)
 }
 
@@ -306,7 +307,7 @@ fn Converter.alternatives(self, attempts: [Attempt], numbers: [Text]) -> List<Al
   schemes_by_text.map((text, names) => Alternative { text, schemes: names })
 }
 
-fn Converter.write(self, reading: Reading, numbers: [Text]) -> Text {
+pub fn Converter.write(self, reading: Reading, numbers: [Text]) -> Text {
   claim result == @spelled(reading, numbers)
 
   stretches = reading.map(sounds => @target.write(sounds))
@@ -314,7 +315,7 @@ fn Converter.write(self, reading: Reading, numbers: [Text]) -> Text {
 }
 
 // Without a label, plain IAST such as chandas would be read by her tables in the next run.
-fn Converter.labeled(self, text: Str) -> Text {
+pub fn Converter.labeled(self, text: Str) -> Text {
   claim result == "{@target.name}: {text}" or result == "{@target.name}:{text}"
 
   gap = if text.starts_with("\n") or text.starts_with("\r") { "" } else { " " }

@@ -1,0 +1,68 @@
+import ./samples
+import ./scripts { Script }
+
+fn decided(target: Script, spelling: Str, scheme: Str) -> Converter {
+  Converter { ..samples.converter(target), decisions: Map.of_pairs([(copy spelling, copy scheme)]) }
+}
+
+fn under(names: Str) -> Heading {
+  if names.is_empty() { :absent } else { :names(names.words().map(name => copy name)) }
+}
+
+test "a decision settles its spelling however it's spaced, and the spaces are kept" {
+  converter = decided(:deva, "Ad guNaH", "hk")
+  gap = each(" ", "  ", "\t", "\r", "\r\n  ")
+  expect convert(converter, " Ad{gap}guNaH{gap}", :absent)
+    == :converted("deva: आद्{gap}गुणः{gap}", ["decided"])
+  expect convert(converter, "\nAd guNaH", :absent) == :converted("deva:\nआद् गुणः", ["decided"])
+  for other in ["Ad guNaH 6.1.87", "guNaH", "ad guNaH", "Ad\u{a0}guNaH"] {
+    expect convert(converter, other, :absent) is :left(:ambiguous(_))
+  }
+}
+
+test "the decision's reading has to be listed, though its scheme needn't be" {
+  converter = decided(:iast, "chandas", "hk")
+  expect convert(converter, "chandas", under("velthuis slp1"))
+    == :converted("iast: chandas", ["decided"])
+  expect convert(converter, "chandas", under("itrans slp1")) is :left(:ambiguous(_))
+}
+
+test "a settled passage is treated as if it had the label" {
+  expect convert(decided(:iast, "k.r.s.na", "slp1"), "k.r.s.na", :absent)
+    == :converted("iast: k|r|s|na", ["decided"])
+  expect convert(decided(:deva, "guN3", "hk"), "guN3", :absent)
+    == :left(:number_touches_letters("3"))
+  expect convert(decided(:iast, "dharma", "iast"), "dharma", :absent) == :unchanged
+}
+
+test "a decision changes nothing but an ambiguous passage, and only to a reading that's listed" {
+  target = each(Script.all)
+  undecided = samples.converter(target)
+  headings = ["", "hk", "slp1", "hk slp1", "itrans slp1", "velthuis itrans", "iast slp1"].map(
+    names => under(names)
+  ) + [Heading.unusable(:unclosed)]
+  for spelling in ["guNa", "chandas", "aa", "Sap", "pA.sU.", "k.r.s.na", "īḷe", "ziva 2.47(a)"] {
+    for scheme in ["hk", "itrans", "velthuis", "slp1", "iast", "deva"] {
+      converter = Converter { ..undecided, decisions: Map.of_pairs([(copy spelling, copy scheme)]) }
+      as_labeled = undecided.convert("{scheme}: {spelling}")
+      for heading in headings {
+        expect convert(converter, "slp1: {spelling}", heading)
+          == undecided.convert("slp1: {spelling}")
+
+        before = undecided.convert(spelling, heading)
+        after = convert(converter, spelling, heading)
+        if before is :left(:ambiguous(listed))
+            and as_labeled is :converted(body, _)
+            and listed.any(reading => body == "{target.name}: {reading.text}") {
+          expect after == :converted(body, ["decided"])
+        } else if before is :left(:ambiguous(listed))
+            and as_labeled is :unchanged
+            and listed.any(reading => reading.text == spelling) {
+          expect after == :unchanged
+        } else {
+          expect after == before
+        }
+      }
+    }
+  }
+}
