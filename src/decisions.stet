@@ -1,4 +1,6 @@
 // Her answers to the questions, each of which gives a scheme for one ambiguous spelling.
+import ./detection { Reading }
+import ./lines
 import ./passages { Converter, Heading, Outcome }
 
 // Converts a passage. If it's ambiguous, and a decision settles it, it's given that label first.
@@ -48,3 +50,48 @@ pub spec fn settled(converter: Converter, body: Str, heading: Heading) -> Text? 
 }
 
 fn with_label(scheme: Str, text: Str) -> Text { "{scheme}:{text}" }
+
+// A mistake in the file of decisions.
+pub data DecisionError { line_number: Int, message: Text }
+
+data Mistake { message: Text }
+data Decision { spelling: Text, scheme: Text, sounds: Reading }
+
+// Parses a file that's marked as the notes are, and returns the scheme for each spelling in it.
+pub fn parse(converter: Converter, file: Str) -> Map<Text, Text> {
+  var by_spelling = Map<Text, Decision>()
+  pieces = converter.marks.split(file)
+  for at, piece in pieces {
+    {
+      match piece {
+        :passage(body) if not body.trim_start().starts_with("?:") => {
+          decision = read(converter, body)
+          if by_spelling.get_or_insert(decision.spelling, decision).sounds != decision.sounds {
+            fail Mistake { message: "an earlier decision gives {decision.spelling} other sounds" }
+          }
+        }
+        :unclosed => fail Mistake { message: "this decision isn't closed" }
+        :passage(_) | :commentary(_) => {}
+      }
+    } catch Mistake { message } {
+      offset = converter.marks.join(pieces[..at]).size
+      fail DecisionError { line_number: 1 + lines.count_ends(file, 0, offset), message }
+    }
+  }
+
+  Map.of(by_spelling.values(), decision => (decision.spelling, decision.scheme))
+}
+
+fn read(converter: Converter, body: Str) -> Decision {
+  (some(scheme), text) = passages.split_label(body)
+    else fail Mistake { message: "a decision has to begin with a scheme's name and a colon" }
+  if not converter.knows(scheme) { fail Mistake { message: "there's no table named {scheme}" } }
+  spelling = passages.spelling(text)
+  match converter.understand(with_label(scheme, spelling), :absent) {
+    :understood(meaning, _) => Decision { spelling, scheme, sounds: meaning.sounds }
+    :unclear(:number_touches_letters(number)) => fail Mistake {
+      message: "{spelling} has letters against the number {number}",
+    }
+    :unclear(_) => fail Mistake { message: "{scheme} can't read {spelling}" }
+  }
+}

@@ -66,3 +66,28 @@ test "a decision changes nothing but an ambiguous passage, and only to a reading
     }
   }
 }
+
+// The decisions in a file, or its mistake. The default scheme has no part in them.
+fn parsed(file: Str) -> Text {
+  converter = Converter { ..samples.converter(:deva), default_scheme: "hk" }
+  found = parse(converter, file) catch e { return "{e.line_number}: {e.message}" }
+  found.map((spelling, scheme) => "{spelling}={scheme}").join(", ")
+}
+
+test parsed {
+  ""                            => ""
+  "\u{feff}hk: ziva}} \{\{ HK:\tAd\r\n guNaH }} slp1: ca" => "Ad guNaH=hk"
+  "\{\{?: r@ma}} \{\{ ?:ziva}} \{\{iast: dharma}}" => "dharma=iast"
+  "\{\{hk: Ad guNaH}} \{\{itrans: Ad\n guNaH}}" => "Ad guNaH=hk"
+  "\{\{hk: guN3}} \{\{hk:}}"    => "guN3=hk, =hk"
+  "\{\{hk: a b}}\r\{\{?: c\r\nd}}\n\{\{hk: guNa\n\n}}" => "4: this decision isn't closed"
+  "\{\{?: guNa} \{\{hk: ziva}}" => "1: this decision isn't closed"
+  "\n\{\{guNa}}"                => "2: a decision has to begin with a scheme's name and a colon"
+  "\{\{hk : guNa}}"             => "1: a decision has to begin with a scheme's name and a colon"
+  "\{\{hk?: guNa}}"             => "1: a decision has to begin with a scheme's name and a colon"
+  "\{\{kh: guNa}}"              => "1: there's no table named kh"
+  "\{\{from: hk}}"              => "1: there's no table named from"
+  "\{\{itrans: ziva}}"          => "1: itrans can't read ziva"
+  "\{\{hk: ziva 2.47(a)}}"      => "1: ziva 2.47(a) has letters against the number 2.47"
+  "\{\{hk: Ad guNaH}}\n\{\{slp1: Ad\nguNaH}}" => "2: an earlier decision gives Ad guNaH other sounds"
+}

@@ -2,6 +2,7 @@
 import cli
 import io
 import system
+import ./decisions
 import ./detection
 import ./marks { Marks }
 import ./notes { Finding }
@@ -14,13 +15,14 @@ import ./scripts { Script }
 // Converts the marked Sanskrit passages in your notes, in place, and lists those that it can't.
 data Options {
   files: Files,
-  tables: cli.File,     // the file of your schemes' tables
-  to: Script,           // accented Roman letters or Devanagari
-  from: Text?,          // declare this scheme for every passage that has no label
-  open: Text = "\{\{",  // the mark that begins a passage
-  close: Text = "}}",   // the mark that ends a passage
-  dry_run: Bool,        // show what would be converted, and change nothing
-  questions: Bool,      // list each ambiguous spelling once, and change nothing
+  tables: cli.File,      // the file of your schemes' tables
+  to: Script,            // accented Roman letters or Devanagari
+  from: Text?,           // declare this scheme for every passage with no label and no heading
+  decisions: cli.File?,  // your answers to the questions
+  open: Text = "\{\{",   // the mark that begins a passage
+  close: Text = "}}",    // the mark that ends a passage
+  dry_run: Bool,         // show what would be converted, and change nothing
+  questions: Bool,       // list each ambiguous spelling once, and change nothing
 }
   where not open.contains(close) and not close.contains(open),
     "--open and --close can't be empty or the same, and one can't be part of the other"
@@ -32,6 +34,7 @@ Options is cli.Cli {
   tables as "--tables FILE",
   to as "--to",
   from as "--from SCHEME",
+  decisions as "--decisions FILE",
   open as "--open MARK",
   close as "--close MARK",
   dry_run as "-n --dry-run",
@@ -59,6 +62,7 @@ spec fn follows(converter: Converter, options: Options) -> Bool {
     and converter.marks.open == options.open
     and converter.marks.close == options.close
     and converter.default_scheme == options.from.map(name => name.lower_ascii())
+    and (options.decisions is not none or converter.decisions.is_empty())
 }
 
 const all_converted: u8 = 0
@@ -107,7 +111,7 @@ fn load_converter(options: Options) -> Converter {
     fail Trouble { message: "{options.tables.text()}:{e.line_number}: {e.message}" }
   }
 
-  converter = Converter {
+  var converter = Converter {
     notations: detection.notations(tables),
     marks: Marks { open: options.open, close: options.close },
     target: options.to,
@@ -118,7 +122,16 @@ fn load_converter(options: Options) -> Converter {
     fail Trouble { message: "--from: {options.tables.text()} has no table named {name}" }
   }
 
+  if options.decisions is some(file) { converter.decisions = load_decisions(converter, file) }
+
   converter
+}
+
+fn load_decisions(converter: Converter, file: cli.File) -> Map<Text, Text> {
+  text = io.read_text(file.path()) catch e { fail Trouble { message: e.unquoted() } }
+  decisions.parse(converter, text) catch e {
+    fail Trouble { message: "{file.text()}:{e.line_number}: {e.message}" }
+  }
 }
 
 // Converts and reports on one file, and returns its exit code.
@@ -134,7 +147,7 @@ fn process(converter: Converter, file: cli.File, options: Options) -> u8 {
       and (result == some_left) == findings.any(finding => finding.outcome is :left(_))
   }
 
-  // The only trouble is the file of tables, or a failure to read or write.
+  // The only trouble is the file of tables or of decisions, or a failure to read or write.
   claim if result == trouble {
     io.is_same_file returned true
       or io.is_same_file failed _
@@ -182,6 +195,10 @@ fn take_turn(converter: Converter, file: cli.File, options: Options) -> List<Fin
   {
     if io.is_same_file(file.path(), options.tables.path()) {
       fail Trouble { message: "{file.text()}: it's the file of tables, so it was skipped" }
+    }
+
+    if options.decisions is some(decided) and io.is_same_file(file.path(), decided.path()) {
+      fail Trouble { message: "{file.text()}: it's the file of decisions, so it was skipped" }
     }
 
     convert_file(converter, file.path(), options.dry_run or options.questions)

@@ -253,6 +253,119 @@ test "a passage that's left for another reason isn't a question" with scenarios 
   })
 }
 
+test "a decision settles only what would be listed as ambiguous" with scenarios {
+  with_notes(() => {
+    write_file("decided.txt", as_lines([
+      `{{hk: guNa}} 3 left, first at notes.txt:1`,
+      "    hk, itrans: गुण",
+      "    slp1: गुङ",
+      `{{?: dhAtu}} 1 left`,
+      `{{HK: Ad guNaH}}`,
+      `{{itrans: guNa}} agrees with the first.`,
+      `{{hk: Sap}}`,
+      `{{velthuis: aa}}`,
+    ]))
+    text = as_lines([
+      `{{guNa}} {{slp1: guNa}} {{dhAtu}}`,
+      `{{Ad`,
+      `guNaH}}`,
+      `{{from: itrans slp1}} {{guNa}}`,
+      `{{from: slp1}} {{Sap}}`,
+      `{{from: hk slp1}} {{aa}} {{guNa ca}}`,
+    ])
+    options = "--to deva --decisions decided.txt -n"
+    expect_report(["hk", "itrans", "velthuis", "slp1"], options, text, 1, [
+      `notes:1: {{guNa}} would become {{deva: गुण}} (decided)`,
+      `notes:1: {{slp1: guNa}} would become {{deva: गुङ}} (slp1)`,
+      `notes:1: {{dhAtu}} is ambiguous`,
+      "    hk, itrans: धातु",
+      "    slp1: द्हातु",
+      `notes:2: {{Ad guNaH}} would become {{deva: आद् गुणः}} (decided)`,
+      `notes:4: {{guNa}} would become {{deva: गुण}} (decided)`,
+      `notes:5: {{Sap}} would become {{deva: शप्}} (slp1)`,
+      `notes:6: {{aa}} would become {{deva: अअ}} (hk, slp1)`,
+      `notes:6: {{guNa ca}} is ambiguous`,
+      "    hk: गुण च",
+      "    slp1: गुङ च",
+      "notes: 6 to convert, 0 unchanged, 2 left for you",
+    ])
+  })
+}
+
+test "decisions and questions are in her own marks" with scenarios {
+  with_notes(() => {
+    write_file("decided.txt", "<s>hk: chandas</s>\n<s>hk: guNa</s>\n")
+    rest = "<s>from: itrans slp1</s>\n<s>chandas</s>\n"
+    write_file(
+      "notes.txt",
+      "<s>guNa</s> <s>chandas</s>\n<s>from: velthuis slp1</s>\n<s>chandas</s>\n{rest}",
+    )
+    options = "--tables tables --to iast --open <s> --close </s>"
+    expect run_command("{options} --decisions decided.txt notes.txt") == CommandResult {
+      exit_code: 1,
+      stdout: as_lines([
+        "notes.txt:5: <s>chandas</s> is ambiguous",
+        "    itrans: candas",
+        "    slp1: c·handas",
+        "notes.txt: 3 converted, 0 unchanged, 1 left for you",
+      ]),
+    }
+
+    expect read_file("notes.txt")
+      == "<s>iast: guṇa</s> <s>iast: chandas</s>\n"
+        + "<s>from: velthuis slp1</s>\n<s>iast: chandas</s>\n{rest}"
+    expect run_command("{options} --questions notes.txt") == CommandResult {
+      exit_code: 1,
+      stdout: as_lines([
+        "<s>?: chandas</s> 1 left, first at notes.txt:5",
+        "    itrans: candas",
+        "    slp1: c·handas",
+      ]),
+    }
+  })
+}
+
+test "a settled passage is no longer a question" with scenarios {
+  with_notes(() => {
+    write_file("decided.txt", as_lines([`{{hk: guNa}}`]))
+    write_file("notes", as_lines([`{{guNa}} {{ca}} {{hk: q}} {{ziva 2.47(a)}}`]))
+    expect run_command("--tables tables --to deva --decisions decided.txt --questions notes")
+      == CommandResult {}
+  })
+}
+
+test "a mistake in the decisions stops it before any change" with scenarios {
+  (file, message) = each(
+    ("decided.txt", "decided.txt:3: an earlier decision gives guNa other sounds"),
+    ("gone", "gone: no such file or folder"),
+    ("latin1", "latin1: it isn't UTF-8 text"),
+  )
+  with_notes(() => {
+    write_file("decided.txt", as_lines([`{{hk: guNa}}`, `{{hk: dhAtu}}`, `{{slp1:  guNa }}`]))
+    write_file("latin1", concat([`{{hk: guNa}} caf`, [u8(0xe9)]]))
+    write_file("notes", `{{guNa}} {{ca}}`)
+    expect run_command("--tables tables --to deva --decisions {file} notes")
+      == CommandResult { exit_code: 2, stderr: "sanskrit: {message}\n" }
+    expect read_file("notes") == `{{guNa}} {{ca}}`
+  })
+}
+
+test "the decisions are never taken for notes" with scenarios {
+  with_notes(() => {
+    write_file("decided", `{{hk: ziva}}`)
+    options = "--tables tables --to deva --decisions decided"
+    stderr = "sanskrit: ./decided: it's the file of decisions, so it was skipped\n"
+    expect run_command("{options} --questions ./decided") == CommandResult { exit_code: 2, stderr }
+    expect run_command("{options} ./decided notes") == CommandResult {
+      exit_code: 2,
+      stdout: "notes: 3 converted, 0 unchanged, 0 left for you\n",
+      stderr,
+    }
+
+    expect read_file("decided") == `{{hk: ziva}}`
+  })
+}
+
 test "takes other marks" with scenarios {
   with_notes(() => {
     write_file("old", `<s>rAma</s> {{rAma}}`)
