@@ -30,3 +30,19 @@ grep -qx 'unclosed: 0 converted, 0 unchanged, 200000 left for you' report
 { printf '{{'; repeat 100000 'k.r.s.na 1.1.1 iti' | tr '\n' '\r'; printf '"siva}}'; } > dotted
 convert --to iast dotted > report
 { printf '{{iast: '; repeat 100000 'kṛṣṇa 1.1.1 iti' | tr '\n' '\r'; printf 'śiva}}'; } | cmp - dotted
+
+# The whole round on 100,000 spellings, each typed twice, under as many headings.
+seq 100000 | sed 's/.*/{{from: hk slp1}} {{guNa &}} {{from:}} {{ guNa  & }}/' > mixed
+code=0
+convert --to deva --questions mixed > questions || code=$?
+test "$code" = 1
+seq 100000 | sed 's/.*/{{?: guNa &}} 2 left, first at mixed:&/' > expected
+grep -F '{{' questions | cmp - expected
+sed 's/{{?:/{{hk:/' questions > decided
+convert --to deva --decisions decided mixed > report
+seq 100000 | sed 's/.*/{{from: hk slp1}} {{deva: गुण &}} {{from:}} {{deva: गुण  & }}/' | cmp - mixed
+
+# One heading of 100,000 names, over as many passages.
+{ printf '{{from:\n'; repeat 100000 'hk,'; printf '}}\n'; repeat 100000 '{{ziva}}'; } > headed
+convert --to deva headed > report
+grep -qx 'headed: 100000 converted, 0 unchanged, 0 left for you' report

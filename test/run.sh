@@ -20,3 +20,11 @@ convert --to deva real > report
 test real -ef same
 
 "$PROGRAM" --help | grep -q usage
+
+# The decisions aren't converted under another name.
+printf '{{hk: guNa}}\n' > decided
+ln -s decided alias
+code=0
+convert --to deva --decisions decided alias 2> errors || code=$?
+test "$code" = 2
+printf '{{hk: guNa}}\n' | cmp - decided
