@@ -4,16 +4,13 @@ import ./marks { Piece }
 import ./passages { Converter, Heading }
 import ./schemes { heading_label }
 
-// The heading that this piece of a file is, if it's one. A heading that's typed wrong still counts,
-// or its passages would be read by the heading before it.
-pub fn at(converter: Converter, pieces: [Piece], index: Int) -> Heading? {
-  require 0 <= index < pieces.size
-
-  match pieces[index] {
+// The heading that this piece of a file is, if it's one. What follows a mark that isn't closed
+// counts too, or the passages under it would be read by the heading before.
+pub fn of(converter: Converter, piece: Piece, follows_unclosed: Bool) -> Heading? {
+  match piece {
     :passage(body) => read(converter, body)
-    :unclosed if pieces.get(index + 1) is some(:commentary(text)) and begins_heading(text) =>
-      :unusable(:unclosed)
-    :unclosed | :commentary(_) => none
+    :commentary(text) if follows_unclosed and begins_heading(text) => :unusable(:unclosed)
+    :commentary(_) | :unclosed => none
   }
 }
 

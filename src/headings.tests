@@ -3,7 +3,8 @@ import ./samples
 // What the first opening mark in these notes begins.
 fn first_heading(notes: Str) -> Heading? {
   converter = samples.converter(:deva)
-  at(converter, converter.marks.split(notes), 1)
+  pieces = converter.marks.split(notes)
+  of(converter, pieces[1], false) else of(converter, pieces[2], pieces[1] is :unclosed)
 }
 
 test first_heading {

@@ -39,14 +39,11 @@ pub fn convert(converter: Converter, notes: Str) -> Conversion {
     invariant line_number == lines.number_at(notes, offset)
     invariant heading == heading_above(converter, old_pieces, at)
 
-    next_heading = headings.at(converter, old_pieces, at)
-    outcome: Outcome? = match next_heading {
-      some(:unusable(problem)) => :left(problem)
-      some(_) => none
-      none => outcome_of(converter, piece, heading)
+    outcome = outcome_of(converter, piece, heading)
+    if headings.of(converter, piece, pieces.last() is some(:unclosed)) is some(next) {
+      heading = next
     }
 
-    if next_heading is some(next) { heading = next }
     pieces.push(if outcome is some(:converted(body, _)) { :passage(body) } else { piece })
 
     typed = converter.marks.join([piece])
@@ -64,7 +61,11 @@ pub fn convert(converter: Converter, notes: Str) -> Conversion {
 fn outcome_of(converter: Converter, piece: Piece, heading: Heading) -> Outcome? {
   match piece {
     :commentary(_) => none
-    :passage(body) => decisions.convert(converter, body, heading)
+    :passage(body) => match headings.read(converter, body) {
+      some(:unusable(problem)) => :left(problem)
+      some(:absent | :names(_)) => none
+      none => decisions.convert(converter, body, heading)
+    }
     :unclosed => :left(:unclosed)
   }
 }
@@ -72,7 +73,8 @@ fn outcome_of(converter: Converter, piece: Piece, heading: Heading) -> Outcome? 
 // The last heading before this piece, in its own file.
 spec fn heading_above(converter: Converter, pieces: [Piece], at: Int) -> Heading {
   if not (0 < at <= pieces.size) { return :absent }
-  headings.at(converter, pieces, at - 1) else heading_above(converter, pieces, at - 1)
+  headings.of(converter, pieces[at - 1], pieces.get(at - 2) is some(:unclosed))
+    else heading_above(converter, pieces, at - 1)
 }
 
 spec fn is_faithful(converter: Converter, pieces: [Piece], at: Int, after: Piece) -> Bool {
