@@ -170,9 +170,18 @@ fn ask(converter: Converter, options: Options) -> u8 {
   claim take_turn.calls.size == options.files.size
   claim before take_turn(_, file, _) { options.files.get(take_turn.calls.size) == file }
 
+  // Unless it says that there was trouble, no file was skipped, and every question was printed.
+  claim if result != trouble {
+    not (take_turn failed _)
+      and last Questions.ranked(_) returned ranked
+      and io.printed() == report.ask(converter, ranked).bytes
+      and (result == all_converted) == ranked.is_empty()
+  }
+
   var questions = Questions(), exit_code = all_converted
   for at, file in options.files {
     invariant take_turn.calls.size == at
+    invariant exit_code == if take_turn failed _ { trouble } else { all_converted }
 
     findings = take_turn(converter, file, options) catch e {
       exit_code = complain(e.message)
@@ -192,6 +201,11 @@ fn ask(converter: Converter, options: Options) -> u8 {
 
 // Converts a file that's named as notes, or says why it has to be skipped.
 fn take_turn(converter: Converter, file: cli.File, options: Options) -> List<Finding> {
+  // The file of decisions is never taken for notes, under any name.
+  claim before convert_file(_, path, _) {
+    if options.decisions is some(decided) { io.is_same_file(path, decided.path()) returned false }
+  }
+
   {
     if io.is_same_file(file.path(), options.tables.path()) {
       fail Trouble { message: "{file.text()}: it's the file of tables, so it was skipped" }

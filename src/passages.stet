@@ -202,6 +202,15 @@ pub fn Converter.understand(self, body: Str, heading: Heading) -> Understanding 
   :unclear(:ambiguous(@alternatives(fitting, found.numbers)))
 }
 
+// No heading changes how a labeled passage is read.
+pub proof fn label_wins(converter: Converter, body: Str, heading: Heading) {
+  require split_label(body).0 is not none
+  claim if converter.understand(body, heading) returns headed
+      and converter.understand(body, :absent) returns plain {
+    headed == plain
+  }
+}
+
 // A label wins over a heading, and a heading over the default scheme.
 fn Converter.source(self, take label: Text?, heading: Heading) -> Source? {
   // Only a label, or the default where there's no heading, declares a scheme.

@@ -16,6 +16,9 @@ pub type Questions { by_spelling: Map<Text, Question> = Map() }
 pub fn Questions.new() -> Questions { Questions {} }
 
 pub fn Questions.add(edit self, marks: Marks, file: Str, findings: [Finding]) {
+  // Each ambiguous passage is counted once, and nothing else is.
+  claim @total() == (old self).total() + findings.count(it => it.outcome is :left(:ambiguous(_)))
+
   for finding in findings {
     :left(:ambiguous(readings)) = finding.outcome else continue
     spelling = passages.spelling(finding.typed.trim_prefix(marks.open).trim_suffix(marks.close))
@@ -32,7 +35,12 @@ pub fn Questions.add(edit self, marks: Marks, file: Str, findings: [Finding]) {
   }
 }
 
+spec fn Questions.total(self) -> Int { @by_spelling.values().sum(question => question.count) }
+
 // The most frequent comes first. The map and the sort keep ties in order of first appearance.
 pub fn Questions.ranked(self) -> List<Question> {
+  claim is_permutation(result, @by_spelling.values())
+  claim every at in 1..result.size { result[at - 1].count >= result[at].count }
+
   @by_spelling.values().sorted_by(question => -question.count)
 }
