@@ -35,6 +35,7 @@
 - An opening mark that isn't closed is a heading if the next word is `from` and a colon follows, however they're spaced.
 - Under a heading that can't be used, an unlabeled passage is listed for that even if it has no letters or has a citation. One whose label is misplaced is listed for its label.
 - In a spelling, a no-break space is a character like any other, and case matters.
+- A file that's named twice counts twice in the questions.
 - A question has a space before its closing mark if its spelling would run into that mark, as in `[[?: guNa [ca] ]]`.
 - A decision needs its own label: `--from` doesn't give it one, and a heading among the decisions is a mistake. So is a decision with a citation, and any opening mark that isn't closed, even before `?:`.
 - Of two decisions that give a spelling the same sounds, the first is used.

@@ -17,17 +17,72 @@ Build it with `stet build`, which writes tmp/main. Then try it on a copy of the 
     The rule for {{zivAdi}} stems is 4.1.112.
     The first of the {{deva: शिवसूत्राणि}} is {{deva: अइउण्}}.
 
-To settle a passage, declare its scheme, as in `{{hk: zivAdi}}`, and run it again. A converted passage keeps its marks and is labeled with its script, so a later run can take it to the other script.
+To settle a passage, declare its scheme, as in `{{hk: zivAdi}}`, and run it again, or see below for settling many at once. A converted passage keeps its marks and is labeled with its script, so a later run can take it to the other script.
 
 | Option | |
 |-|-|
 | `--tables FILE` | your tables |
 | `--to iast`, `--to deva` | the script to convert to |
-| `--from SCHEME` | declares this scheme for every passage that has no label |
+| `--from SCHEME` | declares this scheme for every passage that has no label and is under no heading |
+| `--questions` | lists each ambiguous spelling once, in place of the report, and changes nothing |
+| `--decisions FILE` | your answers to those questions |
 | `--open MARK`, `--close MARK` | your own marks, in place of `{{` and `}}` |
 | `-n`, `--dry-run` | shows each conversion and the schemes that fit, and changes nothing |
 
-You can name several files, which have to be UTF-8. No backup is kept, so begin with `--dry-run`. The exit code is 0 if no passage was left for you, 1 if some were, and 2 if an option, the tables or a file couldn't be used.
+You can name several files, which have to be UTF-8. No backup is kept, so begin with `--dry-run`. The exit code is 0 if no passage was left for you, 1 if some were, and 2 if an option, the tables, the decisions or a file couldn't be used. With `--questions`, 1 means that there's a question, and 0 that there's none.
+
+## Settling many passages at once
+A heading says which schemes a part of your notes is in, and a decision settles one spelling everywhere. Here's the whole round. First ask for the questions:
+
+    $ cp examples/mixed.txt tmp/mixed.txt
+    $ cat tmp/mixed.txt
+    {{guNa}} is defined by {{adeG guNaH 1.1.2}}, and every {{dhAtu}} may take {{guNa}}.
+
+    {{from: slp1}}
+    These came from a digital edition: {{kartari Sap}} and {{guRa}}.
+    {{from:}}
+
+    {{guNa}} is blocked in some forms of a {{dhAtu}}.
+    $ tmp/main --tables examples/schemes.txt --to deva --questions tmp/mixed.txt > tmp/decided.txt
+    $ cat tmp/decided.txt
+    {{?: guNa}} 3 left, first at tmp/mixed.txt:1
+        hk, itrans: गुण
+        slp1: गुङ
+    {{?: dhAtu}} 2 left, first at tmp/mixed.txt:1
+        hk, itrans: धातु
+        slp1: द्हातु
+    {{?: adeG guNaH 1.1.2}} 1 left, first at tmp/mixed.txt:1
+        hk: अदेङ् गुणः 1.1.2
+        slp1: अदेघ् गुङः 1.1.2
+
+In tmp/decided.txt, replace each `?` with the scheme of the right reading. Here that's `hk` each time, as in `{{hk: guNa}}`. Then convert:
+
+    $ tmp/main --tables examples/schemes.txt --to deva --decisions tmp/decided.txt tmp/mixed.txt
+    tmp/mixed.txt: 8 converted, 0 unchanged, 0 left for you
+    $ cat tmp/mixed.txt
+    {{deva: गुण}} is defined by {{deva: अदेङ् गुणः 1.1.2}}, and every {{deva: धातु}} may take {{deva: गुण}}.
+
+    {{from: slp1}}
+    These came from a digital edition: {{deva: कर्तरि शप्}} and {{deva: गुण}}.
+    {{from:}}
+
+    {{deva: गुण}} is blocked in some forms of a {{deva: धातु}}.
+
+To see what's still open, give `--questions` and `--decisions` together. Save that list under another name, since `>` would empty your decisions before they're read.
+
+**Headings.** `{{from: hk velthuis}}` names the schemes that you used from there to the next heading or the file's end. Names are in either case, parted by spaces or commas, and may include `iast` and `deva`.
+- Under it, an unlabeled passage is still undeclared, but only those schemes are tried, along with IAST and Devanagari if it has a letter that isn't plain. So it can still be ambiguous, or be listed for a dot or a ḷ.
+- A label wins over a heading, and a heading over `--from`. `{{from:}}` goes back to how the file began.
+- A heading stays as you typed it, and isn't reported or counted. But one that names an unknown scheme, isn't closed or has its label misplaced is listed, and so is each unlabeled passage under it.
+- It needs its colon: `{{from hk}}` is a passage.
+
+**Questions.** A spelling is a passage's whole text, numbers included, with each run of spaces, tabs and line breaks as one space, and none at its ends. The most frequent in all the files comes first, and ties go by first appearance. Each has its readings in every scheme that was listed for it anywhere. A passage that's left for another reason isn't a question, so look at the report too.
+
+**Decisions.** The file is marked as your notes are. Text outside the marks is ignored, and so is a passage that still begins with `?:`.
+- `{{hk: guNa}}` settles each passage of that spelling that would be listed as ambiguous, provided that hk's reading is among those listed, even if hk itself isn't. Otherwise the passage stays ambiguous.
+- A settled passage is treated as if it had that label, and a dry run shows `(decided)` in place of its schemes. So one that's decided as the script that you're converting to stays exactly as it is.
+- The run stops before any change, and names the line, if a decision isn't closed, has no known label, can't be read by its scheme, or gives a spelling other sounds than an earlier one did.
+- The file is never changed. If it's named as notes, it's skipped.
 
 ## Tables
 One file holds them all. examples/schemes.txt has Harvard-Kyoto, ITRANS, Velthuis and SLP1. Keep only the schemes that you've used, since each extra one makes more passages ambiguous.
@@ -39,7 +94,7 @@ One file holds them all. examples/schemes.txt has Harvard-Kyoto, ITRANS, Velthui
     kṣ = x
     break = _
 
-The longest spelling always wins, so `aa` is ā. A `break` has no sound, and keeps two spellings apart, as in `a_a`. A spelling can't have a digit in it.
+The longest spelling always wins, so `aa` is ā. A `break` has no sound, and keeps two spellings apart, as in `a_a`. A spelling can't have a digit in it, and a table can't be named `from`, `iast` or `deva`.
 
 Besides the usual letters there are `ḻ` (ळ), `m̐` (candrabindu), `ẖ` (jihvāmūlīya), `ḫ` (upadhmānīya), `'` (avagraha), and the dandas `|` and `||`. In IAST, a raised dot parts two sounds that would otherwise read as one: `pra·uga` is प्रउग, and `prauga` is प्रौग.
 
@@ -73,16 +128,19 @@ These passages stay as you typed them and are listed, whichever script you conve
 The proofs are about runs that finish, and not about one that runs out of memory.
 
 Proved:
-- **Finding passages.** Every opening mark begins a passage, unless it isn't closed before a blank line or the next opening mark. A passage never reaches over a mark or a blank line, whichever line ends the file has.
+- **Finding passages.** Every opening mark begins a passage or a heading, unless it isn't closed before a blank line or the next opening mark. A passage never reaches over a mark or a blank line, whichever line ends the file has.
 - **Reading by a table.** The longest spelling always wins, however long it is, and a text fits exactly when it can be read to its end in that way. A row's spellings stand for the sounds on its left, it adds no others, and a later row never changes that. Dividing your file into tables and rows is only tested.
-- **Choosing the scheme.** A declared passage is converted only by the scheme that it names. Any other is converted only if some scheme or script fits it, and none of your tables reads it in another way.
-- **Ambiguous passages.** One that can be read in two ways stays as you typed it. The report has its line, and each scheme that fits with its own reading. A passage whose number touches letters, or whose label is unknown or misplaced, is listed for that instead.
-- **Clear passages.** One that has a single reading is converted to the script that you asked for, unless it has no letters, has that script's label already, has an unknown or misplaced label, has a number that touches letters, is undeclared and in doubt, or fails the check below.
-- **Passages in doubt.** An undeclared passage is never converted if a doubt is noticed in any scheme that fits it, and a declared one is never listed for a doubt. Noticing the two doubts, a dot before a letter and a ḷ that may be ḻ, is only tested.
+- **Choosing the scheme.** A declared passage is converted only by the scheme that it names. Unless it's decided, any other is converted only if some scheme or script fits it, and none of your tables reads it in another way. Under a heading, that goes for just the tables that it names.
+- **Headings.** A passage is read by the last heading above it in its own file, and no heading changes how a labeled one is read. No unlabeled passage is converted under a heading that can't be used. A heading stays as you typed it, and is listed just when it can't be used. Recognizing a heading and reading its names are only tested.
+- **Ambiguous passages.** One that can be read in two ways stays as you typed it, unless a decision settles it. The report has its line, and each scheme that fits with its own reading. A passage whose number touches letters, whose label is unknown or misplaced, or whose heading can't be used, is listed for that instead.
+- **Decisions.** A decision changes nothing for a passage that wasn't ambiguous, and converts one that was only to a reading that would have been listed. If its scheme's reading is listed, the passage fares as it would with that label. Working out a spelling, and reading the file of decisions, are only tested.
+- **Questions.** Their counts add up to the number of ambiguous passages, and the largest comes first. Which spelling a passage is counted under, the order of ties, and each question's place, readings and wording are only tested.
+- **Clear passages.** One that has a single reading is converted to the script that you asked for, unless it has no letters, has that script's label already, has an unknown or misplaced label, is under a heading that can't be used, has a number that touches letters, is undeclared and in doubt, or fails the check below.
+- **Passages in doubt.** A passage that's neither declared nor decided is never converted if a doubt is noticed in any scheme that's tried and fits it, and a declared one is never listed for a doubt. Noticing the two doubts, a dot before a letter and a ḷ that may be ḻ, is only tested.
 - **The scripts.** Any sequence of sounds, written in IAST or in Devanagari, reads back as the same sequence, and has only that script's characters and punctuation. Reading either script never skips a character that it doesn't know. That each letter has the right shape is only tested.
 - **Rule numbers.** A converted passage has each number byte for byte, between the same stretches of text. No table gets to read a digit, or what's between two digits if there's no letter or space there. Noticing that a number touches letters, as in `VI.1.77` or `I. 1. 1`, is only tested. Here that includes the citations above, such as `RV 1.1.1`.
 - **Commentary.** Converting a file's text changes nothing outside its passages.
-- **Saving.** The bytes that are handed over to be saved are the converted text of what the file held, and a dry run writes no file. Each file that you name gets its turn, and unless that ends in an error, its whole report is printed. The proof stops at Stet's `io.update`, which does the writing.
+- **Saving.** The bytes that are handed over to be saved are the converted text of what the file held, and neither a dry run nor `--questions` writes a file. The file of decisions is never taken for notes, as far as Stet's `io.is_same_file` can tell. Each file that you name gets its turn, and unless that ends in an error, its whole report is printed, or with `--questions` the list for all of them. The proof stops at Stet's `io.update`, which does the writing.
 
 Checked on every conversion: the new passage, with its label and marks, is read again, and has to give the same sounds and the same rule numbers, with the same spaces and marks between any two that have no letter between them, as in `8 | 4 | 68`. If it doesn't, the passage is left and listed. That no sounds fail this check by themselves is only tested, on every pair of them.
 
@@ -92,4 +150,4 @@ Also only tested:
 - That putting a reading on one line of the report keeps its letters, the wording of the other problems, the counts, and the exit code for several files.
 - That a crash, a power cut, or a failing or full disk leaves the old notes or the new ones, and that two runs at once take turns.
 
-A file of 100 MB took 14 seconds and 1.4 GB of memory.
+A file of 100 MB took 14 seconds and 1.4 GB of memory. One of that size with a million ambiguous spellings took 12 seconds for its questions, and 18 to convert by as many decisions, in as much memory.
