@@ -1,7 +1,7 @@
 # Notes
 
 ## Open questions
-- **Should a passage that's decided as the target script get its label?** A settled passage is treated as if it had the decision's label, and one that's labeled with the target script stays exactly as it is. So with `--to iast`, the decision `{{iast: dharma}}` leaves `{{dharma}}` unchanged, and it's ambiguous again in a run without the decisions. `{{hk: dharma}}` converts and labels it.
+- **Should `--no-labels` take the label off a passage that wouldn't read back without it?** The ticket says that every converted passage loses its label, but rule 1 outranks it. In IAST, `{{hk: chandas}}` would become `{{chandas}}`, which the next run finds ambiguous, or under `{{from: itrans}}` silently converts as *candas*. So such a passage is left as I typed it, and is listed as one that wouldn't read back. With SLP1 among the tables, that's most words that have an aspirate and no accent, such as *dharma*. It could instead be converted and keep its label, but then nothing would warn me before it's printed.
 
 ## Rules that must always hold
 1. A converted passage reads back as exactly the sounds that I typed.
@@ -14,6 +14,8 @@
 8. A heading affects only the unlabeled passages between it and the next heading, in its own file. It stays as I typed it.
 9. A decision only chooses among the readings that would have been listed. It never changes what happens to a passage that wasn't ambiguous.
 10. `--questions` changes no file, and no run changes the file of decisions.
+11. `--no-labels` changes nothing about a run that isn't given it, and makes no difference to `--questions`.
+12. A passage that would be listed without `--no-labels` is still listed with it, and stays as I typed it, label and all.
 
 ## Other rules
 - The opening and closing marks have to differ, because with one mark for both ends, a single missing mark would turn commentary into a passage.
@@ -23,7 +25,10 @@
 - No reading is judged unlikely. `kRSNa` fits SLP1, as *kṇśṅa*, since grammarians write such things as *kṅiti* on purpose.
 - Spaces before a passage's text or label aren't kept. All its other spaces and line breaks are.
 - IAST and Devanagari count as fitting only if they're declared or named by the heading, or the passage has a letter that isn't plain. IAST has to be in lower case.
-- A passage that has no letters, or is labeled with the target script, stays exactly as it is.
+- A passage that has no letters stays exactly as it is. Without `--no-labels`, so does one that's labeled or decided as the target script.
+- With `--no-labels`, a passage that's labeled or decided as the target script is converted like any other, and so may be listed like any other, as `{{deva: गुण्3}}` is.
+- With `--no-labels`, a passage that's already just as it would be saved is unchanged, even if it took `--from` or a decision to read it.
+- Any other has to read back where it stands, with no label, no `--from` and no decisions. A heading never changes how a labeled passage is read, but it would apply once the label is off. So under one that can't be used, no label is taken off.
 - Inside a passage, a rule number is a run of digits, with any punctuation between them and a full stop after them. Its digits are never changed to another script's.
 - A passage is listed if a number in it touches a letter, directly or by a dot, as in `2.47ab` or `VI.1.77`. The exception is a 3 straight after a vowel, or a sign such as ṃ, which marks the vowel as prolonged.
 - A passage is also listed if a Roman numeral comes before a number, as in `I. 1. 1`, `VI 1.77` or `vi-1-77`. In lower case that takes a mark between them, other than an opening bracket, so `vi 1.4.58` and `vi (1.4.58)` are Sanskrit.
