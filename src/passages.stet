@@ -131,9 +131,15 @@ fn Converter.problem_reading_back(self, body: Str, meaning: Meaning) -> Problem?
   if again == meaning { none } else { :reads_back_differently }
 }
 
-pub fn Converter.understand(self, body: Str, heading: Heading) -> Understanding {
+// The default scheme is only this run's, so it's left out to see what a later run would read.
+pub fn Converter.understand(
+  self,
+  body: Str,
+  heading: Heading,
+  uses_default: Bool = true,
+) -> Understanding {
   // The sounds are those that detection settled on, given what she has said about the passage.
-  spec stated = @source(split_label(body).0, heading)
+  spec stated = @source(split_label(body).0, heading, uses_default)
   claim if result is :understood(meaning, _) {
     spec found = rule_numbers.separate(split_label(body).1)
     meaning.numbers == found.numbers
@@ -181,7 +187,7 @@ pub fn Converter.understand(self, body: Str, heading: Heading) -> Understanding 
 
   if @misplaced_label(body) is some(name) { return :unclear(:misplaced_label(name)) }
   (label, text) = split_label(body)
-  source = @source(label, heading) else return :unclear(:under_unusable_heading)
+  source = @source(label, heading, uses_default) else return :unclear(:under_unusable_heading)
   if source is :declared(name) and not @knows(name) { return :unclear(:unknown_scheme(name)) }
   found = rule_numbers.separate(text) catch e { return :unclear(:number_touches_letters(e.number)) }
   detected = detection.detect(@notations, source, found.stretches)
@@ -212,11 +218,12 @@ pub proof fn label_wins(converter: Converter, body: Str, heading: Heading) {
 }
 
 // A label wins over a heading, and a heading over the default scheme.
-fn Converter.source(self, take label: Text?, heading: Heading) -> Source? {
+fn Converter.source(self, take label: Text?, heading: Heading, uses_default: Bool) -> Source? {
   // Only a label, or the default where there's no heading, declares a scheme.
   claim every name: Text {
     (result == :declared(name))
-      == (label == name or (label is none and heading is :absent and @default_scheme == name))
+      == (label == name
+        or (label is none and heading is :absent and uses_default and @default_scheme == name))
   }
 
   claim if label is none and heading is :names(names) { result == :one_of(names) }
@@ -224,7 +231,11 @@ fn Converter.source(self, take label: Text?, heading: Heading) -> Source? {
 
   if label is some(name) { return :declared(name) }
   match heading {
-    :absent => if @default_scheme is some(name) { :declared(name) } else { :unstated }
+    :absent => if uses_default and @default_scheme is some(name) {
+      :declared(name)
+    } else {
+      :unstated
+    }
     :names(names) => :one_of(names)
     :unusable(_) => none
   }

@@ -53,6 +53,17 @@ test "a label wins over the default scheme" {
   expect converter.convert("slp1: ziva") == :converted("iast: ṣiva", ["slp1"])
 }
 
+test "a passage can be read as if there were no default scheme" {
+  plain = samples.converter(:iast)
+  converter = Converter { ..plain, default_scheme: "hk" }
+  for heading in [Heading.absent, :names(["slp1"]), :unusable(:unclosed)] {
+    for body in ["ziva", "slp1: ziva", "शिव", "pA.sU."] {
+      expect converter.understand(body, heading, uses_default: false)
+        == plain.understand(body, heading)
+    }
+  }
+}
+
 // What becomes of a passage under a heading with these names, though SLP1 is the default.
 fn under(names: Str, body: Str) -> Outcome {
   converter = Converter { ..samples.converter(:iast), default_scheme: "slp1" }
