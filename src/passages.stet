@@ -12,6 +12,7 @@ pub data Converter {
   target: Script,
   default_scheme: Text? = none,        // declared for every passage with no label and no heading
   decisions: Map<Text, Text> = Map(),  // the scheme that she chose for each spelling
+  saves_labels: Bool = true,           // false if she wants converted passages without them
 }
 
 // What the last heading says about the unlabeled passages under it.
@@ -22,7 +23,7 @@ pub type Heading =
 
 pub type Outcome =
   | converted(body: Text, detected: List<Text>)
-  | unchanged  // It's in the target script already, or it has no letters.
+  | unchanged  // It's as she wants it already, or it has no letters.
   | left(Problem)
 
 pub type Problem =
@@ -51,7 +52,8 @@ pub fn Converter.convert(self, body: Str, heading: Heading = :absent) -> Outcome
 
   // A clear passage is converted to the target script, unless that's needless or unsafe.
   claim if @understand(body, heading) is :understood(meaning, _) {
-    spec is_needless = split_label(body).0 == @target.name or has_no_letters(meaning.sounds)
+    spec is_needless =
+      (@saves_labels and split_label(body).0 == @target.name) or has_no_letters(meaning.sounds)
     spec wanted = @labeled(@write(meaning.sounds, meaning.numbers))
     if is_needless {
       result is :unchanged
@@ -101,7 +103,7 @@ spec fn Converter.is_one_passage(self, body: Str) -> Bool {
 }
 
 fn Converter.is_finished(self, body: Str, meaning: Meaning) -> Bool {
-  split_label(body).0 == @target.name
+  (@saves_labels and split_label(body).0 == @target.name)
     or meaning.sounds.all(stretch => stretch.all(sound => sound is :punctuation(_)))
 }
 
