@@ -5,6 +5,8 @@ import ./passages { Converter, Heading, Outcome }
 // Converts a passage to what's saved. It's first converted with a label in any case, so that
 // whatever would be listed still is.
 pub fn convert(converter: Converter, body: Str, heading: Heading) -> Outcome {
+  claim if result is :converted(saved, _) { says_the_same(converter, body, heading, saved) }
+
   outcome = decisions.convert(converter, body, heading)
   if converter.saves_labels { return outcome }
   :converted(labeled, detected) = outcome else return outcome
@@ -21,4 +23,21 @@ fn reads_back(converter: Converter, labeled: Str, text: Str, heading: Heading) -
     and converter.understand(labeled, :absent) is :understood(meaning, _)
     and converter.understand(text, heading, uses_default: false) is :understood(again, _)
     and again == meaning
+}
+
+// Whether the saved passage has the sounds and rule numbers that she typed. What she typed is read
+// with its decision's label, if it has one. What's saved is read under its heading, if it's bare.
+pub spec fn says_the_same(converter: Converter, body: Str, heading: Heading, saved: Str) -> Bool {
+  typed = match decisions.settled(converter, body, heading) {
+    some(labeled) => converter.understand(labeled, :absent)
+    none => converter.understand(body, heading)
+  }
+
+  later = if converter.saves_labels {
+    converter.understand(saved, :absent)
+  } else {
+    converter.understand(saved, heading, uses_default: false)
+  }
+
+  typed is :understood(before, _) and later is :understood(after, _) and after == before
 }

@@ -21,6 +21,7 @@ data Options {
   decisions: cli.File?,  // your answers to the questions
   open: Text = "\{\{",   // the mark that begins a passage
   close: Text = "}}",    // the mark that ends a passage
+  no_labels: Bool,       // leave the deva: or iast: off converted passages
   dry_run: Bool,         // show what would be converted, and change nothing
   questions: Bool,       // list each ambiguous spelling once, and change nothing
 }
@@ -37,6 +38,7 @@ Options is cli.Cli {
   decisions as "--decisions FILE",
   open as "--open MARK",
   close as "--close MARK",
+  no_labels as "--no-labels",
   dry_run as "-n --dry-run",
   questions as "--questions"
 }
@@ -62,6 +64,7 @@ spec fn follows(converter: Converter, options: Options) -> Bool {
     and converter.marks.open == options.open
     and converter.marks.close == options.close
     and converter.default_scheme == options.from.map(name => name.lower_ascii())
+    and converter.saves_labels == not options.no_labels
     and (options.decisions is not none or converter.decisions.is_empty())
 }
 
@@ -116,6 +119,7 @@ fn load_converter(options: Options) -> Converter {
     marks: Marks { open: options.open, close: options.close },
     target: options.to,
     default_scheme: options.from.map(name => name.lower_ascii()),
+    saves_labels: not options.no_labels,
   }
 
   if converter.default_scheme is some(name) and not converter.knows(name) {

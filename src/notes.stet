@@ -1,6 +1,6 @@
 // Converts the passages in one file of notes.
-import ./decisions
 import ./headings
+import ./labels
 import ./lines
 import ./marks { Piece }
 import ./passages { Converter, Heading, Outcome }
@@ -64,7 +64,7 @@ fn outcome_of(converter: Converter, piece: Piece, heading: Heading) -> Outcome? 
     :passage(body) => match headings.read(converter, body) {
       some(:unusable(problem)) => :left(problem)
       some(:absent | :names(_)) => none
-      none => decisions.convert(converter, body, heading)
+      none => labels.convert(converter, body, heading)
     }
     :unclosed => :left(:unclosed)
   }
@@ -84,10 +84,7 @@ spec fn is_faithful(converter: Converter, pieces: [Piece], at: Int, after: Piece
   after == pieces[at]
     or (pieces[at] is :passage(body)
       and after is :passage(new_body)
-      and match decisions.settled(converter, body, heading) {
-        some(labeled) => converter.says_the_same(labeled, :absent, new_body)
-        none => converter.says_the_same(body, heading, new_body)
-      })
+      and labels.says_the_same(converter, body, heading, new_body))
 }
 
 spec fn is_result_of(converter: Converter, pieces: [Piece], at: Int, after: Piece) -> Bool {
@@ -95,7 +92,7 @@ spec fn is_result_of(converter: Converter, pieces: [Piece], at: Int, after: Piec
 
   if pieces[at] is :passage(body)
       and headings.read(converter, body) is none
-      and decisions.convert(converter, body, heading_above(converter, pieces, at))
+      and labels.convert(converter, body, heading_above(converter, pieces, at))
         is :converted(new_body, _) {
     after is :passage(saved) and saved == new_body
   } else {
@@ -124,8 +121,8 @@ spec fn is_reported(
       and match pieces[at] {
         :passage(body) if headings.read(converter, body) is some(:unusable(problem)) =>
           finding.outcome == :left(problem)
-        :passage(body) => finding.outcome
-          == decisions.convert(converter, body, heading_above(converter, pieces, at))
+        :passage(body) =>
+          finding.outcome == labels.convert(converter, body, heading_above(converter, pieces, at))
         else => finding.outcome is :left(:unclosed)
       }
   }

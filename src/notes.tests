@@ -40,6 +40,17 @@ test "matches a model, and a second run changes nothing" (fragments: Fragments, 
   expect convert(converter, expected).text == expected
 }
 
+test "without labels it matches the model, whether or not an earlier run added them" (
+  fragments: Fragments,
+) {
+  converter = Converter { ..samples.converter(:deva), saves_labels: false }
+  labeled = fragments.map(it => it.deva).join("")
+  expected = labeled.replace("deva: ", "")
+  for text in [fragments.map(it => it.typed).join(""), labeled, expected] {
+    expect convert(converter, text).text == expected
+  }
+}
+
 // Each heading, and what {{Sap}} becomes under it. With no heading, that depends on the default.
 table Section | heading: Str           | sap: Str? {
   hk          | `{{from: hk}}`         | `{{iast: ṣap}}`

@@ -13,11 +13,16 @@ grep -qx 'notes: 200000 converted, 0 unchanged, 0 left for you' report
 convert --to iast notes > report
 repeat 100000 'By 6.1.77 {{iast: iko yaṇaci}} and {{iast: vṛddhir ādaic 1.1.1}}, which the Kasika glosses at some length.' |
   cmp - notes
+convert --to iast --no-labels notes > report
+repeat 100000 'By 6.1.77 {{iko yaṇaci}} and {{vṛddhir ādaic 1.1.1}}, which the Kasika glosses at some length.' |
+  cmp - notes
 
 # One passage of 2 MB, with a number on each line.
 { printf '{{'; repeat 100000 'vfdDir AdEc 1.1.1 ..'; printf '}}'; } > long
 convert --to deva long > report
 { printf '{{deva: '; repeat 100000 'वृद्धिर् आदैच् 1.1.1 ॥'; printf '}}'; } | cmp - long
+convert --to deva --no-labels long > report
+{ printf '{{'; repeat 100000 'वृद्धिर् आदैच् 1.1.1 ॥'; printf '}}'; } | cmp - long
 
 # Opening marks that are never closed.
 repeat 200000 '{{a' | tr -d '\n' > unclosed

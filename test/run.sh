@@ -20,6 +20,7 @@ convert --to deva real > report
 test real -ef same
 
 "$PROGRAM" --help | grep -q usage
+"$PROGRAM" --help | grep -q -- --no-labels
 
 # The decisions aren't converted under another name.
 printf '{{hk: guNa}}\n' > decided
