@@ -1,11 +1,41 @@
 // Takes the label off a converted passage, if she asks for that and its sounds don't depend on it.
 import ./decisions
 import ./passages { Converter, Heading, Outcome }
+import ./rule_numbers
 
 // Converts a passage to what's saved. It's first converted with a label in any case, so that
 // whatever would be listed still is.
 pub fn convert(converter: Converter, body: Str, heading: Heading) -> Outcome {
   claim if result is :converted(saved, _) { says_the_same(converter, body, heading, saved) }
+
+  // Only a converted passage is affected, and only if she asked.
+  spec with_label = decisions.convert(converter, body, heading)
+  claim if converter.saves_labels or with_label is not :converted(_, _) { result == with_label }
+
+  // It loses just its label, unless that's needless or unsafe.
+  claim if not converter.saves_labels and with_label is :converted(labeled, detected) {
+    spec bare = passages.split_label(labeled).1
+    if bare == body {
+      result is :unchanged
+    } else if converter.is_one_passage(bare) and says_the_same(converter, body, heading, bare) {
+      result is :converted(saved, shown) and saved == bare and shown == detected
+    } else {
+      result == :left(:reads_back_differently)
+    }
+  }
+
+  // With no heading to narrow them, none of her tables can take a bare passage for other sounds.
+  claim if not converter.saves_labels and heading is :absent and result is :converted(saved, _) {
+    converter.understand(saved, heading, uses_default: false) is :understood(meaning, _)
+      and if passages.split_label(saved) is (none, text)
+          and rule_numbers.separate(text) returns found {
+            every notation in converter.notations {
+              if notation is :scheme(_) and notation.read(found.stretches) is :fits(sounds) {
+                sounds == meaning.sounds
+              }
+            }
+          }
+  }
 
   outcome = decisions.convert(converter, body, heading)
   if converter.saves_labels { return outcome }
@@ -14,6 +44,16 @@ pub fn convert(converter: Converter, body: Str, heading: Heading) -> Outcome {
   if text == body { return :unchanged }
   if not reads_back(converter, labeled, text, heading) { return :left(:reads_back_differently) }
   :converted(text, detected)
+}
+
+// What's listed with labels is listed without them, for the same reason, and nothing else becomes
+// ambiguous.
+pub proof fn stays_listed(converter: Converter, body: Str, heading: Heading) {
+  require converter.saves_labels
+  claim if convert(converter, body, heading) returns usual
+      and convert(Converter { ..converter, saves_labels: false }, body, heading) returns bare {
+    if usual is :left(_) or bare is :left(:ambiguous(_)) { bare == usual }
+  }
 }
 
 // Whether a later run would find the bare text, and read it as it would with the label. It's read

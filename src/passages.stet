@@ -98,7 +98,7 @@ spec fn has_no_letters(reading: Reading) -> Bool {
 }
 
 // Whether a later run would find this body between its marks.
-spec fn Converter.is_one_passage(self, body: Str) -> Bool {
+pub spec fn Converter.is_one_passage(self, body: Str) -> Bool {
   @marks.split(@marks.join([:passage(body)])).has(:passage(body))
 }
 
