@@ -17,7 +17,7 @@ Build it with `stet build`, which writes tmp/main. Then try it on a copy of the 
     The rule for {{zivAdi}} stems is 4.1.112.
     The first of the {{deva: शिवसूत्राणि}} is {{deva: अइउण्}}.
 
-To settle a passage, declare its scheme, as in `{{hk: zivAdi}}`, and run it again, or see below for settling many at once. A converted passage keeps its marks and is labeled with its script, so a later run can take it to the other script.
+To settle a passage, declare its scheme, as in `{{hk: zivAdi}}`, and run it again, or see below for settling many at once. A converted passage keeps its marks and is labeled with its script, so a later run can take it to the other script. To leave the label off, see "Notes that you typeset".
 
 | Option | |
 |-|-|
@@ -27,6 +27,7 @@ To settle a passage, declare its scheme, as in `{{hk: zivAdi}}`, and run it agai
 | `--questions` | lists each ambiguous spelling once, in place of the report, and changes nothing |
 | `--decisions FILE` | your answers to those questions |
 | `--open MARK`, `--close MARK` | your own marks, in place of `{{` and `}}` |
+| `--no-labels` | leaves the `deva:` or `iast:` off converted passages |
 | `-n`, `--dry-run` | shows each conversion and the schemes that fit, and changes nothing |
 
 You can name several files, which have to be UTF-8. No backup is kept, so begin with `--dry-run`. The exit code is 0 if no passage was left for you, 1 if some were, and 2 if an option, the tables, the decisions or a file couldn't be used. With `--questions`, 1 means that there's a question, and 0 that there's none.
@@ -80,9 +81,28 @@ To see what's still open, give `--questions` and `--decisions` together. Save th
 
 **Decisions.** The file is marked as your notes are. Text outside the marks is ignored, and so is a passage that still begins with `?:`.
 - `{{hk: guNa}}` settles each passage of that spelling that would be listed as ambiguous, provided that hk's reading is among those listed, even if hk itself isn't. Otherwise the passage stays ambiguous.
-- A settled passage is treated as if it had that label, and a dry run shows `(decided)` in place of its schemes. So one that's decided as the script that you're converting to stays exactly as it is.
+- A settled passage is treated as if it had that label, and a dry run shows `(decided)` in place of its schemes. So one that's decided as the script that you're converting to stays exactly as it is, unless `--no-labels` has it converted like any other.
 - The run stops before any change, and names the line, if a decision isn't closed, has no known label, can't be read by its scheme, or gives a spelling other sounds than an earlier one did.
 - The file is never changed. If it's named as notes, it's skipped.
+
+## Notes that you typeset
+With `--no-labels`, a converted passage is saved as just its new text between its marks, in either script.
+
+    $ cat tmp/paper.tex
+    \skt{hk: guNa}, \skt{iast: vṛddhi}, \skt{kāraka} and \skt{hk: dharma}
+    $ tmp/main --tables examples/schemes.txt --to iast --no-labels --open '\skt{' --close '}' -n tmp/paper.tex
+    tmp/paper.tex:1: \skt{hk: guNa} would become \skt{guṇa} (hk)
+    tmp/paper.tex:1: \skt{iast: vṛddhi} would become \skt{vṛddhi} (iast)
+    tmp/paper.tex:1: \skt{hk: dharma} wouldn't read back the same once converted
+    tmp/paper.tex: 2 to convert, 1 unchanged, 1 left for you
+
+- The label that an earlier run added comes off too. A passage that's already just as it would be saved is unchanged.
+- A heading, a passage with no letters and a listed passage stay as you typed them, label and all. Whatever is listed without the option is listed with it, and the questions are the same.
+
+**A passage that needs its label is listed.** Without one, the next run has to work out what the passage is in. It takes plain letters for one of your schemes, so the IAST `dharma` would be *d·harma* in SLP1, and `chandas` would be *candas* in ITRANS. So a passage is left as you typed it unless its bare text would read back as the same sounds, under its heading and with no `--from` or decisions.
+- What's listed: mostly IAST with no accent, if a table that's tried reads it in another way, or none fits it. So is IAST with a ḷ that may be ḻ, and a passage in either script under a heading that can't be used.
+- The way around: put the passage under a heading that reads it rightly, such as `\skt{from: iast}` or `\skt{from: hk}`. In TeX, a heading can go in a comment, after a `%`.
+- The limit: this goes by your tables and headings as they are now. If you change them, a bare passage in plain letters may be read in another way.
 
 ## Tables
 One file holds them all. examples/schemes.txt has Harvard-Kyoto, ITRANS, Velthuis and SLP1. Keep only the schemes that you've used, since each extra one makes more passages ambiguous.
@@ -133,16 +153,17 @@ Proved:
 - **Choosing the scheme.** A declared passage is converted only by the scheme that it names. Unless it's decided, any other is converted only if some scheme or script fits it, and none of your tables reads it in another way. Under a heading, that goes for just the tables that it names.
 - **Headings.** A passage is read by the last heading above it in its own file, and no heading changes how a labeled one is read. No unlabeled passage is converted under a heading that can't be used. A heading stays as you typed it, and is listed just when it can't be used. Recognizing a heading and reading its names are only tested.
 - **Ambiguous passages.** One that can be read in two ways stays as you typed it, unless a decision settles it. The report has its line, and each scheme that fits with its own reading. A passage whose number touches letters, whose label is unknown or misplaced, or whose heading can't be used, is listed for that instead.
-- **Decisions.** A decision changes nothing for a passage that wasn't ambiguous, and converts one that was only to a reading that would have been listed. If its scheme's reading is listed, the passage fares as it would with that label. Working out a spelling, and reading the file of decisions, are only tested.
+- **Decisions.** A decision changes nothing for a passage that wasn't ambiguous, and converts one that was only to a reading that would have been listed. If its scheme's reading is listed, the passage fares as it would with that label, up to the point where `--no-labels` takes a label off. Working out a spelling, and reading the file of decisions, are only tested.
 - **Questions.** Their counts add up to the number of ambiguous passages, and the largest comes first. Which spelling a passage is counted under, the order of ties, and each question's place, readings and wording are only tested.
-- **Clear passages.** One that has a single reading is converted to the script that you asked for, unless it has no letters, has that script's label already, has an unknown or misplaced label, is under a heading that can't be used, has a number that touches letters, is undeclared and in doubt, or fails the check below.
+- **Clear passages.** One that has a single reading is converted to the script that you asked for, unless it has no letters, has that script's label already and there's no `--no-labels`, has an unknown or misplaced label, is under a heading that can't be used, has a number that touches letters, is undeclared and in doubt, or fails the check below.
+- **Leaving labels off.** Without `--no-labels`, no label is taken off. With it, a passage that would be listed is still listed for the same reason, and no other becomes ambiguous. One that's converted loses only its label and the spaces after it, unless that's just how you typed it, or it fails the check below. If it's under no heading, none of your tables reads the bare text as other sounds. That a later `--from iast` or `--from deva` can't misread it either, and that Devanagari passes the check under any usable heading, are only tested.
 - **Passages in doubt.** A passage that's neither declared nor decided is never converted if a doubt is noticed in any scheme that's tried and fits it, and a declared one is never listed for a doubt. Noticing the two doubts, a dot before a letter and a ḷ that may be ḻ, is only tested.
 - **The scripts.** Any sequence of sounds, written in IAST or in Devanagari, reads back as the same sequence, and has only that script's characters and punctuation. Reading either script never skips a character that it doesn't know. That each letter has the right shape is only tested.
 - **Rule numbers.** A converted passage has each number byte for byte, between the same stretches of text. No table gets to read a digit, or what's between two digits if there's no letter or space there. Noticing that a number touches letters, as in `VI.1.77` or `I. 1. 1`, is only tested. Here that includes the citations above, such as `RV 1.1.1`.
 - **Commentary.** Converting a file's text changes nothing outside its passages.
 - **Saving.** The bytes that are handed over to be saved are the converted text of what the file held, and neither a dry run nor `--questions` writes a file. The file of decisions is never taken for notes, as far as Stet's `io.is_same_file` can tell. Each file that you name gets its turn, and unless that ends in an error, its whole report is printed, or with `--questions` the list for all of them. The proof stops at Stet's `io.update`, which does the writing.
 
-Checked on every conversion: the new passage, with its label and marks, is read again, and has to give the same sounds and the same rule numbers, with the same spaces and marks between any two that have no letter between them, as in `8 | 4 | 68`. If it doesn't, the passage is left and listed. That no sounds fail this check by themselves is only tested, on every pair of them.
+Checked on every conversion: the new passage, with its label and marks, is read again, and has to give the same sounds and the same rule numbers, with the same spaces and marks between any two that have no letter between them, as in `8 | 4 | 68`. With `--no-labels`, it's then read once more without its label, under its heading. If either reading differs, the passage is left and listed. That no sounds fail the first by themselves is only tested, on every pair of them.
 
 Also only tested:
 - Every spelling in examples/schemes.txt, against a chart of each scheme. The charts and the tables were both written from memory, and not compared with another converter.
@@ -150,4 +171,4 @@ Also only tested:
 - That putting a reading on one line of the report keeps its letters, the wording of the other problems, the counts, and the exit code for several files.
 - That a crash, a power cut, or a failing or full disk leaves the old notes or the new ones, and that two runs at once take turns.
 
-A file of 100 MB took 14 seconds and 1.4 GB of memory. One of that size with a million ambiguous spellings took 12 seconds for its questions, and 18 to convert by as many decisions, in as much memory.
+A file of 100 MB took 14 seconds and 1.4 GB of memory, and `--no-labels` about doubles the time. One of that size with a million ambiguous spellings took 12 seconds for its questions, and 18 to convert by as many decisions, in as much memory.
