@@ -155,7 +155,7 @@ Proved:
 - **Ambiguous passages.** One that can be read in two ways stays as you typed it, unless a decision settles it. The report has its line, and each scheme that fits with its own reading. A passage whose number touches letters, whose label is unknown or misplaced, or whose heading can't be used, is listed for that instead.
 - **Decisions.** A decision changes nothing for a passage that wasn't ambiguous, and converts one that was only to a reading that would have been listed. If its scheme's reading is listed, the passage fares as it would with that label, up to the point where `--no-labels` takes a label off. Working out a spelling, and reading the file of decisions, are only tested.
 - **Questions.** Their counts add up to the number of ambiguous passages, and the largest comes first. Which spelling a passage is counted under, the order of ties, and each question's place, readings and wording are only tested.
-- **Clear passages.** One that has a single reading is converted to the script that you asked for, unless it has no letters, has that script's label already and there's no `--no-labels`, has an unknown or misplaced label, is under a heading that can't be used, has a number that touches letters, is undeclared and in doubt, or fails the check below.
+- **Clear passages.** One that has a single reading is converted to the script that you asked for, unless it has no letters, has that script's label already (or with `--no-labels`, is already as it would be saved), has an unknown or misplaced label, is under a heading that can't be used, has a number that touches letters, is undeclared and in doubt, or fails the check below.
 - **Leaving labels off.** Without `--no-labels`, no label is taken off. With it, a passage that would be listed is still listed for the same reason, and no other becomes ambiguous. One that's converted loses only its label and the spaces after it, unless that's just how you typed it, or it fails the check below. If it's under no heading, none of your tables reads the bare text as other sounds. That a later `--from iast` or `--from deva` can't misread it either, and that Devanagari passes the check under any usable heading, are only tested.
 - **Passages in doubt.** A passage that's neither declared nor decided is never converted if a doubt is noticed in any scheme that's tried and fits it, and a declared one is never listed for a doubt. Noticing the two doubts, a dot before a letter and a ḷ that may be ḻ, is only tested.
 - **The scripts.** Any sequence of sounds, written in IAST or in Devanagari, reads back as the same sequence, and has only that script's characters and punctuation. Reading either script never skips a character that it doesn't know. That each letter has the right shape is only tested.
