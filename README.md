@@ -150,24 +150,27 @@ The proofs are about runs that finish, and not about one that runs out of memory
 Proved:
 - **Finding passages.** Every opening mark begins a passage or a heading, unless it isn't closed before a blank line or the next opening mark. A passage never reaches over a mark or a blank line, whichever line ends the file has.
 - **Reading by a table.** The longest spelling always wins, however long it is, and a text fits exactly when it can be read to its end in that way. A row's spellings stand for the sounds on its left, it adds no others, and a later row never changes that. Dividing your file into tables and rows is only tested.
-- **Choosing the scheme.** A declared passage is converted only by the scheme that it names. Unless it's decided, any other is converted only if some scheme or script fits it, and none of your tables reads it in another way. Under a heading, that goes for just the tables that it names.
+- **Choosing the scheme.** A declared passage is converted only by the scheme that it names. Unless it's decided, any other is converted only if some scheme or script fits it, and none of your tables reads it in another way. Under a heading, that goes for just the tables that it names. Plain letters aren't tried as IAST unless you name it.
 - **Headings.** A passage is read by the last heading above it in its own file, and no heading changes how a labeled one is read. No unlabeled passage is converted under a heading that can't be used. A heading stays as you typed it, and is listed just when it can't be used. Recognizing a heading and reading its names are only tested.
 - **Ambiguous passages.** One that can be read in two ways stays as you typed it, unless a decision settles it. The report has its line, and each scheme that fits with its own reading. A passage whose number touches letters, whose label is unknown or misplaced, or whose heading can't be used, is listed for that instead.
-- **Decisions.** A decision changes nothing for a passage that wasn't ambiguous, and converts one that was only to a reading that would have been listed. If its scheme's reading is listed, the passage fares as it would with that label, up to the point where `--no-labels` takes a label off. Working out a spelling, and reading the file of decisions, are only tested.
-- **Questions.** Their counts add up to the number of ambiguous passages, and the largest comes first. Which spelling a passage is counted under, the order of ties, and each question's place, readings and wording are only tested.
-- **Clear passages.** One that has a single reading is converted to the script that you asked for, unless it has no letters, has that script's label already (or with `--no-labels`, is already as it would be saved), has an unknown or misplaced label, is under a heading that can't be used, has a number that touches letters, is undeclared and in doubt, or fails the check below.
-- **Leaving labels off.** Without `--no-labels`, no label is taken off. With it, a passage that would be listed is still listed for the same reason, and no other becomes ambiguous. One that's converted loses only its label and the spaces after it, unless that's just how you typed it, or it fails the check below. If it's under no heading, none of your tables reads the bare text as other sounds. That a later `--from iast` or `--from deva` can't misread it either, and that Devanagari passes the check under any usable heading, are only tested.
-- **Passages in doubt.** A passage that's neither declared nor decided is never converted if a doubt is noticed in any scheme that's tried and fits it, and a declared one is never listed for a doubt. Noticing the two doubts, a dot before a letter and a ḷ that may be ḻ, is only tested.
-- **The scripts.** Any sequence of sounds, written in IAST or in Devanagari, reads back as the same sequence, and has only that script's characters and punctuation. Reading either script never skips a character that it doesn't know. That each letter has the right shape is only tested.
-- **Rule numbers.** A converted passage has each number byte for byte, between the same stretches of text. No table gets to read a digit, or what's between two digits if there's no letter or space there. Noticing that a number touches letters, as in `VI.1.77` or `I. 1. 1`, is only tested. Here that includes the citations above, such as `RV 1.1.1`.
+- **Decisions.** A decision changes nothing for a passage that wasn't ambiguous. An ambiguous one is settled only if the chosen scheme's reading would have been listed, and is then treated as if it had that label. Working out a spelling, and reading the file of decisions, are only tested.
+- **Questions.** A file's ambiguous passages are each counted once, and the questions are sorted with the largest count first. The printed list is only tested: that it covers every file, is in that order, and has the right spellings, counts, places and readings.
+- **Clear passages.** One that has a single reading is converted to the script that you asked for, with these exceptions. It's unchanged if it has no letters, or already has that script's label (with `--no-labels`, if it's already as it would be saved). It's listed if its label is unknown or misplaced, its heading can't be used, a number in it touches letters, it's undeclared and in doubt, or it fails a check below.
+- **Leaving labels off.** Without `--no-labels`, no label is taken off. With it, a passage that would be listed is still listed for the same reason, and no other becomes ambiguous. A converted passage is saved as it would have been, less its label and the spaces after it.
+- **Passages in doubt.** There are two doubts: a dot before a letter, and a ḷ that may be ḻ. A passage is never converted if either is noticed in a scheme that's tried and fits it, unless you've declared or decided it. Declaring the passage always gets it past the doubt, though with `--no-labels` it may then fail a check below. Noticing the doubts is only tested.
+- **The scripts.** Any sequence of sounds, written in IAST or in Devanagari, reads back in that script as the same sequence, and has only that script's characters and punctuation. That each letter has the right shape is only tested, and so is refusing a character that the script doesn't have.
+- **Rule numbers.** A converted passage has each number byte for byte, between the same stretches of text. No table gets to read a digit, or what's between two digits if there's no letter or space there. Noticing a citation, or a number that touches letters, as in `RV 1.1.1`, `VI.1.77` or `I. 1. 1`, is only tested.
 - **Commentary.** Converting a file's text changes nothing outside its passages.
-- **Saving.** The bytes that are handed over to be saved are the converted text of what the file held, and neither a dry run nor `--questions` writes a file. The file of decisions is never taken for notes, as far as Stet's `io.is_same_file` can tell. Each file that you name gets its turn, and unless that ends in an error, its whole report is printed, or with `--questions` the list for all of them. The proof stops at Stet's `io.update`, which does the writing.
+- **Saving.** The bytes that are handed over to be saved are the converted text of what the file held, and neither a dry run nor `--questions` writes a file. The file of decisions is never taken for notes, as far as Stet's `io.is_same_file` can tell. Each file that you name gets its turn. Without `--questions`, its report has every passage that was left for you, unless there's an error. The proof stops at Stet's `io.update`, which does the writing.
 
-Checked on every conversion: the new passage, with its label and marks, is read again, and has to give the same sounds and the same rule numbers, with the same spaces and marks between any two that have no letter between them, as in `8 | 4 | 68`. With `--no-labels`, it's then read once more without its label, under its heading. If either reading differs, the passage is left and listed. That no sounds fail the first by themselves is only tested, on every pair of them.
+Checked on every conversion. A passage that fails either check is left and listed:
+- The new passage, with its label and marks, is read again. It has to give the same sounds and the same rule numbers, and the same spaces and marks between any two numbers that have no letter between them, as in `8 | 4 | 68`. That sounds alone never fail this is only tested, on every pair of them.
+- With `--no-labels`, it's read once more without its label, under its heading, and has to give the same again. So under no heading, none of your tables reads it as other sounds. A passage that counts as unchanged gets no such check. That a later `--from iast` or `--from deva` can't misread a bare passage, and that Devanagari passes under any usable heading, are only tested.
 
 Also only tested:
 - Every spelling in examples/schemes.txt, against a chart of each scheme. The charts and the tables were both written from memory, and not compared with another converter.
 - What counts as a letter, a line end or a label's name, noticing a misplaced label, and that a lone dot before a letter isn't a full stop.
+- That a dry run shows each passage as it would be saved.
 - That putting a reading on one line of the report keeps its letters, the wording of the other problems, the counts, and the exit code for several files.
 - That a crash, a power cut, or a failing or full disk leaves the old notes or the new ones, and that two runs at once take turns.
 
