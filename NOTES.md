@@ -1,7 +1,7 @@
 # Notes
 
 ## Open questions
-- **Should `--no-labels` take the label off a passage that wouldn't read back without it?** The ticket says that every converted passage loses its label, but rule 1 outranks it. In IAST, `{{hk: chandas}}` would become `{{chandas}}`, which the next run finds ambiguous, or under `{{from: itrans}}` silently converts as *candas*. So such a passage is left as I typed it, and is listed as one that wouldn't read back. With SLP1 among the tables, that's most words that have an aspirate and no accent, such as *dharma*. It could instead be converted and keep its label, but then nothing would warn me before it's printed.
+None.
 
 ## Rules that must always hold
 1. A converted passage reads back as exactly the sounds that I typed.
