@@ -479,6 +479,61 @@ test "a passage whose sounds depend on its label is listed, and isn't a question
   })
 }
 
+// Expects this report of a dry run, and then that a real run saves each passage as it was shown.
+fn expect_saved(tables: [Str], options: Str, text: Str, exit_code: u8, report: [Str]) {
+  expect_report(tables, "{options} -n", text, exit_code, report)
+  var expected = copy text
+  for line in report {
+    (passage, some(shown)) = line.cut_text(" would become ") else continue
+    (_, some(before)) = passage.cut(' ') else panic("a line begins with its place")
+    expected = expected.replace_first(before, shown.cut_last_text(" (").0)
+  }
+
+  expect run_command("--tables tables {options} notes").exit_code == exit_code
+  expect read_file("notes") == expected
+}
+
+test "a mistyped heading doesn't leave the one before it in force" with scenarios {
+  with_notes(() => {
+    text = as_lines([
+      `{{from: slp1}} {{guRa}}`,
+      `{{from hk}} {{guNa}} {{hk: guNa}}`,
+      `{{from: slp1}} {{Sap}}`,
+      `{{form: hk}} {{guNa}}`,
+      `{{from:}} {{ca}}`,
+      `{{From hk}`,
+      `{{ca}}`,
+    ])
+    expect_saved(["hk", "slp1"], "--to deva", text, 1, [
+      `notes:1: {{guRa}} would become {{deva: गुण}} (slp1)`,
+      `notes:2: {{from hk}} needs "from:" straight after its opening mark`,
+      `notes:2: {{guNa}} is under a heading that can't be used`,
+      `notes:2: {{hk: guNa}} would become {{deva: गुण}} (hk)`,
+      `notes:3: {{Sap}} would become {{deva: शप्}} (slp1)`,
+      `notes:4: {{form: hk}} declares form, which has no table`,
+      `notes:4: {{guNa}} is under a heading that can't be used`,
+      `notes:5: {{ca}} would become {{deva: च}} (hk, slp1)`,
+      `notes:6: {{ isn't closed before the next passage or the end of its paragraph`,
+      `notes:7: {{ca}} is under a heading that can't be used`,
+      "notes: 4 to convert, 0 unchanged, 6 left for you",
+    ])
+  })
+}
+
+test "a label without its colon isn't converted as Sanskrit" with scenarios {
+  with_notes(() => {
+    text = as_lines([`{{hk rAma}} {{SLP1; guRa}} {{zz: rAma}}`, `{{deva datta}} {{hk: hk}}`])
+    expect_saved(["hk", "slp1"], "--to deva --from hk", text, 1, [
+      `notes:1: {{hk rAma}} needs "hk:" straight after its opening mark`,
+      `notes:1: {{SLP1; guRa}} needs "slp1:" straight after its opening mark`,
+      `notes:1: {{zz: rAma}} declares zz, which has no table`,
+      `notes:2: {{deva datta}} would become {{deva: देव दत्त}} (hk)`,
+      `notes:2: {{hk: hk}} would become {{deva: ह्क्}} (hk)`,
+      "notes: 2 to convert, 0 unchanged, 3 left for you",
+    ])
+  })
+}
+
 test "takes other marks" with scenarios {
   with_notes(() => {
     write_file("old", `<s>rAma</s> {{rAma}}`)
