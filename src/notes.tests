@@ -79,3 +79,46 @@ test "a heading reaches just the unlabeled passages before the next one" (
   expect convert(converter, typed).text == expected
   expect convert(converter, expected).text == expected
 }
+
+// What she might type for a heading's label.
+table Opening | text: Str {
+  right       | "from:"
+  no_colon    | "from"
+  capitals    | "FROM"
+  semicolon   | "From;"
+  equals      | "from ="
+  dash        | "from-"
+  bracketed   | "(from)"
+  next_line   | "\r\n from"
+  swapped     | "form:"
+  shortened   | " Fr:"
+  other_word  | "scheme-2:"
+}
+
+table Name | text: Str {
+  hk       | " hk"
+  capitals | " ITRANS"
+  comma    | ",velthuis"
+  script   | " iast"
+  new_line | "\ndeva"
+}
+
+type Names = List<Name> where 1 <= it.size <= 3
+
+// SLP1 isn't among the names, and only it reads guNa as guṅa.
+test "however a heading is mistyped, the one before it reads nothing under it" (
+  opening: Opening,
+  names: Names,
+) {
+  closing = each("}}", ", }}", "} and so", "]] and so", "\nand so", "\n\n}}", " ")
+  heading = "\{\{{opening.text}{names.map(name => name.text).join("")}{closing}"
+  converter = Converter { ..samples.converter(:iast), default_scheme: each(none, some("slp1")) }
+  above = "{each("", `{{from: slp1}}`)} {heading}"
+  conversion = convert(converter, above + `{{guNa}} {{hk: guNa}}`)
+  expect conversion.text.starts_with(above) and not conversion.text.contains("guṅa")
+  if opening != :right or closing is not "}}" | ", }}" {
+    expect conversion.text == above + `{{guNa}} {{iast: guṇa}}`
+    expect conversion.findings[0].outcome is :left(_)
+    expect conversion.findings[1].outcome == :left(:under_unusable_heading)
+  }
+}

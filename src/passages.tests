@@ -128,6 +128,33 @@ test "however a label is spaced, it's obeyed or its passage is left" {
   }
 }
 
+test "a table's name is never Sanskrit as an unlabeled passage's first word, but a longer word is" {
+  names = ["k", "ka", "ka-ra", "ra_1"]
+  rows = "a = a\nā = a\u{304}\nk = k K\nr = r R\nḥ = : A\nbreak = _\n"
+  tables = schemes.parse(names.map(name => "[{name}]\n{rows}").join(""))
+  converter = Converter {
+    ..samples.converter(:iast),
+    notations: detection.notations(tables),
+    default_scheme: each(none, some("k")),
+  }
+
+  for name in names {
+    for word in [copy name, name.upper_ascii()] {
+      for before in ["", " ", "\r\n", "\u{a0}", "("] {
+        for after in ["", " ra", "; ra", ".", "-a", "_a", "\nra", " a: ra"] {
+          body = "{before}{word}{after}"
+          expect converter.convert(body) == :left(:misplaced_label(copy name))
+          expect converter.convert("k: {body}") is not :left(:misplaced_label(_))
+        }
+      }
+    }
+  }
+
+  for body in ["kar", "kra", "ka3", "ka\u{304}", "ra", "ra ka", "1 ka"] {
+    expect converter.convert(body) is :converted(_, _)
+  }
+}
+
 test "a wrong declaration isn't overruled by detection" {
   expect outcome(:iast, "hk: vfdDi")
     == :left(:nothing_fits([Attempt { name: "hk", fit: :stops_at('f') }]))
