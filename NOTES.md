@@ -16,6 +16,7 @@ None.
 10. `--questions` changes no file, and no run changes the file of decisions.
 11. `--no-labels` changes nothing about a run that isn't given it, and makes no difference to `--questions`.
 12. A passage that would be listed without `--no-labels` is still listed with it, and stays as I typed it, label and all.
+13. No unlabeled passage is converted under a heading that can't be used, and that includes a mistyped one.
 
 ## Other rules
 - The opening and closing marks have to differ, because with one mark for both ends, a single missing mark would turn commentary into a passage.
@@ -37,7 +38,8 @@ None.
 - Inside a passage, `. , ; ! ? ( ) [ ] - – — “ ” … / + = * < > → √ °` pass through unless the table spells a sound with them, though a lone dot straight before a letter doesn't. The last dot of `...` does. Any other character that the table lacks, such as a colon or a straight quote, means that the scheme doesn't fit.
 - A passage with several problems is listed for one. A doubtful dot or ḷ comes after a citation or an ambiguity, and before a 3 that follows a consonant or a change to the marks between numbers.
 - A heading's names may also be parted by tabs, line breaks and no-break spaces. Their order doesn't matter, and one with only commas is `{{from:}}`.
-- An opening mark that isn't closed is a heading if the next word is `from` and a colon follows, however they're spaced.
+- A passage's first word may come after spaces, line breaks or punctuation, so `{{[hk] rAma}}` is listed too. If two names fit, such as `hk` and `hk-old`, the longer one counts.
+- The names after an unknown label, which make it a heading, may include `iast` and `deva`. If its mark isn't closed, they end with their line, or at anything that a list of names can't have, as in `{{form: hk} and so`.
 - Under a heading that can't be used, an unlabeled passage is listed for that even if it has no letters or has a citation. One whose label is misplaced is listed for its label.
 - In a spelling, a no-break space is a character like any other, and case matters.
 - A file that's named twice counts twice in the questions.

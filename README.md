@@ -75,7 +75,7 @@ To see what's still open, give `--questions` and `--decisions` together. Save th
 - Under it, an unlabeled passage is still undeclared, but only those schemes are tried, along with IAST and Devanagari if it has a letter that isn't plain. So it can still be ambiguous, or be listed for a dot or a ḷ.
 - A label wins over a heading, and a heading over `--from`. `{{from:}}` goes back to how the file began.
 - A heading stays as you typed it, and isn't reported or counted. But one that names an unknown scheme, isn't closed or has its label misplaced is listed, and so is each unlabeled passage under it.
-- It needs its colon: `{{from hk}}` is a passage.
+- So is one that's mistyped, such as `{{from hk}}` or `{{form: hk}}`. See "Where the text can't settle it".
 
 **Questions.** A spelling is a passage's whole text, numbers included, with each run of spaces, tabs and line breaks as one space, and none at its ends. The most frequent in all the files comes first, and ties go by first appearance. Each has its readings in every scheme that was listed for it anywhere. A passage that's left for another reason isn't a question, so look at the report too.
 
@@ -120,6 +120,10 @@ Besides the usual letters there are `ḻ` (ळ), `m̐` (candrabindu), `ẖ` (jih
 
 ## Where the text can't settle it
 These passages stay as you typed them and are listed, whichever script you convert to.
+
+**A mistyped label or heading.** An unlabeled passage is listed if its first word, in either case, is `from` or the name of one of your tables, as in `{{hk rAma}}`. The word ends where no letter or digit follows. If it's `from`, that's a heading that can't be used, closed or not. So is an unknown label with only schemes' names after it, such as `{{form: hk}}`.
+- The limit: this goes by form alone. Sanskrit that begins with a table's name is listed too. `iast` and `deva` don't count as that first word, so `{{deva datta}}` converts, and so does `{{iast rAma}}`. Other slips aren't noticed: `{{hkrAma}}`, `{{kh rAma}}`, `{{fromhk}}` and `{{form hk}}` are read as Sanskrit. `{{form: kh}}` and `{{form : hk}}` are listed, but not as headings, so the heading before them stays in force.
+- The way around: put the label or the heading right. If the word is Sanskrit, label the passage, as in `{{hk: hk}}`. For the slips that aren't noticed, read a dry run first, since a good heading never shows in it.
 
 **A dot straight before a letter.** `{{ziva.rAma}}` fits only SLP1, where the dot is a danda, but you may have left out a space. So an undeclared passage is listed if a table that fits it reads a lone dot before a letter as a whole spelling. If it's ambiguous, it's listed for that instead.
 - The limit: a dot that follows another dot doesn't count, nor does one in a longer spelling. So if Velthuis is the only table that fits `rama.tatra`, that's read as *ramaṭatra*.

@@ -3,13 +3,15 @@ import unicode
 import ./marks { Piece }
 import ./passages { Converter, Heading }
 import ./schemes { heading_label }
+import ./sounds { is_letter }
 
 // The heading that this piece of a file is, if it's one. What follows a mark that isn't closed
 // counts too, or the passages under it would be read by the heading before.
 pub fn of(converter: Converter, piece: Piece, follows_unclosed: Bool) -> Heading? {
   match piece {
     :passage(body) => read(converter, body)
-    :commentary(text) if follows_unclosed and begins_heading(text) => :unusable(:unclosed)
+    :commentary(text) if follows_unclosed and begins_heading(converter, text) =>
+      :unusable(:unclosed)
     :commentary(_) | :unclosed => none
   }
 }
@@ -20,12 +22,18 @@ pub fn read(converter: Converter, body: Str) -> Heading? {
     names.size > 0 and every name in names { converter.knows(name) }
   }
 
-  if not begins_heading(body) { return none }
-  (some(_), text) =
-    passages.split_label(body) else return :unusable(:misplaced_label(heading_label))
+  (some(label), text) = passages.split_label(body) else {
+    if converter.misplaced_label(body) != heading_label { return none }
+    return :unusable(:misplaced_label(heading_label))
+  }
+
+  if label != heading_label {
+    if not is_misspelled(converter, label, text) { return none }
+    return :unusable(:unknown_scheme(label))
+  }
+
   var names = List<Text>()
-  for word in unicode.words(text.replace(",", " ")) {
-    name = word.lower_ascii()
+  for name in names_in(text) {
     if not converter.knows(name) { return :unusable(:unknown_scheme(name)) }
     names.push_unique(name)
   }
@@ -33,7 +41,25 @@ pub fn read(converter: Converter, body: Str) -> Heading? {
   if names.is_empty() { :absent } else { :names(names) }
 }
 
-// Whether a text begins with a heading's label, however that's spaced.
-fn begins_heading(text: Str) -> Bool {
-  text.cut(':') is (start, some(_)) and unicode.trim(start).equals_no_case_ascii(heading_label)
+// Whether the text after an unclosed mark begins with a heading. With no closing mark to end its
+// names, they end with their line, or at anything that a list of names can't have.
+fn begins_heading(converter: Converter, text: Str) -> Bool {
+  (some(label), rest) =
+    passages.split_label(text) else return converter.misplaced_label(text) == heading_label
+  (list, _) = unicode.split_prefix_where(unicode.trim(rest), c => {
+    is_letter(c) or c.is_digit() or c is '-' | '_' | ',' | ' ' | '\t' | '\u{a0}'
+  })
+
+  label == heading_label or is_misspelled(converter, label, list)
+}
+
+// Whether an unknown label has only schemes' names after it, as in {{form: hk}}.
+fn is_misspelled(converter: Converter, label: Str, text: Str) -> Bool {
+  if converter.knows(label) { return false }
+  names = names_in(text)
+  not names.is_empty() and names.all(name => converter.knows(name))
+}
+
+fn names_in(text: Str) -> List<Text> {
+  unicode.words(text.replace(",", " ")).map(word => word.lower_ascii())
 }

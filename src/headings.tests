@@ -18,7 +18,16 @@ test first_heading {
   `{{from: hk: rAma}}`                   => :unusable(:unknown_scheme("hk:"))
   `{{from: hk} {{ca}}`                   => :unusable(:unclosed)
   "\{\{from: hk\n\nslp1}}"               => :unusable(:unclosed)
-  `{{from}}`                             => none
+  `{{from}}`                             => :unusable(:misplaced_label("from"))
+  `{{Form: HK, deva}}`                   => :unusable(:unknown_scheme("form"))
+  `{{form: hk} and so`                   => :unusable(:unclosed)
+  `{{form: hk rAma}}`                    => none
+  `{{form: hk rAma} and so`              => none
+  `{{form:}}`                            => none
+  `{{from-x: rAma}}`                     => none
+  `{{hk: slp1}}`                         => none
+  `{{hk slp1}}`                          => none
+  `{{from2 hk}}`                         => none
   `{{fromage: ca}}`                      => none
   `{{hk: from: ca}}`                     => none
   `{{ca, from: hk`                       => none

@@ -3,8 +3,9 @@ import unicode
 import ./detection { Attempt, Doubt, Notation, Reading, Source }
 import ./marks { Marks }
 import ./rule_numbers { Separated }
-import ./schemes
+import ./schemes { heading_label }
 import ./scripts { Script }
+import ./sounds { is_letter, is_punctuation }
 
 pub data Converter {
   notations: List<Notation>,
@@ -243,16 +244,37 @@ fn Converter.source(self, take label: Text?, heading: Heading, uses_default: Boo
   }
 }
 
-// A scheme's name and a colon that only their spacing keeps from being a label. A table that types
-// a visarga as a colon would read them as Sanskrit.
-fn Converter.misplaced_label(self, body: Str) -> Text? {
+// The label that an unlabeled passage was probably meant to have, and that would be read as
+// Sanskrit. A script's name needs a colon after it, since deva is a word too.
+pub fn Converter.misplaced_label(self, body: Str) -> Text? {
   claim if result is some(name) {
-    @knows(name) and body.has(':') and split_label(body).0 is none
+    (@knows(name) or name == heading_label) and split_label(body).0 is none
   }
 
-  (start, some(_)) = body.cut(':') else return none
-  name = unicode.trim(start).lower_ascii()
-  if @knows(name) and split_label(body).0 is none { name } else { none }
+  if split_label(body).0 is not none { return none }
+  if body.cut(':') is (start, some(_)) {
+    name = unicode.trim(start).lower_ascii()
+    if @knows(name) { return name }
+  }
+
+  // Two names may fit, as hk and hk-old do, and then the longer one is meant.
+  text = unicode.split_prefix_where(body, c => c.is_space() or is_punctuation(c)).1
+  var longest: Str? = if starts_with_word(text, heading_label) { heading_label } else { none }
+  for notation in @notations {
+    :scheme(scheme) = notation else continue
+    if starts_with_word(text, scheme.name) and scheme.name.size > (longest?.size else 0) {
+      longest = scheme.name
+    }
+  }
+
+  copy try longest
+}
+
+// Whether a text begins with this word, in either case, and no letter or digit follows.
+fn starts_with_word(text: Str, word: Str) -> Bool {
+  start = text.first_bytes(word.size)
+  start.equals_no_case_ascii(word)
+    and not text[start.size..].first_chars(1).chars.any(c => is_letter(c) or unicode.is_digit(c))
 }
 
 spec fn has_two_readings(attempts: [Attempt]) -> Bool {

@@ -1,5 +1,4 @@
 import ./samples
-import ./sounds
 
 fn outcome(target: Script, body: Str) -> Outcome { samples.converter(target).convert(body) }
 

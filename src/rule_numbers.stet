@@ -1,7 +1,7 @@
 // Takes the rule numbers out of a passage before any scheme sees it, so that the dots in 1.1.1
 // can't be read as dandas, and puts them back afterward.
 import unicode
-import ./sounds
+import ./sounds { is_letter }
 
 // A text as its numbers, and the stretches before, between and after them.
 pub data Separated { stretches: List<Text>, numbers: List<Text> }
@@ -175,11 +175,6 @@ fn parts_words(c: Char) -> Bool { sounds.is_punctuation(c) or c is '|' | '।' |
 // Whether a letter comes first, or straight after a dot.
 fn leads_to_letter(chars: [Char]) -> Bool {
   chars.get(if chars.first() == '.' { 1 } else { 0 }) is some(c) and is_letter(c)
-}
-
-// Vowel signs and accents count as letters.
-fn is_letter(c: Char) -> Bool {
-  unicode.is_letter(c) or unicode.category(c) is :nonspacing_mark | :spacing_mark
 }
 
 // The bytes of the first stretch, the first number, the second stretch, and so on.

@@ -1,4 +1,5 @@
 // The sounds of Sanskrit. Every scheme is read into these, and both scripts are written from them.
+import unicode
 
 pub type Kind = vowel | consonant | sign
 
@@ -62,6 +63,11 @@ pub table Letter | kind: Kind | roman: Char | roman_second: Char? | devanagari: 
   avagraha       | :sign      | '\'' | none      | 'ऽ'
   danda          | :sign      | '|'  | none      | '।'
   double_danda   | :sign      | '|'  | '|'       | '॥'
+}
+
+// Vowel signs and accents count as letters.
+pub fn is_letter(c: Char) -> Bool {
+  unicode.is_letter(c) or unicode.category(c) is :nonspacing_mark | :spacing_mark
 }
 
 // Spaces and punctuation, which look the same in every script. The colon isn't here because it's
