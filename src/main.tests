@@ -586,6 +586,58 @@ test "a mistake in the options or the tables stops it before any change" with sc
   })
 }
 
+test "a second file of tables doesn't replace the first" with scenarios {
+  with_notes(() => {
+    write_file("hk.txt", samples.tables_named(["hk"]))
+    write_file("slp1.txt", samples.tables_named(["slp1"]))
+    write_file("notes", `{{guNa}} and {{dhAtu}}`)
+    expect run_command("--tables hk.txt --tables slp1.txt --to deva notes")
+      == CommandResult { exit_code: 2, stderr: "sanskrit: --tables was given twice (see --help)\n" }
+
+    expect read_file("notes") == `{{guNa}} and {{dhAtu}}`
+  })
+}
+
+test "any option with a value stops it if it's repeated, even with the same value" with scenarios {
+  options = [
+    ("--tables", "tables"),
+    ("--to", "deva"),
+    ("--from", "hk"),
+    ("--decisions", "decided"),
+    ("--open", "<"),
+    ("--close", ">"),
+  ]
+  once = options.map(((name, value)) => "{name} {value}").join(" ")
+  (repeated, again) = options[each(0..options.size)]
+  with_notes(() => {
+    write_file("decided", "")
+    write_file("notes", "<guNa>")
+    expect run_command("{once} notes {repeated}{each(" ", "=")}{again}") == CommandResult {
+      exit_code: 2,
+      stderr: "sanskrit: {repeated} was given twice (see --help)\n",
+    }
+
+    expect read_file("notes") == "<guNa>"
+    expect run_command("{once} notes").exit_code == 0
+  })
+}
+
+test "a repeated switch is harmless" with scenarios {
+  (switch, again) = each(
+    ("-n", "-n"),
+    ("-n", "--dry-run"),
+    ("--no-labels", "--no-labels"),
+    ("--questions", "--questions"),
+  )
+  with_notes(() => {
+    once = run_command("--tables tables --to deva {switch} notes")
+    saved = read_file("notes")
+    write_file("notes", typed)
+    expect run_command("--tables tables --to deva {switch} {again} notes") == once
+    expect once.exit_code == 1 and read_file("notes") == saved
+  })
+}
+
 test "whatever fails, the notes are the old ones or the new ones" with scenarios {
   with_notes(() => {
     write_file("notes", `See {{rAma}} at 1.1.1.`)
