@@ -17,6 +17,7 @@ None.
 11. `--no-labels` changes nothing about a run that isn't given it, and makes no difference to `--questions`.
 12. A passage that would be listed without `--no-labels` is still listed with it, and stays as I typed it, label and all.
 13. No unlabeled passage is converted under a heading that can't be used, and that includes a mistyped one.
+14. A run with a repeated option changes no file, unless that option is a switch.
 
 ## Other rules
 - The opening and closing marks have to differ, because with one mark for both ends, a single missing mark would turn commentary into a passage.

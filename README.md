@@ -30,7 +30,7 @@ To settle a passage, declare its scheme, as in `{{hk: zivAdi}}`, and run it agai
 | `--no-labels` | leaves the `deva:` or `iast:` off converted passages |
 | `-n`, `--dry-run` | shows each conversion and the schemes that fit, and changes nothing |
 
-You can name several files, which have to be UTF-8. No backup is kept, so begin with `--dry-run`. The exit code is 0 if no passage was left for you, 1 if some were, and 2 if an option, the tables, the decisions or a file couldn't be used. With `--questions`, 1 means that there's a question, and 0 that there's none.
+An option that takes a value can be given only once, or the run stops before any change. You can name several files, which have to be UTF-8. No backup is kept, so begin with `--dry-run`. The exit code is 0 if no passage was left for you, 1 if some were, and 2 if an option, the tables, the decisions or a file couldn't be used. With `--questions`, 1 means that there's a question, and 0 that there's none.
 
 ## Settling many passages at once
 A heading says which schemes a part of your notes is in, and a decision settles one spelling everywhere. Here's the whole round. First ask for the questions:

@@ -86,7 +86,7 @@ fn main() -> u8 {
 
   claim before process(_, file, options) { options.files.get(process.calls.size) == file }
 
-  options = cli.read<Options>("sanskrit") catch e { return cli.report(e) }
+  options = cli.read<Options>("sanskrit", reject_repeats: true) catch e { return cli.report(e) }
   converter = load_converter(options) catch e { return complain(e.message) }
   if options.questions { return ask(converter, options) }
   var exit_code = all_converted
