@@ -534,6 +534,32 @@ test "a label without its colon isn't converted as Sanskrit" with scenarios {
   })
 }
 
+test "a bar that may be a danda doesn't become ḻh, even if it's declared or decided"
+    with scenarios {
+  with_notes(() => {
+    write_file("decided", as_lines([`{{slp1: iti |}}`]))
+    text = as_lines([
+      `{{kfzRa || 1 ||}}`,
+      `{{slp1: rAmaH|sItA}}`,
+      `{{rAma | sItA}}`,
+      `{{iti |}}`,
+      `{{slp1: mI|uze}} {{slp1: Lh}} {{hk: rAma ||}}`,
+    ])
+    expect_saved(["hk", "slp1"], "--to deva --decisions decided", text, 1, [
+      `notes:1: {{kfzRa || 1 ||}} has a bar that may be a danda`,
+      `notes:2: {{slp1: rAmaH|sItA}} has a bar that may be a danda`,
+      `notes:3: {{rAma | sItA}} is ambiguous`,
+      "    hk: राम । सीता",
+      "    slp1: राम ळ्ह् सीता",
+      `notes:4: {{iti |}} has a bar that may be a danda`,
+      `notes:5: {{slp1: mI|uze}} would become {{deva: मीळ्हुषे}} (slp1)`,
+      `notes:5: {{slp1: Lh}} would become {{deva: ळ्ह्}} (slp1)`,
+      `notes:5: {{hk: rAma ||}} would become {{deva: राम ॥}} (hk)`,
+      "notes: 3 to convert, 0 unchanged, 4 left for you",
+    ])
+  })
+}
+
 test "takes other marks" with scenarios {
   with_notes(() => {
     write_file("old", `<s>rAma</s> {{rAma}}`)
