@@ -151,3 +151,53 @@ test "what's listed stays listed, and no later run gives a saved passage other s
     }
   }
 }
+
+// Bits of an SLP1 passage. None but the bar has a ḻ.
+table Slp1  | text: Str | begins_with_vowel: Bool = false | ends_with_vowel: Bool = false {
+  bar       | "|"
+  vowel     | "a"       | true                            | true
+  vocalic   | "f"       | true                            | true
+  syllable  | "kE"      | false                           | true
+  closed    | "uz"      | true                            | false
+  visarga   | "H"
+  danda     | "."
+  space     | " "
+  dash      | "-"
+  prolonged | "o3"      | true                            | false
+  number    | " (8|4) "
+}
+
+type Slp1Bits = List<Slp1> where it.size <= 3
+
+test "however its scheme is chosen, a bar is saved as ḻh just where it's between two vowels" (
+  before: Slp1Bits,
+  after: Slp1Bits,
+  saves_labels: Bool,
+) {
+  bits = [Slp1.vowel] + before + [Slp1.bar] + after
+  text = bits.map(bit => bit.text).join("")
+  is_sound = every at, bit in bits {
+    if bit == :bar {
+      bits[at - 1].ends_with_vowel and bits.get(at + 1)?.begins_with_vowel == true
+    }
+  }
+
+  plain = Converter { ..samples.converter(:deva), saves_labels }
+  decided = Converter { ..plain, decisions: Map.of_pairs([(passages.spelling(text), "slp1")]) }
+  labeled = convert(plain, "slp1: {text}", :absent)
+  for found in [
+    labeled,
+    convert(Converter { ..plain, default_scheme: "slp1" }, text, :absent),
+    convert(plain, text, under("slp1")),
+    convert(plain, text, :absent),
+    convert(decided, text, :absent),
+  ] {
+    if not is_sound { expect found is :left(_) }
+  }
+
+  // Lh is the way around, and is never in doubt.
+  spelled_out = bits.map(bit => if bit == :bar { "Lh" } else { bit.text }).join("")
+  with_lh = convert(plain, "slp1: {spelled_out}", :absent)
+  if is_sound { expect labeled == with_lh }
+  if not bits.has(:number) and not bits.has(:prolonged) { expect with_lh is :converted(_, _) }
+}
