@@ -37,7 +37,7 @@ None.
 - In a citation, the spaces may be on either side of the full stop, as in `P . 6.1.77`, and inside the brackets, as in `2.47( a )`. A no-break space counts. A word begins after a space, punctuation or a danda, so the last word of `Ch.Up. 6.1` is `Up`, but `kR^I 6.116` has no word `I`. The 3 of a prolonged vowel isn't part of a citation.
 - A passage is listed if converting would change the marks between two numbers. They may be part of one rule number, as in `8 | 4 | 68`, or dandas, as in `|| 1.1.1 || 23 ||`.
 - Inside a passage, `. , ; ! ? ( ) [ ] - – — “ ” … / + = * < > → √ °` pass through unless the table spells a sound with them, though a lone dot straight before a letter doesn't. The last dot of `...` does. Any other character that the table lacks, such as a colon or a straight quote, means that the scheme doesn't fit.
-- A passage with several problems is listed for one. A doubtful dot or ḷ comes after a citation or an ambiguity, and before a 3 that follows a consonant or a change to the marks between numbers.
+- A passage with several problems is listed for one. A doubtful dot or ḷ comes after a citation or an ambiguity. Next is a bar that may be a danda, and then a 3 that follows a consonant or a change to the marks between numbers.
 - A heading's names may also be parted by tabs, line breaks and no-break spaces. Their order doesn't matter, and one with only commas is `{{from:}}`.
 - A passage's first word may come after spaces, line breaks or punctuation, so `{{[hk] rAma}}` is listed too. If two names fit, such as `hk` and `hk-old`, the longer one counts.
 - The names after an unknown label, which make it a heading, may include `iast` and `deva`. If its mark isn't closed, they end with their line, or at anything that a list of names can't have, as in `{{form: hk} and so`.

@@ -129,6 +129,10 @@ These passages stay as you typed them and are listed, whichever script you conve
 - The limit: a dot that follows another dot doesn't count, nor does one in a longer spelling. So if Velthuis is the only table that fits `rama.tatra`, that's read as *ramaṭatra*.
 - The way around: if it's a danda, declare the scheme, by `{{slp1: rAmaH.sItA}}` or `--from`. If it's a full stop, add the space, since `{{hk: ziva.rAma}}` doesn't fit.
 
+**A bar that may be a danda.** SLP1 reads `|` as ḻh, where your other schemes read a danda. So a passage is listed, even if it's declared or decided, if its table reads a bar as ḻh anywhere but straight between two vowels, as in `{{kfzRa || 1 ||}}`. If it's ambiguous, it's listed for that instead. A bar inside a rule number, as in `8|4|68`, isn't read.
+- The limit: a bar between two vowels is always ḻh, as in `mI|uze`, even if you meant the danda of `ca|iti`.
+- The way around: type a danda as that table has it, which in SLP1 is `.` or `..`. For ḻh, type `Lh`, which converts anywhere.
+
 **A citation.** A passage is listed as having letters against a number, even if it's declared or ambiguous, when it has one of these. Spaces include tabs and line breaks.
 
 | Example | Form |

@@ -30,6 +30,7 @@ pub type Outcome =
 pub type Problem =
   | ambiguous(List<Alternative>)
   | doubtful(Doubt)
+  | stray_bar
   | nothing_fits(List<Attempt>)
   | unknown_scheme(Text)
   | misplaced_label(Text)
@@ -52,12 +53,14 @@ pub fn Converter.convert(self, body: Str, heading: Heading = :absent) -> Outcome
   claim if @understand(body, heading) is :unclear(problem) { result == :left(problem) }
 
   // A clear passage is converted to the target script, unless that's needless or unsafe.
-  claim if @understand(body, heading) is :understood(meaning, _) {
+  claim if @understand(body, heading) is :understood(meaning, detected) {
     spec is_needless =
       (@saves_labels and split_label(body).0 == @target.name) or has_no_letters(meaning.sounds)
     spec wanted = @labeled(@write(meaning.sounds, meaning.numbers))
     if is_needless {
       result is :unchanged
+    } else if @has_stray_bar(body, detected) {
+      result == :left(:stray_bar)
     } else if number_after_consonant(meaning) is some(number) {
       result == :left(:number_touches_letters(number))
     } else if @is_one_passage(wanted) and @says_the_same(body, heading, wanted) {
@@ -71,6 +74,7 @@ pub fn Converter.convert(self, body: Str, heading: Heading = :absent) -> Outcome
     :unclear(problem) => :left(problem)
     :understood(meaning, detected) => {
       if @is_finished(body, meaning) { return :unchanged }
+      if @has_stray_bar(body, detected) { return :left(:stray_bar) }
       if number_after_consonant(meaning) is some(number) {
         return :left(:number_touches_letters(number))
       }
@@ -106,6 +110,20 @@ pub spec fn Converter.is_one_passage(self, body: Str) -> Bool {
 fn Converter.is_finished(self, body: Str, meaning: Meaning) -> Bool {
   (@saves_labels and split_label(body).0 == @target.name)
     or meaning.sounds.all(stretch => stretch.all(sound => sound is :punctuation(_)))
+}
+
+// Whether a table that fits reads a bar as ḻh where she may have meant a danda. Unlike a doubt,
+// this isn't settled by declaring the scheme.
+fn Converter.has_stray_bar(self, body: Str, detected: [Text]) -> Bool {
+  if not body.has('|') { return false }
+  for notation in @notations {
+    :scheme(scheme) = notation else continue
+    if not (detected.has(scheme.name) and scheme.reads_bar_as_lh()) { continue }
+    found = rule_numbers.separate(split_label(body).1) catch _ { panic("it has been understood") }
+    if found.stretches.any(it => scheme.spells_stray_bar(unicode.nfc(it))) { return true }
+  }
+
+  false
 }
 
 // Only the sounds can tell the 3 of a prolonged vowel from that of a reference, such as v3.

@@ -46,6 +46,16 @@ test "a ḷ is in doubt only where it's typed as one, straight between the other
   expect converted(:deva, "ī·ḷe") == "deva: ईऌए"
 }
 
+test "a bar is in doubt only where her table reads it, by itself, as ḻh" {
+  expect converted(:iast, "slp1: iti 8|4|68") == "iast: iti 8|4|68"
+  expect outcome(:iast, "slp1: iti 8 | 4") == :left(:stray_bar)
+  tables = schemes.parse("[mine]\na = a\nā = ā\nkṣa = x\nḻh = |\n|| = ||\n[other]\na = a\nḻ = |")
+  converter = Converter { ..samples.converter(:iast), notations: detection.notations(tables) }
+  expect converter.convert("mine: x|a\u{304} ||") == :converted("iast: kṣaḻhā ||", ["mine"])
+  expect converter.convert("mine: a|x") == :left(:stray_bar)
+  expect converter.convert("other: a|") == :converted("iast: aḻ", ["other"])
+}
+
 test "a label wins over the default scheme" {
   converter = Converter { ..samples.converter(:iast), default_scheme: "hk" }
   expect converter.convert("ziva") == :converted("iast: śiva", ["hk"])

@@ -77,6 +77,7 @@ fn summary(problem: Problem) -> Text {
     :ambiguous(_) => "is ambiguous"
     :doubtful(:dot_before_letter) => "has a dot straight before a letter, which may be a full stop"
     :doubtful(:vedic_l) => "has a ḷ that may be the consonant ḻ"
+    :stray_bar => "has a bar that may be a danda"
     :nothing_fits([_]) => "doesn't fit its scheme"
     :nothing_fits(_) => "fits no scheme"
     :unknown_scheme(name) => "declares {name}, which has no table"

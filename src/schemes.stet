@@ -111,6 +111,28 @@ pub fn Scheme.spells_lone_dot(self, text: Str) -> Bool {
   false
 }
 
+pub fn Scheme.reads_bar_as_lh(self) -> Bool {
+  @spellings.get("|") is some([:letter(:retroflex_l), :letter(:h)])
+}
+
+// Whether reading a text takes a bar for a whole spelling anywhere but straight between two vowels.
+pub fn Scheme.spells_stray_bar(self, text: Str) -> Bool {
+  var rest = text, follows_vowel = false, follows_bar = false
+  while not rest.is_empty() {
+    taken = @spelling_at_start(rest) else rest.first_chars(1)
+    rest = rest[taken.size..]
+    spelled = @spellings.get(taken)
+    if follows_bar and not is_vowel(spelled?.first()) { return true }
+    follows_bar = taken == "|"
+    if follows_bar and not follows_vowel { return true }
+    follows_vowel = is_vowel(spelled?.last())
+  }
+
+  follows_bar
+}
+
+fn is_vowel(sound: Sound?) -> Bool { sound is some(:letter(letter)) and letter.kind == :vowel }
+
 fn starts_with_letter(text: Str) -> Bool {
   text.first_chars(1).chars.any(c => unicode.is_letter(c))
 }
