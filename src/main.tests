@@ -560,6 +560,26 @@ test "a bar that may be a danda doesn't become ḻh, even if it's declared or de
   })
 }
 
+test "a converted passage doesn't run into an opening mark that ends with a letter" with scenarios {
+  with_notes(() => {
+    options = `--to deva --open '{\dn' --close }`
+    text = as_lines([`{\dn raama.h} and {\dn"siva}`, `{\dn   iast: guṇa} and {\dn deva: च}`])
+    expect_saved(["velthuis"], "{options} --from velthuis", text, 0, [
+      `notes:1: {\dn raama.h} would become {\dn deva: रामः} (velthuis)`,
+      `notes:1: {\dn"siva} would become {\dn deva: शिव} (velthuis)`,
+      `notes:2: {\dn   iast: guṇa} would become {\dn deva: गुण} (iast)`,
+      "notes: 3 to convert, 1 unchanged, 0 left for you",
+    ])
+
+    bare = as_lines([`{\dn raama.h}, {\dn deva: च} and {\dn रामः}`])
+    expect_saved(["velthuis"], "{options} --no-labels", bare, 0, [
+      `notes:1: {\dn raama.h} would become {\dn रामः} (velthuis)`,
+      `notes:1: {\dn deva: च} would become {\dn च} (deva)`,
+      "notes: 2 to convert, 1 unchanged, 0 left for you",
+    ])
+  })
+}
+
 test "takes other marks" with scenarios {
   with_notes(() => {
     write_file("old", `<s>rAma</s> {{rAma}}`)
