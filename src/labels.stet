@@ -8,6 +8,15 @@ import ./rule_numbers
 pub fn convert(converter: Converter, body: Str, heading: Heading) -> Outcome {
   claim if result is :converted(saved, _) { says_the_same(converter, body, heading, saved) }
 
+  // One space or a line break parts it from a mark that ends with a letter. Others get no space.
+  claim if result is :converted(saved, _) {
+    if converter.marks.open_ends_with_letter() {
+      saved.get(0) is some('\n' | '\r') or (saved.get(0) == ' ' and saved.get(1) != ' ')
+    } else {
+      saved.get(0) != ' '
+    }
+  }
+
   // Only a converted passage is affected, and only if she asked.
   spec with_label = decisions.convert(converter, body, heading)
   claim if converter.saves_labels or with_label is not :converted(_, _) { result == with_label }

@@ -1,9 +1,16 @@
 // Finds the marked passages in a file of notes.
 import ./lines { has_blank_line }
+import ./sounds
 
 // If one mark could be taken for the other, a missing mark would turn commentary into a passage.
 pub data Marks { open: Text, close: Text }
   where not open.contains(close) and not close.contains(open)
+
+// Such a mark, as TeX's {\dn, becomes another word if a letter comes straight after it.
+pub fn Marks.open_ends_with_letter(self) -> Bool {
+  var rest = @open[..]
+  rest.next_back() is some(last) and sounds.is_letter(last)
+}
 
 pub type Piece =
   | commentary(Text)
