@@ -25,7 +25,7 @@ None.
 - A label is a name and a colon at the start of a passage, in either case. It wins over a heading and `--from`. A passage whose label has no table, or doesn't fit it, is listed, and no other scheme is tried. So is one where a scheme's name comes after a tab or a line break, or has a space before its colon.
 - A first word with a colon is a label, even if a table types a visarga as a colon. So `{{rAma: ca}}` is listed as declaring an unknown scheme, even with `--from`, and `{{deva:}}` is an empty passage. `{{mine: rAma: ca}}` converts.
 - No reading is judged unlikely. `kRSNa` fits SLP1, as *kṇśṅa*, since grammarians write such things as *kṅiti* on purpose.
-- Spaces before a passage's text or label aren't kept. All its other spaces and line breaks are.
+- Spaces before a passage's text or label aren't kept, though an opening mark that ends with a letter gets one. All its other spaces and line breaks are kept.
 - IAST and Devanagari count as fitting only if they're declared or named by the heading, or the passage has a letter that isn't plain. IAST has to be in lower case.
 - A passage that has no letters stays exactly as it is. Without `--no-labels`, so does one that's labeled or decided as the target script.
 - With `--no-labels`, a passage that's labeled or decided as the target script is converted like any other, and so may be listed like any other, as `{{deva: गुण्3}}` is.

@@ -86,7 +86,7 @@ To see what's still open, give `--questions` and `--decisions` together. Save th
 - The file is never changed. If it's named as notes, it's skipped.
 
 ## Notes that you typeset
-With `--no-labels`, a converted passage is saved as just its new text between its marks, in either script.
+With `--no-labels`, a converted passage is saved as just its new text, in either script.
 
     $ cat tmp/paper.tex
     \skt{hk: guNa}, \skt{iast: vṛddhi}, \skt{kāraka} and \skt{hk: dharma}
@@ -98,6 +98,8 @@ With `--no-labels`, a converted passage is saved as just its new text between it
 
 - The label that an earlier run added comes off too. A passage that's already just as it would be saved is unchanged.
 - A heading, a passage with no letters and a listed passage stay as you typed them, label and all. Whatever is listed without the option is listed with it, and the questions are the same.
+
+**A mark that ends with a letter.** With `--open '{\dn' --close '}'`, a converted passage is saved with exactly one space after the mark, as `{\dn deva: रामः}`, or `{\dn रामः}` with `--no-labels`. There's none if a line break would come next. Other marks get no space.
 
 **A passage that needs its label is listed.** Without one, the next run has to work out what the passage is in. It takes plain letters for one of your schemes, so the IAST `dharma` would be *d·harma* in SLP1, and `chandas` would be *candas* in ITRANS. So a passage is left as you typed it unless its bare text would read back as the same sounds, under its heading and with no `--from` or decisions.
 - What's listed: mostly IAST with no accent, if a table that's tried reads it in another way, or none fits it. So is IAST with a ḷ that may be ḻ, and a passage in either script under a heading that can't be used.

@@ -23,7 +23,7 @@ pub fn convert(converter: Converter, body: Str, heading: Heading) -> Outcome {
 
   // It loses just its label, unless that's needless or unsafe.
   claim if not converter.saves_labels and with_label is :converted(labeled, detected) {
-    spec bare = passages.split_label(labeled).1
+    spec bare = converter.marks.spaced(passages.split_label(labeled).1)
     if bare == body {
       result is :unchanged
     } else if converter.is_one_passage(bare) and says_the_same(converter, body, heading, bare) {
@@ -49,7 +49,7 @@ pub fn convert(converter: Converter, body: Str, heading: Heading) -> Outcome {
   outcome = decisions.convert(converter, body, heading)
   if converter.saves_labels { return outcome }
   :converted(labeled, detected) = outcome else return outcome
-  text = passages.split_label(labeled).1
+  text = converter.marks.spaced(passages.split_label(labeled).1)
   if text == body { return :unchanged }
   if not reads_back(converter, labeled, text, heading) { return :left(:reads_back_differently) }
   :converted(text, detected)

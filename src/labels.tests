@@ -78,6 +78,29 @@ test "what only a label would make unsafe is still listed" {
   expect convert(converter, each("rAma", "राम"), :absent) == unsafe
 }
 
+fn saved_after(open: Str, saves_labels: Bool, body: Str) -> Outcome {
+  marks = Marks { open, close: "}" }
+  convert(Converter { ..samples.converter(:deva), marks, saves_labels }, body, under("hk"))
+}
+
+test saved_after {
+  `{\dn`, true, "\nca"     => :converted(" deva:\nच", ["hk"])
+  `{\dn`, false, " \r\nca" => :converted("\r\nच", ["hk"])
+  `{\dn`, false, "\nच"     => :unchanged
+  `{\dn`, false, "च"       => :converted(" च", ["deva"])
+  `{\dn`, false, "  च"     => :converted(" च", ["deva"])
+  `{\dn`, false, "1.1"     => :unchanged
+  `{\सं`, false, "ca"       => :converted(" च", ["hk"])
+  `{\dn `, true, " ca"     => :converted("deva: च", ["hk"])
+  `{\dn2`, false, " ca"    => :converted("च", ["hk"])
+}
+
+test "a passage is left if the space after its mark would spell the other mark" {
+  marks = Marks { open: "<s", close: " च" }
+  converter = Converter { ..unlabeling(:deva), marks }
+  expect convert(converter, "hk:ca", :absent) == unsafe
+}
+
 test "the default scheme and the decisions don't count for reading back" {
   declared = Converter { ..unlabeling(:iast), default_scheme: "hk" }
   expect convert(declared, "guNa", :absent) == :converted("guṇa", ["hk"])

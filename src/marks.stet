@@ -12,6 +12,12 @@ pub fn Marks.open_ends_with_letter(self) -> Bool {
   rest.next_back() is some(last) and sounds.is_letter(last)
 }
 
+// A passage as it's saved after the opening mark.
+pub fn Marks.spaced(self, take body: Text) -> Text {
+  needs_space = @open_ends_with_letter() and body.get(0) is not some('\n' | '\r')
+  if needs_space { " {body}" } else { body }
+}
+
 pub type Piece =
   | commentary(Text)
   | passage(Text)  // what's between the marks

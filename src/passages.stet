@@ -378,10 +378,11 @@ pub fn Converter.write(self, reading: Reading, numbers: [Text]) -> Text {
 
 // Without a label, plain IAST such as chandas would be read by her tables in the next run.
 pub fn Converter.labeled(self, text: Str) -> Text {
-  claim result == "{@target.name}: {text}" or result == "{@target.name}:{text}"
+  spec space = if @marks.open_ends_with_letter() { " " } else { "" }
+  claim result == "{space}{@target.name}: {text}" or result == "{space}{@target.name}:{text}"
 
   gap = if text.starts_with("\n") or text.starts_with("\r") { "" } else { " " }
-  "{@target.name}:{gap}{text}"
+  @marks.spaced("{@target.name}:{gap}{text}")
 }
 
 const blanks = ascii_set(" \t\r\n")
