@@ -580,6 +580,33 @@ test "a converted passage doesn't run into an opening mark that ends with a lett
   })
 }
 
+test "a danda after a prolonged vowel isn't saved as a full stop" with scenarios {
+  with_notes(() => {
+    text = as_lines([
+      `{{slp1: AgacCa devadatta3.}}`,
+      `{{ehi devadatta3.}}`,
+      `{{hk: devadatta3.}}`,
+      `{{slp1: sUtram 3.}}`,
+      `{{slp1: devadatta3. ehi 8.2.84.}}`,
+    ])
+    expect_saved(["hk", "slp1"], "--to deva", text, 1, [
+      `notes:1: {{slp1: AgacCa devadatta3.}} would become {{deva: आगच्छ देवदत्त3।}} (slp1)`,
+      `notes:2: {{ehi devadatta3.}} is ambiguous`,
+      "    hk: एहि देवदत्त3.",
+      "    slp1: एहि देवदत्त3।",
+      `notes:3: {{hk: devadatta3.}} would become {{deva: देवदत्त3.}} (hk)`,
+      `notes:4: {{slp1: sUtram 3.}} would become {{deva: सूत्रम् 3.}} (slp1)`,
+      `notes:5: {{slp1: devadatta3. ehi 8.2.84.}} would become {{deva: देवदत्त3। एहि 8.2.84.}} (slp1)`,
+      "notes: 4 to convert, 0 unchanged, 1 left for you",
+    ])
+
+    expect_saved(["hk", "slp1"], "--to iast", `{{slp1: devadatta3.}}`, 0, [
+      `notes:1: {{slp1: devadatta3.}} would become {{iast: devadatta3|}} (slp1)`,
+      "notes: 1 to convert, 0 unchanged, 0 left for you",
+    ])
+  })
+}
+
 test "takes other marks" with scenarios {
   with_notes(() => {
     write_file("old", `<s>rAma</s> {{rAma}}`)
