@@ -490,3 +490,47 @@ test "a 3 after a letter is converted only if it can prolong a vowel" {
     expect converted(:deva, body) == "deva: अ {letter.devanagari}3"
   }
 }
+
+// What may follow a word. None has the 3 that's tested, or puts a number against it.
+table Sequel | text: Str {
+  dot        | "."
+  bar        | "|"
+  bracket    | ")"
+  space      | " "
+  new_line   | "\n"
+  word       | " iti"
+  dotted     | ".iti"
+  number     | " 8.2.84"
+  stop       | " 1."
+}
+
+type Sequels = List<Sequel> where it.size <= 4
+
+// An outcome with no 3 in its text.
+fn unprolonged(found: Outcome) -> Outcome {
+  match found {
+    :converted(body, detected) => :converted(body.replace("3", ""), detected)
+    :left(:ambiguous(listed)) =>
+      :left(:ambiguous(listed.map(it => Alternative { ..it, text: it.text.replace("3", "") })))
+    else => found
+  }
+}
+
+test "the 3 of a prolonged vowel changes nothing about how the rest is read" (
+  sequels: Sequels,
+  target: Script,
+) {
+  converter = samples.converter(target)
+  rest = sequels.map(it => it.text).join("")
+  for label in ["", "hk: ", "itrans: ", "velthuis: ", "slp1: ", "iast: ", "deva: "] {
+    for word in ["ehi", "1.1 he", "agnA", "tvaM", "hU~", "agnā", "देव"] {
+      found = converter.convert("{label}{word}3{rest}")
+      if word == "hU~" and rest.starts_with(".iti") {
+        // Only straight after a letter may a 3 have letters against it.
+        expect found == :left(:number_touches_letters("3"))
+      } else {
+        expect unprolonged(found) == converter.convert("{label}{word}{rest}")
+      }
+    }
+  }
+}
