@@ -120,6 +120,8 @@ The longest spelling always wins, so `aa` is ā. A `break` has no sound, and kee
 
 Besides the usual letters there are `ḻ` (ळ), `m̐` (candrabindu), `ẖ` (jihvāmūlīya), `ḫ` (upadhmānīya), `'` (avagraha), and the dandas `|` and `||`. In IAST, a raised dot parts two sounds that would otherwise read as one: `pra·uga` is प्रउग, and `prauga` is प्रौग.
 
+A 3 straight after a vowel marks it as prolonged, and is no rule number. So your table reads a dot after it, and `{{slp1: devadatta3.}}` ends with a danda, while `{{slp1: sUtram 3.}}` keeps its full stop.
+
 ## Where the text can't settle it
 These passages stay as you typed them and are listed, whichever script you convert to.
 
@@ -169,12 +171,12 @@ Proved:
 - **Leaving labels off.** Without `--no-labels`, no label is taken off. With it, a passage that would be listed is still listed for the same reason, and no other becomes ambiguous. A converted passage is saved as it would have been, less its label and the spaces after it.
 - **Passages in doubt.** There are two doubts: a dot before a letter, and a ḷ that may be ḻ. A passage is never converted if either is noticed in a scheme that's tried and fits it, unless you've declared or decided it. Declaring the passage always gets it past the doubt, though with `--no-labels` it may then fail a check below. Noticing the doubts is only tested.
 - **The scripts.** Any sequence of sounds, written in IAST or in Devanagari, reads back in that script as the same sequence, and has only that script's characters and punctuation. That each letter has the right shape is only tested, and so is refusing a character that the script doesn't have.
-- **Rule numbers.** A converted passage has each number byte for byte, between the same stretches of text. No table gets to read a digit, or what's between two digits if there's no letter or space there. Noticing a citation, or a number that touches letters, as in `RV 1.1.1`, `VI.1.77` or `I. 1. 1`, is only tested.
+- **Rule numbers.** A converted passage has each number byte for byte, between the same stretches of text. No table gets to read a digit, or what's between two digits if there's no letter or space there. Noticing a citation, or a number that touches letters, as in `RV 1.1.1`, `VI.1.77` or `I. 1. 1`, is only tested. So is telling the 3 of a prolonged vowel from a rule number, which decides whether a dot after it is kept.
 - **Commentary.** Converting a file's text changes nothing outside its passages.
 - **Saving.** The bytes that are handed over to be saved are the converted text of what the file held, and neither a dry run nor `--questions` writes a file. The file of decisions is never taken for notes, as far as Stet's `io.is_same_file` can tell. Each file that you name gets its turn. Without `--questions`, its report has every passage that was left for you, unless there's an error. The proof stops at Stet's `io.update`, which does the writing.
 
 Checked on every conversion. A passage that fails either check is left and listed:
-- The new passage, with its label and marks, is read again. It has to give the same sounds and the same rule numbers, and the same spaces and marks between any two numbers that have no letter between them, as in `8 | 4 | 68`. That sounds alone never fail this is only tested, on every pair of them.
+- The new passage, with its label and marks, is read again. It has to give the same sounds and the same rule numbers, and the same spaces and marks between any two numbers that have no letter between them, as in `8 | 4 | 68`, unless the first is the 3 of a prolonged vowel. That sounds alone never fail this is only tested, on every pair of them.
 - With `--no-labels`, it's read once more without its label, under its heading, and has to give the same again. So under no heading, none of your tables reads it as other sounds. A passage that counts as unchanged gets no such check. That a later `--from iast` or `--from deva` can't misread a bare passage, and that Devanagari passes under any usable heading, are only tested.
 
 Also only tested:

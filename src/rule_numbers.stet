@@ -40,7 +40,7 @@ pub fn separate(text: Str) -> Separated {
     invariant if numbers.size > 0 { has_gap_before_digit(chars[done..]) }
 
     start = done + offset
-    end = start + number_size(chars[start..])
+    end = start + number_size(chars[..start], chars[start..])
     number = Text.from_chars(chars[start..end])
     if touches_letters(chars[..start], number, chars[end..]) { fail TouchesLetters { number } }
     proof chars_read_back(chars[done..start])
@@ -70,27 +70,48 @@ pub fn Separated.joined(self) -> Text {
 }
 
 // The stretches that lie between two numbers and have no letter. Such a stretch may join the parts
-// of one rule number, as in 8 | 4 | 68, or be a danda between two. Every other stretch gives none.
+// of one rule number, as in 8 | 4 | 68, or be a danda between two. Every other stretch gives none,
+// and so does one after the 3 of a prolonged vowel.
 pub fn Separated.joints(self) -> List<Text?> {
   claim result.size == @stretches.size
   claim every at in 1..@numbers.size {
-    if not @stretches[at].chars.any(c => is_letter(c)) { result[at] == @stretches[at] }
+    if not @stretches[at].chars.any(c => is_letter(c)) and not @is_prolonging(at - 1) {
+      result[at] == @stretches[at]
+    }
   }
 
   List.filled_by(@stretches.size, at => {
-    is_joint = 0 < at < @numbers.size and not @stretches[at].chars.any(c => is_letter(c))
+    is_joint = 0 < at < @numbers.size
+      and not @stretches[at].chars.any(c => is_letter(c))
+      and not @is_prolonging(at - 1)
     if is_joint { some(copy @stretches[at]) } else { none }
   })
 }
 
-// A number runs to the last digit that comes before a letter or a space, and takes a full stop too.
-fn number_size(chars: [Char]) -> Size {
+fn Separated.is_prolonging(self, at: Int) -> Bool {
+  require 0 <= at < @numbers.size
+
+  prolongs_vowel(@stretches[at].char_list(), @numbers[at].char_list())
+}
+
+// A 3 straight after a letter isn't a rule number. It marks a prolonged vowel, as in o3m. A sign
+// that isn't typed as a letter may come between them, as in hU~3.
+fn prolongs_vowel(before: [Char], digits: [Char]) -> Bool {
+  digits is ['3' | '३']
+    and before.last() is some(last)
+    and not parts_words(last)
+    and before.last_items(2).any(c => is_letter(c))
+}
+
+// A number runs to the last digit that comes before a letter or a space. A rule number takes a full
+// stop too.
+fn number_size(before: [Char], chars: [Char]) -> Size {
   require chars.first() is some(first) and unicode.is_digit(first)
   claim result <= chars.size and is_number(chars[..result])
   claim has_gap_before_digit(chars[result..])
 
-  // A full stop isn't left behind, where it could be read as a danda.
-  claim if chars.get(result) == '.' {
+  // A rule number's full stop isn't left behind, where it could be read as a danda.
+  claim if chars.get(result) == '.' and not prolongs_vowel(before, chars[..result]) {
     chars.get(result + 1) is some(next) and (next == '.' or is_letter(next))
   }
 
@@ -100,13 +121,15 @@ fn number_size(chars: [Char]) -> Size {
   size = last_digit + 1
   has_full_stop = chars.get(size) == '.'
     and not (chars.get(size + 1) is some(next) and (next == '.' or is_letter(next)))
+    and not prolongs_vowel(before, chars[..size])
   proof gap_follows(chars, if has_full_stop { size + 1 } else { size }, limit)
   if has_full_stop { size + 1 } else { size }
 }
 
 fn touches_letters(before: [Char], number: Str, after: [Char]) -> Bool {
-  // A 3 straight after a letter isn't a rule number. It marks a prolonged vowel, as in o3m.
-  if before.last() is some(c) and is_letter(c) { return number.trim_suffix(".") is not "3" | "३" }
+  if before.last() is some(c) and is_letter(c) {
+    return not prolongs_vowel(before, number.char_list())
+  }
 
   leads_to_letter(before.last_items(2).reversed())
     or leads_to_letter(after)
@@ -170,7 +193,7 @@ fn after_spaces(chars: [Char]) -> [Char] {
   chars[chars.find_where(c => not c.is_space()) else chars.size..]
 }
 
-fn parts_words(c: Char) -> Bool { sounds.is_punctuation(c) or c is '|' | '।' | ':' }
+fn parts_words(c: Char) -> Bool { sounds.is_punctuation(c) or c is '|' | '।' | '॥' | ':' }
 
 // Whether a letter comes first, or straight after a dot.
 fn leads_to_letter(chars: [Char]) -> Bool {

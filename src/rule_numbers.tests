@@ -11,7 +11,10 @@ test bracketed {
   "1. rAmaH 2.4.71."            => "<1.> rAmaH <2.4.71.>"
   "uvAca..47.. ||48||"          => "uvAca..<47>.. ||<48>||"
   "वृद्धिरादैच् १।१।१"              => "वृद्धिरादैच् <१।१।१>"
-  "o3m o3.m devadatta3. अग्ना३इ" => "o<3>m o<3>.m devadatta<3.> अग्ना<३>इ"
+  "o3m o3.m devadatta3. अग्ना३इ" => "o<3>m o<3>.m devadatta<3>. अग्ना<३>इ"
+  "hU~3. देव३. a 3. a-3. a|3."   => "hU~<3>. देव<३>. a <3.> a-<3.> a|<3.>"
+  "इति॥3. '3."                  => "इति॥<3.> '<3.>"
+  "a3.1."                       => "3.1. touches letters"
   "VI.1.77"                     => "1.77 touches letters"
   "2.47ab"                      => "2.47 touches letters"
   "1.1.a"                       => "1.1 touches letters"
