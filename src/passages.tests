@@ -164,6 +164,12 @@ test "a table's name is never Sanskrit as an unlabeled passage's first word, but
   }
 }
 
+test "Sanskrit that begins with a table's name needs a label, even with a default scheme" {
+  converter = Converter { ..samples.converter(:iast), default_scheme: "slp1" }
+  expect converter.convert("Hk.au") == :left(:misplaced_label("hk"))
+  expect converter.convert("slp1: Hk.au") == :converted("iast: ḥk|a·u", ["slp1"])
+}
+
 test "a wrong declaration isn't overruled by detection" {
   expect outcome(:iast, "hk: vfdDi")
     == :left(:nothing_fits([Attempt { name: "hk", fit: :stops_at('f') }]))
@@ -238,8 +244,12 @@ test "a full stop with no space after it is a danda only if that's declared" (
 
   declared = converted(target, "slp1: {text}") else panic("a label was refused")
   expect declared.contains(target.write([:letter(:danda)]))
-  expect Converter { ..samples.converter(target), default_scheme: "slp1" }.convert(text)
-    == :converted(declared, ["slp1"])
+  by_default = Converter { ..samples.converter(target), default_scheme: "slp1" }.convert(text)
+  if text.first_bytes(3).lower_ascii() is "hk." | "hk'" | "hk~" {
+    expect by_default == :left(:misplaced_label("hk"))
+  } else {
+    expect by_default == :converted(declared, ["slp1"])
+  }
 }
 
 // Every text that's made of this many of these characters.
