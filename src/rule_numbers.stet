@@ -99,7 +99,7 @@ fn Separated.is_prolonging(self, at: Int) -> Bool {
 fn prolongs_vowel(before: [Char], digits: [Char]) -> Bool {
   digits is ['3' | '३']
     and before.last() is some(last)
-    and not parts_words(last)
+    and not (parts_words(last) or last == '॥')
     and before.last_items(2).any(c => is_letter(c))
 }
 
@@ -193,7 +193,7 @@ fn after_spaces(chars: [Char]) -> [Char] {
   chars[chars.find_where(c => not c.is_space()) else chars.size..]
 }
 
-fn parts_words(c: Char) -> Bool { sounds.is_punctuation(c) or c is '|' | '।' | '॥' | ':' }
+fn parts_words(c: Char) -> Bool { sounds.is_punctuation(c) or c is '|' | '।' | ':' }
 
 // Whether a letter comes first, or straight after a dot.
 fn leads_to_letter(chars: [Char]) -> Bool {
