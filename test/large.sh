@@ -51,3 +51,15 @@ seq 100000 | sed 's/.*/{{from: hk slp1}} {{deva: गुण &}} {{from:}} {{deva:
 { printf '{{from:\n'; repeat 100000 'hk,'; printf '}}\n'; repeat 100000 '{{ziva}}'; } > headed
 convert --to deva headed > report
 grep -qx 'headed: 100000 converted, 0 unchanged, 0 left for you' report
+
+# One passage of 3 MB after a mark that ends with a letter, with a bar and a prolonged vowel on each line.
+{ printf '%s' '{\dn slp1: '; repeat 100000 'mI|uze devadatta3. 8.2.84.'; printf '}'; } > vedic
+convert --to deva --no-labels --open '{\dn' --close '}' vedic > report
+{ printf '%s' '{\dn '; repeat 100000 'मीळ्हुषे देवदत्त3। 8.2.84.'; printf '}'; } | cmp - vedic
+
+# 100,000 mistyped headings of each kind, and as many mistyped labels.
+repeat 100000 '{{from hk}} {{ca}} {{from:}} {{hk ca}} {{form: hk}} {{ca}} {{from:}} {{form: hk} {{ca}}' > mistyped
+code=0
+convert --to deva mistyped > report || code=$?
+test "$code" = 1
+grep -qx 'mistyped: 0 converted, 0 unchanged, 700000 left for you' report
