@@ -99,7 +99,7 @@ With `--no-labels`, a converted passage is saved as just its new text, in either
 - The label that an earlier run added comes off too. A passage that's already just as it would be saved is unchanged.
 - A heading, a passage with no letters and a listed passage stay as you typed them, label and all. Whatever is listed without the option is listed with it, and the questions are the same.
 
-**A mark that ends with a letter.** With `--open '{\dn' --close '}'`, a converted passage is saved with exactly one space after the mark, as `{\dn deva: रामः}`, or `{\dn रामः}` with `--no-labels`. There's none if a line break would come next. Other marks get no space.
+**A mark that ends with a letter.** With `--open '{\dn' --close '}'`, a converted passage is saved with exactly one space after the mark, as `{\dn deva: रामः}`, or `{\dn रामः}` with `--no-labels`. There's none if a line break would come next. Other marks get no space. A passage that already has the target's label is unchanged as usual, so `{\dndeva: रामः}` gets its space only with `--no-labels` or in the other script.
 
 **A passage that needs its label is listed.** Without one, the next run has to work out what the passage is in. It takes plain letters for one of your schemes, so the IAST `dharma` would be *d·harma* in SLP1, and `chandas` would be *candas* in ITRANS. So a passage is left as you typed it unless its bare text would read back as the same sounds, under its heading and with no `--from` or decisions.
 - What's listed: mostly IAST with no accent, if a table that's tried reads it in another way, or none fits it. So is IAST with a ḷ that may be ḻ, and a passage in either script under a heading that can't be used.
@@ -163,13 +163,15 @@ Proved:
 - **Finding passages.** Every opening mark begins a passage or a heading, unless it isn't closed before a blank line or the next opening mark. A passage never reaches over a mark or a blank line, whichever line ends the file has.
 - **Reading by a table.** The longest spelling always wins, however long it is, and a text fits exactly when it can be read to its end in that way. A row's spellings stand for the sounds on its left, it adds no others, and a later row never changes that. Dividing your file into tables and rows is only tested.
 - **Choosing the scheme.** A declared passage is converted only by the scheme that it names. Unless it's decided, any other is converted only if some scheme or script fits it, and none of your tables reads it in another way. Under a heading, that goes for just the tables that it names. Plain letters aren't tried as IAST unless you name it.
-- **Headings.** A passage is read by the last heading above it in its own file, and no heading changes how a labeled one is read. No unlabeled passage is converted under a heading that can't be used. A heading stays as you typed it, and is listed just when it can't be used. Recognizing a heading and reading its names are only tested.
+- **Headings.** A passage is read by the last heading above it in its own file, and no heading changes how a labeled one is read. No unlabeled passage is converted under a heading that can't be used. A heading stays as you typed it, and is listed just when it can't be used. Recognizing a heading, mistyped or not, and reading its names are only tested.
 - **Ambiguous passages.** One that can be read in two ways stays as you typed it, unless a decision settles it. The report has its line, and each scheme that fits with its own reading. A passage whose number touches letters, whose label is unknown or misplaced, or whose heading can't be used, is listed for that instead.
 - **Decisions.** A decision changes nothing for a passage that wasn't ambiguous. An ambiguous one is settled only if the chosen scheme's reading would have been listed, and is then treated as if it had that label. Working out a spelling, and reading the file of decisions, are only tested.
 - **Questions.** A file's ambiguous passages are each counted once, and the questions are sorted with the largest count first. The printed list is only tested: that it covers every file, is in that order, and has the right spellings, counts, places and readings.
-- **Clear passages.** One that has a single reading is converted to the script that you asked for, with these exceptions. It's unchanged if it has no letters, or already has that script's label (with `--no-labels`, if it's already as it would be saved). It's listed if its label is unknown or misplaced, its heading can't be used, a number in it touches letters, it's undeclared and in doubt, or it fails a check below.
-- **Leaving labels off.** Without `--no-labels`, no label is taken off. With it, a passage that would be listed is still listed for the same reason, and no other becomes ambiguous. A converted passage is saved as it would have been, less its label and the spaces after it.
-- **Passages in doubt.** There are two doubts: a dot before a letter, and a ḷ that may be ḻ. A passage is never converted if either is noticed in a scheme that's tried and fits it, unless you've declared or decided it. Declaring the passage always gets it past the doubt, though with `--no-labels` it may then fail a check below. Noticing the doubts is only tested.
+- **Clear passages.** One that has a single reading is converted to the script that you asked for, with these exceptions. It's unchanged if it has no letters, or already has that script's label (with `--no-labels`, if it's already as it would be saved). It's listed if its label is unknown or misplaced, its heading can't be used, a number in it touches letters, it's undeclared and in doubt, it has a bar that may be a danda, or it fails a check below.
+- **Leaving labels off.** Without `--no-labels`, no label is taken off. With it, a passage that would be listed is still listed for the same reason, and no other becomes ambiguous. A converted passage is saved as it would have been, less its label and the spaces after it, and then spaced as its mark needs.
+- **The space after the mark.** If the opening mark ends with a letter, a converted passage begins with exactly one space, or with a line break. After any other mark it doesn't begin with a space. Noticing that the mark ends with a letter is only tested.
+- **Passages in doubt.** There are two doubts: a dot before a letter, and a ḷ that may be ḻ. A passage is never converted if either is noticed in a scheme that's tried and fits it, unless you've declared or decided it. Declaring the passage always gets it past the doubt, though it may then be listed for a bar, or fail a check below. Noticing the doubts is only tested.
+- **Bars.** A passage is never converted if a bar that may be a danda is noticed in it, even if you've declared or decided it. Noticing the bar, in the tables that fit, is only tested.
 - **The scripts.** Any sequence of sounds, written in IAST or in Devanagari, reads back in that script as the same sequence, and has only that script's characters and punctuation. That each letter has the right shape is only tested, and so is refusing a character that the script doesn't have.
 - **Rule numbers.** A converted passage has each number byte for byte, between the same stretches of text. No table gets to read a digit, or what's between two digits if there's no letter or space there. Noticing a citation, or a number that touches letters, as in `RV 1.1.1`, `VI.1.77` or `I. 1. 1`, is only tested. So is telling the 3 of a prolonged vowel from a rule number, which decides whether a dot after it is kept.
 - **Commentary.** Converting a file's text changes nothing outside its passages.
@@ -181,8 +183,9 @@ Checked on every conversion. A passage that fails either check is left and liste
 
 Also only tested:
 - Every spelling in examples/schemes.txt, against a chart of each scheme. The charts and the tables were both written from memory, and not compared with another converter.
-- What counts as a letter, a line end or a label's name, noticing a misplaced label, and that a lone dot before a letter isn't a full stop.
+- What counts as a letter, a line end or a label's name, noticing a misplaced or mistyped label, and that a lone dot before a letter isn't a full stop.
 - That a dry run shows each passage as it would be saved.
+- That a repeated option stops the run before any change, unless it's a switch.
 - That putting a reading on one line of the report keeps its letters, the wording of the other problems, the counts, and the exit code for several files.
 - That a crash, a power cut, or a failing or full disk leaves the old notes or the new ones, and that two runs at once take turns.
 
