@@ -31,6 +31,25 @@ test "a dry run changes nothing" with scenarios {
   })
 }
 
+test "IAST keeps sounds apart, and keeps digits and punctuation as they were" with scenarios {
+  with_notes(() => {
+    text = as_lines([
+      `{{hk: pra_uga}} {{प्रौग}} {{slp1: vAghari}}`,
+      `{{वृद्धिरादैच् १।१।१}} {{सोऽहम् ॥}}`,
+      `{{hk: √bhU + ti}} {{iast: rāma}} {{hk: 1.1.1}}`,
+    ])
+    expect_report(["hk", "slp1"], "--to iast -n", text, 0, [
+      `notes:1: {{hk: pra_uga}} would become {{iast: pra·uga}} (hk)`,
+      `notes:1: {{प्रौग}} would become {{iast: prauga}} (deva)`,
+      `notes:1: {{slp1: vAghari}} would become {{iast: vāg·hari}} (slp1)`,
+      `notes:2: {{वृद्धिरादैच् १।१।१}} would become {{iast: vṛddhirādaic १।१।१}} (deva)`,
+      `notes:2: {{सोऽहम् ॥}} would become {{iast: so'ham ||}} (deva)`,
+      `notes:3: {{hk: √bhU + ti}} would become {{iast: √bhū + ti}} (hk)`,
+      `notes: 6 to convert, 2 unchanged, 0 left for you`,
+    ])
+  })
+}
+
 test "a CR by itself ends a line" with scenarios {
   with_notes(() => {
     text = "first\r\{\{hk: rAma\r\rthe name}} is\r\n\{\{ziva\rrAma}}\r\{\{hk: iti\r\nca}}\r"

@@ -95,3 +95,32 @@ test "a mistyped heading doesn't leave the one before it in force" with scenario
     ])
   })
 }
+
+test "a mistyped heading is told from a mistyped label, and from what fits no scheme"
+    with scenarios {
+  with_notes(() => {
+    text = as_lines([
+      `{{Pāṇini}}`,
+      `{{[hk] rAma}} {{iast : rāma}}`,
+      `{{form: iast}} {{ca}} {{from:}}`,
+      `{{form: hk} and so {{ca}}`,
+      `{{from: hk}} {{form: kh}} {{guNa}}`,
+    ])
+    expect_report(["hk", "slp1"], "--to deva -n", text, 1, [
+      `notes:1: {{Pāṇini}} fits no scheme`,
+      "    hk can't read P",
+      "    slp1 can't read ā (U+0101)",
+      "    iast can't read P",
+      "    deva can't read P",
+      `notes:2: {{[hk] rAma}} needs "hk:" straight after its opening mark`,
+      `notes:2: {{iast : rāma}} needs "iast:" straight after its opening mark`,
+      `notes:3: {{form: iast}} declares form, which has no table`,
+      `notes:3: {{ca}} is under a heading that can't be used`,
+      `notes:4: {{ isn't closed before the next passage or the end of its paragraph`,
+      `notes:4: {{ca}} is under a heading that can't be used`,
+      `notes:5: {{form: kh}} declares form, which has no table`,
+      `notes:5: {{guNa}} would become {{deva: गुण}} (hk)`,
+      `notes: 1 to convert, 0 unchanged, 8 left for you`,
+    ])
+  })
+}

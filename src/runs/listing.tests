@@ -139,3 +139,24 @@ test "a danda after a prolonged vowel isn't saved as a full stop" with scenarios
     ])
   })
 }
+
+test "a rule number, a prolonged vowel's 3 and a citation are told apart" with scenarios {
+  with_notes(() => {
+    text = as_lines([
+      `{{hk: a a 8 | 4 | 68}} {{slp1: iti 8|4|68}}`,
+      `{{hk: guN3}} {{hk: o3m}} {{hk: rAma I. 1. 1}} {{hk: vi 1.4.58}}`,
+      `{{slp1: devadatta3. 8.2.84}} {{slp1: hU~3.}}`,
+    ])
+    expect_report(["hk", "slp1"], "--to deva -n", text, 1, [
+      `notes:1: {{hk: a a 8 | 4 | 68}} has marks between numbers that may be part of a rule number`,
+      `notes:1: {{slp1: iti 8|4|68}} would become {{deva: इति 8|4|68}} (slp1)`,
+      `notes:2: {{hk: guN3}} has letters against the number 3`,
+      `notes:2: {{hk: o3m}} would become {{deva: ओ3म्}} (hk)`,
+      `notes:2: {{hk: rAma I. 1. 1}} has letters against the number 1.`,
+      `notes:2: {{hk: vi 1.4.58}} would become {{deva: वि 1.4.58}} (hk)`,
+      `notes:3: {{slp1: devadatta3. 8.2.84}} would become {{deva: देवदत्त3। 8.2.84}} (slp1)`,
+      `notes:3: {{slp1: hU~3.}} would become {{deva: हूँ3।}} (slp1)`,
+      `notes: 5 to convert, 0 unchanged, 3 left for you`,
+    ])
+  })
+}

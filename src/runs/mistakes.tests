@@ -130,3 +130,37 @@ test "the decisions are never taken for notes" with scenarios {
     expect read_file("decided") == `{{hk: ziva}}`
   })
 }
+
+test "runs that stop leave the notes for the next, which skips what it can't use" with scenarios {
+  with_notes(() => {
+    tables = samples.tables_named(["hk", "slp1"])
+    text = as_lines([`See {{hk: rAma 1.1.1}} and {{ca}}.`])
+    write_file("tables", tables)
+    write_file("bad", "[mine]\na = a\nś = S\nṣ = S\n")
+    write_file("notes", text)
+    for (options, message) in [
+      ("--tables bad", "bad:4"),
+      ("--tables tables --open # --close #", "--close"),
+    ] {
+      stopped = run_command("{options} --to deva notes")
+      expect stopped.exit_code == 2 and stopped.stdout == "" and stopped.stderr.contains(message)
+      expect read_file("notes") == text
+    }
+
+    expect run_command("--tables tables --to deva gone tables notes") == CommandResult {
+      exit_code: 2,
+      stdout: "notes: 2 converted, 0 unchanged, 0 left for you\n",
+      stderr: "sanskrit: gone: no such file or folder\n"
+        + "sanskrit: tables: it's the file of tables, so it was skipped\n",
+    }
+
+    expect read_file("tables") == tables
+    expect run_command("--tables tables --to iast -n notes") == CommandResult {
+      stdout: as_lines([
+        `notes:1: {{deva: राम 1.1.1}} would become {{iast: rāma 1.1.1}} (deva)`,
+        `notes:1: {{deva: च}} would become {{iast: ca}} (deva)`,
+        "notes: 2 to convert, 0 unchanged, 0 left for you",
+      ]),
+    }
+  })
+}

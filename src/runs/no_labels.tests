@@ -114,3 +114,22 @@ test "a passage whose sounds depend on its label is listed, and isn't a question
     expect read_file("notes") == `{{धर्म}} {{from: itrans}} {{छन्दस्}} {{गुण}}`
   })
 }
+
+test "a bare passage has to read back under its heading, and without --from" with scenarios {
+  with_notes(() => {
+    text = as_lines([
+      `{{slp1: Darma}} {{dharma}} {{guNa}}`,
+      `{{from: iast}} {{slp1: Darma}} {{iast: īḷe}}`,
+      `{{from: wx}} {{hk: guNa}}`,
+    ])
+    expect_report(["hk", "slp1"], "--to iast --from hk --no-labels -n", text, 1, [
+      `notes:1: {{slp1: Darma}} wouldn't read back the same once converted`,
+      `notes:1: {{guNa}} would become {{guṇa}} (hk)`,
+      `notes:2: {{slp1: Darma}} would become {{dharma}} (slp1)`,
+      `notes:2: {{iast: īḷe}} wouldn't read back the same once converted`,
+      `notes:3: {{from: wx}} declares wx, which has no table`,
+      `notes:3: {{hk: guNa}} wouldn't read back the same once converted`,
+      `notes: 2 to convert, 1 unchanged, 4 left for you`,
+    ])
+  })
+}
