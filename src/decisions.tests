@@ -1,12 +1,8 @@
-import ./samples
+import ./samples { under }
 import ./scripts { Script }
 
 fn decided(target: Script, spelling: Str, scheme: Str) -> Converter {
   Converter { ..samples.converter(target), decisions: Map.of_pairs([(copy spelling, copy scheme)]) }
-}
-
-fn under(names: Str) -> Heading {
-  if names.is_empty() { :absent } else { :names(names.words().map(name => copy name)) }
 }
 
 test "a decision settles its spelling however it's spaced, and the spaces are kept" {

@@ -3,7 +3,7 @@ import ./samples
 // The agreed reading in IAST, or a question mark, and then the candidates that fit.
 fn detected(declared: Str?, text: Str) -> Text {
   source: Source = if declared is some(name) { :declared(name) } else { :unstated }
-  found = detect(samples.notations(), source, [copy text])
+  found = detect(samples.converter(:iast).notations, source, [copy text])
   reading = if found.agreed is some(agreed) { Script.iast.write(agreed[0]) } else { "?" }
   fitting = found.attempts.filter(attempt => attempt.fit is :fits(_)).map(attempt => attempt.name)
   "{reading} by {fitting.join(" ")}"

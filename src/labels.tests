@@ -1,15 +1,9 @@
-import ./detection
 import ./marks { Marks }
-import ./samples
-import ./schemes
+import ./samples { under }
 import ./scripts { Script }
 
 fn unlabeling(target: Script) -> Converter {
   Converter { ..samples.converter(target), saves_labels: false }
-}
-
-fn under(names: Str) -> Heading {
-  if names.is_empty() { :absent } else { :names(names.words().map(name => copy name)) }
 }
 
 fn outcome(target: Script, names: Str, body: Str) -> Outcome {
@@ -54,10 +48,9 @@ test "a passage is left if a later run would read it otherwise, or not at all" {
 }
 
 test "a passage is left if her only table would misread it" {
-  tables = schemes.parse(samples.tables_named(["slp1"]))
   converter = Converter {
-    ..unlabeling(:iast),
-    notations: detection.notations(tables),
+    ..samples.converter_with(samples.tables_named(["slp1"]), :iast),
+    saves_labels: false,
     default_scheme: each(none, some("slp1")),
   }
 

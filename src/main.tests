@@ -7,7 +7,7 @@ pub const typed = `1.1.1 {{vfdDirAdEc}} defines vRddhi, as in {{ziva}} and {{hk:
 // Runs a scene on a machine that has the sample tables in "tables", and `typed` in "notes".
 pub fn with_notes(scene: fn()) {
   scenarios.run(main, autostart: false, files: [("notes", typed)], () => {
-    write_file("tables", samples.tables)
+    write_file("tables", samples.tables())
     scene()
   })
 }

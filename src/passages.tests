@@ -49,8 +49,8 @@ test "a ḷ is in doubt only where it's typed as one, straight between the other
 test "a bar is in doubt only where her table reads it, by itself, as ḻh" {
   expect converted(:iast, "slp1: iti 8|4|68") == "iast: iti 8|4|68"
   expect outcome(:iast, "slp1: iti 8 | 4") == :left(:stray_bar)
-  tables = schemes.parse("[mine]\na = a\nā = ā\nkṣa = x\nḻh = |\n|| = ||\n[other]\na = a\nḻ = |")
-  converter = Converter { ..samples.converter(:iast), notations: detection.notations(tables) }
+  tables = "[mine]\na = a\nā = ā\nkṣa = x\nḻh = |\n|| = ||\n[other]\na = a\nḻ = |"
+  converter = samples.converter_with(tables, :iast)
   expect converter.convert("mine: x|a\u{304} ||") == :converted("iast: kṣaḻhā ||", ["mine"])
   expect converter.convert("mine: a|x") == :left(:stray_bar)
   expect converter.convert("other: a|") == :converted("iast: aḻ", ["other"])
@@ -74,12 +74,12 @@ test "a passage can be read as if there were no default scheme" {
 }
 
 // What becomes of a passage under a heading with these names, though SLP1 is the default.
-fn under(names: Str, body: Str) -> Outcome {
+fn outcome_under(names: Str, body: Str) -> Outcome {
   converter = Converter { ..samples.converter(:iast), default_scheme: "slp1" }
-  converter.convert(body, :names(names.words().map(name => copy name)))
+  converter.convert(body, samples.under(names))
 }
 
-test under {
+test outcome_under {
   "hk", "ziva"           => :converted("iast: śiva", ["hk"])
   "hk", "slp1: ziva"     => :converted("iast: ṣiva", ["slp1"])
   "slp1 hk", "rAma"      => :converted("iast: rāma", ["hk", "slp1"])
@@ -95,7 +95,7 @@ test under {
 }
 
 test "a script that a heading names can make plain letters ambiguous" {
-  expect under("iast itrans", "chandas") == :left(:ambiguous([
+  expect outcome_under("iast itrans", "chandas") == :left(:ambiguous([
     Alternative { text: "candas", schemes: ["itrans"] },
     Alternative { text: "chandas", schemes: ["iast"] },
   ]))
@@ -115,8 +115,7 @@ test "under a heading that can't be used, only a label gets a passage read" {
 // Beside the sample tables, one that types a visarga as a colon.
 fn converter_with_colon() -> Converter {
   mine = "[mine]\nḥ = :\n" + "adehiklmrsv".chars.map(c => "{c} = {c}\n").join("")
-  tables = schemes.parse(samples.tables.utf8_lossy() + mine)
-  Converter { ..samples.converter(:iast), notations: detection.notations(tables) }
+  samples.converter_with(samples.tables() + mine, :iast)
 }
 
 test "a label on the next line isn't converted as Sanskrit" {
@@ -140,10 +139,8 @@ test "however a label is spaced, it's obeyed or its passage is left" {
 test "a table's name is never Sanskrit as an unlabeled passage's first word, but a longer word is" {
   names = ["k", "ka", "ka-ra", "ra_1"]
   rows = "a = a\nā = a\u{304}\nk = k K\nr = r R\nḥ = : A\nbreak = _\n"
-  tables = schemes.parse(names.map(name => "[{name}]\n{rows}").join(""))
   converter = Converter {
-    ..samples.converter(:iast),
-    notations: detection.notations(tables),
+    ..samples.converter_with(names.map(name => "[{name}]\n{rows}").join(""), :iast),
     default_scheme: each(none, some("k")),
   }
 
@@ -260,8 +257,7 @@ fn all_texts(characters: Str, size: Int) -> List<Text> {
 
 test "whatever a table spells with dots, only a lone one before a letter needs a label" {
   rows = [each("", "| = ."), each("", "|| = .."), each("", "ṛ = .r"), each("", "ā = a.")]
-  tables = schemes.parse("[mine]\na = a\nr = r\n{rows.join("\n")}")
-  undeclared = Converter { ..samples.converter(:iast), notations: detection.notations(tables) }
+  undeclared = samples.converter_with("[mine]\na = a\nr = r\n{rows.join("\n")}", :iast)
   declared = Converter { ..undeclared, default_scheme: "mine" }
   for text in all_texts("ar. ", 4) {
     padded = " {text} "

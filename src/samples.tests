@@ -1,20 +1,29 @@
 // What several modules' tests share.
-import ./detection { Notation }
+import ./detection
 import ./marks { Marks }
-import ./passages { Converter }
+import ./passages { Converter, Heading }
 import ./schemes
 import ./scripts { Script }
 
-pub const tables: [u8] = embed "../examples/schemes.txt"
+const table_bytes: [u8] = embed "../examples/schemes.txt"
+
+pub fn tables() -> Text { table_bytes.utf8_lossy() }
 
 // The text of just these sample tables.
 pub fn tables_named(names: [Str]) -> Text {
-  file = tables.utf8_lossy()
+  file = tables()
   file.split_text("\n\n").filter(it => names.any(name => it.contains("[{name}]"))).join("\n")
 }
 
-pub fn notations() -> List<Notation> { detection.notations(schemes.parse(tables.utf8_lossy())) }
+pub fn converter(target: Script) -> Converter { converter_with(tables(), target) }
 
-pub fn converter(target: Script) -> Converter {
-  Converter { notations: notations(), marks: Marks { open: "\{\{", close: "}}" }, target }
+// A converter that has the tables in this text, in place of the samples.
+pub fn converter_with(file: Str, target: Script) -> Converter {
+  notations = detection.notations(schemes.parse(file))
+  Converter { notations, marks: Marks { open: "\{\{", close: "}}" }, target }
+}
+
+// The heading with these names, which are parted by spaces.
+pub fn under(names: Str) -> Heading {
+  if names.is_empty() { :absent } else { :names(names.words().map(name => copy name)) }
 }

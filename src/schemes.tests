@@ -1,3 +1,5 @@
+import ./samples
+
 const small_table = """
   # A comment.
   [Mine]
@@ -149,11 +151,9 @@ test mistake_in {
   "[x]\nś = S\n\nṣ = S"             => "4: S already spells something else in this table"
 }
 
-const sample_tables: [u8] = embed "../examples/schemes.txt"
-
 fn sample(name: Str) -> Scheme {
-  samples = parse(sample_tables.utf8_lossy())
-  copy samples.first_where(scheme => scheme.name == name) else panic("no such sample")
+  tables = parse(samples.tables())
+  copy tables.first_where(scheme => scheme.name == name) else panic("no such sample")
 }
 
 fn read_by_sample(name: Str, typed: Str) -> Text { Script.deva.write(sample(name).read(typed)) }
@@ -201,7 +201,7 @@ const charts: List<Chart> = [
 ]
 
 test "each sample table has exactly the spellings in its chart" {
-  expect parse(sample_tables.utf8_lossy()).map(table => table.name) == charts.map(it => it.name)
+  expect parse(samples.tables()).map(table => table.name) == charts.map(it => it.name)
 
   chart = charts[each(0..charts.size)]
   expect read_by_sample(chart.name, chart.alphabet) == alphabet

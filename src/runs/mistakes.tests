@@ -111,7 +111,7 @@ test "the tables are never taken for notes" with scenarios {
       stderr: "sanskrit: ./tables: it's the file of tables, so it was skipped\n",
     }
 
-    expect read_file_bytes("tables") == samples.tables
+    expect read_file("tables") == samples.tables()
   })
 }
 
