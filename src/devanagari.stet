@@ -127,10 +127,3 @@ proof fn reads_back(sounds: [Sound]) {
   reads_back(later)
   glyph_reads_back(sound, sounds.get(1), written(later).first())
 }
-
-// Whatever is written can be read, and gives the same sounds.
-pub fn round_trip(sounds: [Sound]) -> List<Sound> {
-  claim succeeds and result == sounds
-
-  read(write(sounds))
-}

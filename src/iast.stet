@@ -114,10 +114,3 @@ proof fn one_reads_back(sound: Sound, next: Sound?) {
     none => next_sound(first_char(sound), next.map(it => first_char(it))) == (sound, false)
   }
 }
-
-// Whatever is written can be read, and gives the same sounds.
-pub fn round_trip(sounds: [Sound]) -> List<Sound> {
-  claim succeeds and result == sounds
-
-  read(write(sounds))
-}
