@@ -118,7 +118,7 @@ fn Converter.has_stray_bar(self, body: Str, detected: [Text]) -> Bool {
   if not body.has('|') { return false }
   for notation in @notations {
     :scheme(scheme) = notation else continue
-    if not (detected.has(scheme.name) and scheme.reads_bar_as_lh()) { continue }
+    if not detected.has(scheme.name) { continue }
     found = rule_numbers.separate(split_label(body).1) catch _ { panic("it has been understood") }
     if found.stretches.any(it => scheme.spells_stray_bar(unicode.nfc(it))) { return true }
   }

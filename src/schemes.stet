@@ -99,36 +99,32 @@ fn as_punctuation(character: Char, after: Str, follows_dot: Bool) -> Punctuation
 // Whether reading a text takes a lone dot before a letter for a whole spelling, as SLP1 does in
 // ziva.rAma. The dot of a longer spelling doesn't count.
 pub fn Scheme.spells_lone_dot(self, text: Str) -> Bool {
-  if not (@spellings.has(".") and text.has('.')) { return false }
-  var rest = text, follows_dot = false
-  while not rest.is_empty() {
-    taken = @spelling_at_start(rest) else rest.first_chars(1)
-    rest = rest[taken.size..]
-    if taken == "." and not follows_dot and starts_with_letter(rest) { return true }
-    follows_dot = taken.ends_with(".")
-  }
-
-  false
+  @spells_between(text, ".", (before, after) => {
+    not before.ends_with(".") and starts_with_letter(after)
+  })
 }
 
-pub fn Scheme.reads_bar_as_lh(self) -> Bool {
-  @spellings.get("|") is some([:letter(:retroflex_l), :letter(:h)])
-}
-
-// Whether reading a text takes a bar for a whole spelling anywhere but straight between two vowels.
+// Whether reading a text takes a bar for ḻh anywhere but straight between two vowels.
 pub fn Scheme.spells_stray_bar(self, text: Str) -> Bool {
-  var rest = text, follows_vowel = false, follows_bar = false
-  while not rest.is_empty() {
-    taken = @spelling_at_start(rest) else rest.first_chars(1)
-    rest = rest[taken.size..]
-    spelled = @spellings.get(taken)
-    if follows_bar and not is_vowel(spelled?.first()) { return true }
-    follows_bar = taken == "|"
-    if follows_bar and not follows_vowel { return true }
-    follows_vowel = is_vowel(spelled?.last())
-  }
+  @spellings.get("|") is some([:letter(:retroflex_l), :letter(:h)])
+    and @spells_between(text, "|", (before, after) => {
+      not (is_vowel(@spellings.get(before)?.last()) and is_vowel(@spellings.get(after)?.first()))
+    })
+}
 
-  follows_bar
+// Whether reading a text takes `spelling` at some place whose neighbors pass a test. A neighbor is
+// a spelling or a character that the table lacks, and is empty at either end of the text.
+fn Scheme.spells_between(self, text: Str, spelling: Str, passes: fn(Str, Str) -> Bool) -> Bool {
+  if not (@spellings.has(spelling) and text.contains(spelling)) { return false }
+  var before = text[..0], current = text[..0], rest = text
+  loop {
+    after = @spelling_at_start(rest) else rest.first_chars(1)
+    if current == spelling and passes(before, after) { return true }
+    if after.is_empty() { return false }
+    before = current
+    current = after
+    rest = rest[after.size..]
+  }
 }
 
 fn is_vowel(sound: Sound?) -> Bool { sound is some(:letter(letter)) and letter.kind == :vowel }
