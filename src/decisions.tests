@@ -40,12 +40,12 @@ test "a decision changes nothing but an ambiguous passage, and only to a reading
   for spelling in ["guNa", "chandas", "aa", "Sap", "pA.sU.", "k.r.s.na", "īḷe", "ziva 2.47(a)"] {
     for scheme in ["hk", "itrans", "velthuis", "slp1", "iast", "deva"] {
       converter = Converter { ..undecided, decisions: Map.of_pairs([(copy spelling, copy scheme)]) }
-      as_labeled = undecided.convert("{scheme}: {spelling}")
+      as_labeled = passages.convert(undecided, "{scheme}: {spelling}")
       for heading in headings {
         expect convert(converter, "slp1: {spelling}", heading)
-          == undecided.convert("slp1: {spelling}")
+          == passages.convert(undecided, "slp1: {spelling}")
 
-        before = undecided.convert(spelling, heading)
+        before = passages.convert(undecided, spelling, heading)
         after = convert(converter, spelling, heading)
         if before is :left(:ambiguous(listed))
             and as_labeled is :converted(body, _)

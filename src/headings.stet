@@ -1,7 +1,8 @@
 // Reads a heading, such as {{from: hk velthuis}}, which names the schemes of the passages under it.
 import unicode
+import ./converters { Converter }
 import ./marks { Piece }
-import ./passages { Converter, Heading }
+import ./passages { Heading }
 import ./schemes { heading_label }
 import ./sounds { is_letter }
 
@@ -23,7 +24,7 @@ pub fn read(converter: Converter, body: Str) -> Heading? {
   }
 
   (some(label), text) = passages.split_label(body) else {
-    if converter.misplaced_label(body) != heading_label { return none }
+    if passages.misplaced_label(converter, body) != heading_label { return none }
     return :unusable(:misplaced_label(heading_label))
   }
 
@@ -44,8 +45,8 @@ pub fn read(converter: Converter, body: Str) -> Heading? {
 // Whether the text after an unclosed mark begins with a heading. With no closing mark to end its
 // names, they end with their line, or at anything that a list of names can't have.
 fn begins_heading(converter: Converter, text: Str) -> Bool {
-  (some(label), rest) =
-    passages.split_label(text) else return converter.misplaced_label(text) == heading_label
+  (some(label), rest) = passages.split_label(text)
+    else return passages.misplaced_label(converter, text) == heading_label
   (list, _) = unicode.split_prefix_where(unicode.trim(rest), c => {
     is_letter(c) or c.is_digit() or c is '-' | '_' | ',' | ' ' | '\t' | '\u{a0}'
   })

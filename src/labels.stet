@@ -1,6 +1,8 @@
 // Takes the label off a converted passage, if she asks for that and its sounds don't depend on it.
+import ./converters { Converter }
 import ./decisions
-import ./passages { Converter, Heading, Outcome }
+import ./outcomes { Outcome }
+import ./passages { Heading }
 import ./rule_numbers
 
 // Converts a passage to what's saved. It's first converted with a label in any case, so that
@@ -26,7 +28,8 @@ pub fn convert(converter: Converter, body: Str, heading: Heading) -> Outcome {
     spec bare = converter.marks.spaced(passages.split_label(labeled).1)
     if bare == body {
       result is :unchanged
-    } else if converter.is_one_passage(bare) and says_the_same(converter, body, heading, bare) {
+    } else if passages.is_one_passage(converter, bare)
+        and says_the_same(converter, body, heading, bare) {
       result is :converted(saved, shown) and saved == bare and shown == detected
     } else {
       result == :left(:reads_back_differently)
@@ -35,7 +38,7 @@ pub fn convert(converter: Converter, body: Str, heading: Heading) -> Outcome {
 
   // With no heading to narrow them, none of her tables can take a bare passage for other sounds.
   claim if not converter.saves_labels and heading is :absent and result is :converted(saved, _) {
-    converter.understand(saved, heading, uses_default: false) is :understood(meaning, _)
+    passages.understand(converter, saved, heading, uses_default: false) is :understood(meaning, _)
       and if passages.split_label(saved) is (none, text)
           and rule_numbers.separate(text) returns found {
             every notation in converter.notations {
@@ -69,8 +72,8 @@ pub proof fn stays_listed(converter: Converter, body: Str, heading: Heading) {
 // under its heading, and by her tables if it's in plain letters, as the IAST chandas is.
 fn reads_back(converter: Converter, labeled: Str, text: Str, heading: Heading) -> Bool {
   converter.marks.split(converter.marks.join([:passage(text)])).has(:passage(text))
-    and converter.understand(labeled, :absent) is :understood(meaning, _)
-    and converter.understand(text, heading, uses_default: false) is :understood(again, _)
+    and passages.understand(converter, labeled, :absent) is :understood(meaning, _)
+    and passages.understand(converter, text, heading, uses_default: false) is :understood(again, _)
     and again == meaning
 }
 
@@ -78,14 +81,14 @@ fn reads_back(converter: Converter, labeled: Str, text: Str, heading: Heading) -
 // with its decision's label, if it has one. What's saved is read under its heading, if it's bare.
 pub spec fn says_the_same(converter: Converter, body: Str, heading: Heading, saved: Str) -> Bool {
   typed = match decisions.settled(converter, body, heading) {
-    some(labeled) => converter.understand(labeled, :absent)
-    none => converter.understand(body, heading)
+    some(labeled) => passages.understand(converter, labeled, :absent)
+    none => passages.understand(converter, body, heading)
   }
 
   later = if converter.saves_labels {
-    converter.understand(saved, :absent)
+    passages.understand(converter, saved, :absent)
   } else {
-    converter.understand(saved, heading, uses_default: false)
+    passages.understand(converter, saved, heading, uses_default: false)
   }
 
   typed is :understood(before, _) and later is :understood(after, _) and after == before

@@ -156,9 +156,10 @@ test "what's listed stays listed, and no later run gives a saved passage other s
       :converted(saved, _) = after else continue
       if before is :converted(labeled, _) { expect labeled == "{target.name}: {saved}" }
       expect convert(without, saved, heading) == :unchanged
-      :understood(typed, _) = with_labels.understand(body, heading) else panic("it was converted")
+      :understood(typed, _) =
+        passages.understand(with_labels, body, heading) else panic("it was converted")
       for later in later_runs {
-        match later.understand(saved, heading) {
+        match passages.understand(later, saved, heading) {
           :understood(again, _) => expect again == typed
           :unclear(problem) =>
             expect later.default_scheme is not none and problem is :nothing_fits(_)

@@ -2,11 +2,11 @@
 import cli
 import io
 import system
+import ./converters { Converter }
 import ./decisions
 import ./detection
 import ./marks { Marks }
 import ./notes { Finding }
-import ./passages { Converter }
 import ./questions { Questions }
 import ./report
 import ./schemes

@@ -1,6 +1,8 @@
+import ./marks { Marks }
 import ./samples
+import ./scripts { Script }
 
-fn outcome(target: Script, body: Str) -> Outcome { samples.converter(target).convert(body) }
+fn outcome(target: Script, body: Str) -> Outcome { convert(samples.converter(target), body) }
 
 fn converted(target: Script, body: Str) -> Text? {
   :converted(new_body, _) = outcome(target, body) else return none
@@ -51,15 +53,15 @@ test "a bar is in doubt only where her table reads it, by itself, as ḻh" {
   expect outcome(:iast, "slp1: iti 8 | 4") == :left(:stray_bar)
   tables = "[mine]\na = a\nā = ā\nkṣa = x\nḻh = |\n|| = ||\n[other]\na = a\nḻ = |"
   converter = samples.converter_with(tables, :iast)
-  expect converter.convert("mine: x|a\u{304} ||") == :converted("iast: kṣaḻhā ||", ["mine"])
-  expect converter.convert("mine: a|x") == :left(:stray_bar)
-  expect converter.convert("other: a|") == :converted("iast: aḻ", ["other"])
+  expect convert(converter, "mine: x|a\u{304} ||") == :converted("iast: kṣaḻhā ||", ["mine"])
+  expect convert(converter, "mine: a|x") == :left(:stray_bar)
+  expect convert(converter, "other: a|") == :converted("iast: aḻ", ["other"])
 }
 
 test "a label wins over the default scheme" {
   converter = Converter { ..samples.converter(:iast), default_scheme: "hk" }
-  expect converter.convert("ziva") == :converted("iast: śiva", ["hk"])
-  expect converter.convert("slp1: ziva") == :converted("iast: ṣiva", ["slp1"])
+  expect convert(converter, "ziva") == :converted("iast: śiva", ["hk"])
+  expect convert(converter, "slp1: ziva") == :converted("iast: ṣiva", ["slp1"])
 }
 
 test "a passage can be read as if there were no default scheme" {
@@ -67,8 +69,8 @@ test "a passage can be read as if there were no default scheme" {
   converter = Converter { ..plain, default_scheme: "hk" }
   for heading in [Heading.absent, :names(["slp1"]), :unusable(:unclosed)] {
     for body in ["ziva", "slp1: ziva", "शिव", "pA.sU."] {
-      expect converter.understand(body, heading, uses_default: false)
-        == plain.understand(body, heading)
+      expect understand(converter, body, heading, uses_default: false)
+        == understand(plain, body, heading)
     }
   }
 }
@@ -76,7 +78,7 @@ test "a passage can be read as if there were no default scheme" {
 // What becomes of a passage under a heading with these names, though SLP1 is the default.
 fn outcome_under(names: Str, body: Str) -> Outcome {
   converter = Converter { ..samples.converter(:iast), default_scheme: "slp1" }
-  converter.convert(body, samples.under(names))
+  convert(converter, body, samples.under(names))
 }
 
 test outcome_under {
@@ -105,11 +107,11 @@ test "under a heading that can't be used, only a label gets a passage read" {
   converter = Converter { ..samples.converter(:iast), default_scheme: each(none, some("hk")) }
   heading = Heading.unusable(:unclosed)
   for body in ["ca", "च", "1.1.1", "ca 2.47a"] {
-    expect converter.convert(body, heading) == :left(:under_unusable_heading)
+    expect convert(converter, body, heading) == :left(:under_unusable_heading)
   }
 
-  expect converter.convert("hk: ca", heading) == :converted("iast: ca", ["hk"])
-  expect converter.convert("hk : ca", heading) == :left(:misplaced_label("hk"))
+  expect convert(converter, "hk: ca", heading) == :converted("iast: ca", ["hk"])
+  expect convert(converter, "hk : ca", heading) == :left(:misplaced_label("hk"))
 }
 
 // Beside the sample tables, one that types a visarga as a colon.
@@ -119,7 +121,7 @@ fn converter_with_colon() -> Converter {
 }
 
 test "a label on the next line isn't converted as Sanskrit" {
-  expect converter_with_colon().convert("\nhk: rama\n") is :left(_)
+  expect convert(converter_with_colon(), "\nhk: rama\n") is :left(_)
 }
 
 test "however a label is spaced, it's obeyed or its passage is left" {
@@ -128,7 +130,7 @@ test "however a label is spaced, it's obeyed or its passage is left" {
   after = gaps[each(0..gaps.size)]
   name = each("hk", "Mine", "velthuis")
   converter = Converter { ..converter_with_colon(), default_scheme: each(none, some("mine")) }
-  found = converter.convert("{before}{name}{after}: rama")
+  found = convert(converter, "{before}{name}{after}: rama")
   if before is "" | " " and after == "" {
     expect found == :converted("iast: rama", [name.lower_ascii()])
   } else {
@@ -149,22 +151,22 @@ test "a table's name is never Sanskrit as an unlabeled passage's first word, but
       for before in ["", " ", "\r\n", "\u{a0}", "("] {
         for after in ["", " ra", "; ra", ".", "-a", "_a", "\nra", " a: ra"] {
           body = "{before}{word}{after}"
-          expect converter.convert(body) == :left(:misplaced_label(copy name))
-          expect converter.convert("k: {body}") is not :left(:misplaced_label(_))
+          expect convert(converter, body) == :left(:misplaced_label(copy name))
+          expect convert(converter, "k: {body}") is not :left(:misplaced_label(_))
         }
       }
     }
   }
 
   for body in ["kar", "kra", "ka3", "ka\u{304}", "ra", "ra ka", "1 ka"] {
-    expect converter.convert(body) is :converted(_, _)
+    expect convert(converter, body) is :converted(_, _)
   }
 }
 
 test "Sanskrit that begins with a table's name needs a label, even with a default scheme" {
   converter = Converter { ..samples.converter(:iast), default_scheme: "slp1" }
-  expect converter.convert("Hk.au") == :left(:misplaced_label("hk"))
-  expect converter.convert("slp1: Hk.au") == :converted("iast: ḥk|a·u", ["slp1"])
+  expect convert(converter, "Hk.au") == :left(:misplaced_label("hk"))
+  expect convert(converter, "slp1: Hk.au") == :converted("iast: ḥk|a·u", ["slp1"])
 }
 
 test "a wrong declaration isn't overruled by detection" {
@@ -197,7 +199,7 @@ test "a passage is left if converting it would change a rule number or spell a m
   expect outcome(:iast, `velthuis: 12"s`) == :left(:reads_back_differently)
   expect outcome(:iast, "अ 8.4.68 अ") == :left(:reads_back_differently)
   converter = Converter { ..samples.converter(:iast), marks: Marks { open: "<", close: "|" } }
-  expect converter.convert("slp1: iti .") == :left(:reads_back_differently)
+  expect convert(converter, "slp1: iti .") == :left(:reads_back_differently)
 }
 
 // SLP1 has one key for each sound, so a model needs no parsing. These are the sounds that run
@@ -241,7 +243,7 @@ test "a full stop with no space after it is a danda only if that's declared" (
 
   declared = converted(target, "slp1: {text}") else panic("a label was refused")
   expect declared.contains(target.write([:letter(:danda)]))
-  by_default = Converter { ..samples.converter(target), default_scheme: "slp1" }.convert(text)
+  by_default = convert(Converter { ..samples.converter(target), default_scheme: "slp1" }, text)
   if text.first_bytes(3).lower_ascii() is "hk." | "hk'" | "hk~" {
     expect by_default == :left(:misplaced_label("hk"))
   } else {
@@ -268,10 +270,10 @@ test "whatever a table spells with dots, only a lone one before a letter needs a
     }
 
     if is_doubtful {
-      expect declared.convert(text) is :converted(_, _)
-      expect undeclared.convert(text) == :left(:doubtful(:dot_before_letter))
+      expect convert(declared, text) is :converted(_, _)
+      expect convert(undeclared, text) == :left(:doubtful(:dot_before_letter))
     } else {
-      expect undeclared.convert(text) == declared.convert(text)
+      expect convert(undeclared, text) == convert(declared, text)
     }
   }
 }
@@ -285,12 +287,12 @@ test "a ḷ needs a label just where it could be a consonant, between any two so
   for before in neighbors {
     for after in neighbors {
       text = "1.1 {before}{spelling}{after}"
-      as_declared = declared.convert(text)
+      as_declared = convert(declared, text)
       expect as_declared is :converted(_, _)
       if vowels.has(before) and (vowels.has(after) or after == "h") {
-        expect undeclared.convert(text) == :left(:doubtful(:vedic_l))
+        expect convert(undeclared, text) == :left(:doubtful(:vedic_l))
       } else {
-        expect undeclared.convert(text) == as_declared
+        expect convert(undeclared, text) == as_declared
       }
     }
   }
@@ -437,9 +439,9 @@ fn Spacing.text(self) -> Text {
 // Expects the passage to be listed for its number, or else converted with the number kept.
 fn expect_citation(is_cited: Bool, converter: Converter, body: Str, number: Str) {
   if is_cited {
-    expect converter.convert(body) == :left(:number_touches_letters(number))
+    expect convert(converter, body) == :left(:number_touches_letters(number))
   } else {
-    expect converter.convert(body) is :converted(new_body, _) and new_body.contains(number)
+    expect convert(converter, body) is :converted(new_body, _) and new_body.contains(number)
   }
 }
 
@@ -530,12 +532,12 @@ test "the 3 of a prolonged vowel changes nothing about how the rest is read" (
   rest = sequels.map(it => it.text).join("")
   for label in ["", "hk: ", "itrans: ", "velthuis: ", "slp1: ", "iast: ", "deva: "] {
     for word in ["ehi", "1.1 he", "agnA", "tvaM", "hU~", "agnā", "देव"] {
-      found = converter.convert("{label}{word}3{rest}")
+      found = convert(converter, "{label}{word}3{rest}")
       if word == "hU~" and rest.starts_with(".iti") {
         // Only straight after a letter may a 3 have letters against it.
         expect found == :left(:number_touches_letters("3"))
       } else {
-        expect unprolonged(found) == converter.convert("{label}{word}{rest}")
+        expect unprolonged(found) == convert(converter, "{label}{word}{rest}")
       }
     }
   }

@@ -142,7 +142,8 @@ test "however a passage is spaced, its question has the readings of its report" 
   converter = samples.converter(target)
   body = "{before.map(it => it.text).join("")} cha {after.map(it => it.text).join("")}"
   list = asked(converter, "\{\{{body}}}")
-  if not lines.has_blank_line(body) and converter.convert(body) is :left(:ambiguous(listed)) {
+  if not lines.has_blank_line(body)
+      and passages.convert(converter, body) is :left(:ambiguous(listed)) {
     expect list[1..]
       == listed.map(it => "    {it.schemes.join(", ")}: {passages.spelling(it.text)}")
   } else {

@@ -1,7 +1,8 @@
 // What several modules' tests share.
+import ./converters { Converter }
 import ./detection
 import ./marks { Marks }
-import ./passages { Converter, Heading }
+import ./passages { Heading }
 import ./schemes
 import ./scripts { Script }
 
