@@ -1,7 +1,7 @@
 // The settings of one run: her tables, marks and decisions, and the script that she wants.
 import ./detection { Notation, Reading }
 import ./marks { Marks }
-import ./rule_numbers { Separated }
+import ./rule_numbers { Separated, woven }
 import ./scripts { Script }
 
 pub data Converter {
@@ -28,5 +28,5 @@ pub fn Converter.write(self, reading: Reading, numbers: [Text]) -> Text {
 
 // These sounds in the target script, with the numbers between them as they were typed.
 pub spec fn Converter.spelled(self, sounds: Reading, numbers: [Text]) -> [u8] {
-  rule_numbers.woven(sounds.map(stretch => @target.write(stretch)), numbers)
+  woven(sounds.map(stretch => @target.write(stretch)), numbers)
 }

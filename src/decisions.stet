@@ -1,9 +1,11 @@
 // Her answers to the questions, each of which gives a scheme for one ambiguous spelling.
 import ./converters { Converter }
 import ./detection { Reading }
+import ./headings { Heading }
 import ./lines
 import ./outcomes { Outcome }
-import ./passages { Heading }
+import ./passages { split_label }
+import ./understanding { understand }
 
 // Converts a passage. If it's ambiguous, and a decision settles it, it's given that label first.
 pub fn convert(converter: Converter, body: Str, heading: Heading) -> Outcome {
@@ -28,9 +30,9 @@ pub fn convert(converter: Converter, body: Str, heading: Heading) -> Outcome {
 
   outcome = passages.convert(converter, body, heading)
   :left(:ambiguous(listed)) = outcome else return outcome
-  scheme = converter.decisions.get(passages.spelling(body)) else return outcome
+  scheme = converter.decisions.get(spelling_of(body)) else return outcome
   labeled = with_label(scheme, body)
-  :understood(meaning, _) = passages.understand(converter, labeled, :absent) else return outcome
+  :understood(meaning, _) = understand(converter, labeled, :absent) else return outcome
   chosen = converter.write(meaning.sounds, meaning.numbers)
   if not listed.any(reading => reading.text == chosen) { return outcome }
   match passages.convert(converter, labeled) {
@@ -42,8 +44,8 @@ pub fn convert(converter: Converter, body: Str, heading: Heading) -> Outcome {
 // The passage with its decision's label, if it's ambiguous and that scheme's reading is listed.
 pub spec fn settled(converter: Converter, body: Str, heading: Heading) -> Text? {
   :left(:ambiguous(listed)) = passages.convert(converter, body, heading) else return none
-  labeled = with_label(try converter.decisions.get(passages.spelling(body)), body)
-  :understood(meaning, _) = passages.understand(converter, labeled, :absent) else return none
+  labeled = with_label(try converter.decisions.get(spelling_of(body)), body)
+  :understood(meaning, _) = understand(converter, labeled, :absent) else return none
   is_listed = any reading in listed {
     reading.text == converter.spelled(meaning.sounds, meaning.numbers)
   }
@@ -52,6 +54,13 @@ pub spec fn settled(converter: Converter, body: Str, heading: Heading) -> Text? 
 }
 
 fn with_label(scheme: Str, text: Str) -> Text { "{scheme}:{text}" }
+
+const blanks = ascii_set(" \t\r\n")
+
+// A passage's text, with each run of blanks as one space and none at its ends.
+pub fn spelling_of(text: Str) -> Text {
+  text.split_in(blanks).filter(word => not word.is_empty()).join(" ")
+}
 
 // A mistake in the file of decisions.
 pub data DecisionError { line_number: Int, message: Text }
@@ -85,11 +94,11 @@ pub fn parse(converter: Converter, file: Str) -> Map<Text, Text> {
 }
 
 fn read(converter: Converter, body: Str) -> Decision {
-  (some(scheme), text) = passages.split_label(body)
+  (some(scheme), text) = split_label(body)
     else fail Mistake { message: "a decision has to begin with a scheme's name and a colon" }
   if not converter.knows(scheme) { fail Mistake { message: "there's no table named {scheme}" } }
-  spelling = passages.spelling(text)
-  match passages.understand(converter, with_label(scheme, spelling), :absent) {
+  spelling = spelling_of(text)
+  match understand(converter, with_label(scheme, spelling), :absent) {
     :understood(meaning, _) => Decision { spelling, scheme, sounds: meaning.sounds }
     :unclear(:number_touches_letters(number)) => fail Mistake {
       message: "{spelling} has letters against the number {number}",

@@ -2,9 +2,16 @@
 import unicode
 import ./converters { Converter }
 import ./marks { Piece }
-import ./passages { Heading }
+import ./outcomes { Problem }
+import ./passages { misplaced_label, split_label }
 import ./schemes { heading_label }
 import ./sounds { is_letter }
+
+// What the last heading says about the unlabeled passages under it.
+pub type Heading =
+  | absent  // There has been none, or it named nothing.
+  | names(List<Text>)
+  | unusable(Problem)
 
 // The heading that this piece of a file is, if it's one. What follows a mark that isn't closed
 // counts too, or the passages under it would be read by the heading before.
@@ -23,8 +30,8 @@ pub fn read(converter: Converter, body: Str) -> Heading? {
     names.size > 0 and every name in names { converter.knows(name) }
   }
 
-  (some(label), text) = passages.split_label(body) else {
-    if passages.misplaced_label(converter, body) != heading_label { return none }
+  (some(label), text) = split_label(body) else {
+    if misplaced_label(converter, body) != heading_label { return none }
     return :unusable(:misplaced_label(heading_label))
   }
 
@@ -45,8 +52,8 @@ pub fn read(converter: Converter, body: Str) -> Heading? {
 // Whether the text after an unclosed mark begins with a heading. With no closing mark to end its
 // names, they end with their line, or at anything that a list of names can't have.
 fn begins_heading(converter: Converter, text: Str) -> Bool {
-  (some(label), rest) = passages.split_label(text)
-    else return passages.misplaced_label(converter, text) == heading_label
+  (some(label), rest) =
+    split_label(text) else return misplaced_label(converter, text) == heading_label
   (list, _) = unicode.split_prefix_where(unicode.trim(rest), c => {
     is_letter(c) or c.is_digit() or c is '-' | '_' | ',' | ' ' | '\t' | '\u{a0}'
   })

@@ -1,9 +1,11 @@
 // Takes the label off a converted passage, if she asks for that and its sounds don't depend on it.
 import ./converters { Converter }
 import ./decisions
+import ./headings { Heading }
 import ./outcomes { Outcome }
-import ./passages { Heading }
+import ./passages { split_label }
 import ./rule_numbers
+import ./understanding { understand }
 
 // Converts a passage to what's saved. It's first converted with a label in any case, so that
 // whatever would be listed still is.
@@ -25,7 +27,7 @@ pub fn convert(converter: Converter, body: Str, heading: Heading) -> Outcome {
 
   // It loses just its label, unless that's needless or unsafe.
   claim if not converter.saves_labels and with_label is :converted(labeled, detected) {
-    spec bare = converter.marks.spaced(passages.split_label(labeled).1)
+    spec bare = converter.marks.spaced(split_label(labeled).1)
     if bare == body {
       result is :unchanged
     } else if passages.is_one_passage(converter, bare)
@@ -38,21 +40,20 @@ pub fn convert(converter: Converter, body: Str, heading: Heading) -> Outcome {
 
   // With no heading to narrow them, none of her tables can take a bare passage for other sounds.
   claim if not converter.saves_labels and heading is :absent and result is :converted(saved, _) {
-    passages.understand(converter, saved, heading, uses_default: false) is :understood(meaning, _)
-      and if passages.split_label(saved) is (none, text)
-          and rule_numbers.separate(text) returns found {
-            every notation in converter.notations {
-              if notation is :scheme(_) and notation.read(found.stretches) is :fits(sounds) {
-                sounds == meaning.sounds
-              }
-            }
+    understand(converter, saved, heading, uses_default: false) is :understood(meaning, _)
+      and if split_label(saved) is (none, text) and rule_numbers.separate(text) returns found {
+        every notation in converter.notations {
+          if notation is :scheme(_) and notation.read(found.stretches) is :fits(sounds) {
+            sounds == meaning.sounds
           }
+        }
+      }
   }
 
   outcome = decisions.convert(converter, body, heading)
   if converter.saves_labels { return outcome }
   :converted(labeled, detected) = outcome else return outcome
-  text = converter.marks.spaced(passages.split_label(labeled).1)
+  text = converter.marks.spaced(split_label(labeled).1)
   if text == body { return :unchanged }
   if not reads_back(converter, labeled, text, heading) { return :left(:reads_back_differently) }
   :converted(text, detected)
@@ -72,8 +73,8 @@ pub proof fn stays_listed(converter: Converter, body: Str, heading: Heading) {
 // under its heading, and by her tables if it's in plain letters, as the IAST chandas is.
 fn reads_back(converter: Converter, labeled: Str, text: Str, heading: Heading) -> Bool {
   converter.marks.split(converter.marks.join([:passage(text)])).has(:passage(text))
-    and passages.understand(converter, labeled, :absent) is :understood(meaning, _)
-    and passages.understand(converter, text, heading, uses_default: false) is :understood(again, _)
+    and understand(converter, labeled, :absent) is :understood(meaning, _)
+    and understand(converter, text, heading, uses_default: false) is :understood(again, _)
     and again == meaning
 }
 
@@ -81,14 +82,14 @@ fn reads_back(converter: Converter, labeled: Str, text: Str, heading: Heading) -
 // with its decision's label, if it has one. What's saved is read under its heading, if it's bare.
 pub spec fn says_the_same(converter: Converter, body: Str, heading: Heading, saved: Str) -> Bool {
   typed = match decisions.settled(converter, body, heading) {
-    some(labeled) => passages.understand(converter, labeled, :absent)
-    none => passages.understand(converter, body, heading)
+    some(labeled) => understand(converter, labeled, :absent)
+    none => understand(converter, body, heading)
   }
 
   later = if converter.saves_labels {
-    passages.understand(converter, saved, :absent)
+    understand(converter, saved, :absent)
   } else {
-    passages.understand(converter, saved, heading, uses_default: false)
+    understand(converter, saved, heading, uses_default: false)
   }
 
   typed is :understood(before, _) and later is :understood(after, _) and after == before

@@ -156,10 +156,9 @@ test "what's listed stays listed, and no later run gives a saved passage other s
       :converted(saved, _) = after else continue
       if before is :converted(labeled, _) { expect labeled == "{target.name}: {saved}" }
       expect convert(without, saved, heading) == :unchanged
-      :understood(typed, _) =
-        passages.understand(with_labels, body, heading) else panic("it was converted")
+      :understood(typed, _) = understand(with_labels, body, heading) else panic("it was converted")
       for later in later_runs {
-        match passages.understand(later, saved, heading) {
+        match understand(later, saved, heading) {
           :understood(again, _) => expect again == typed
           :unclear(problem) =>
             expect later.default_scheme is not none and problem is :nothing_fits(_)
@@ -200,7 +199,7 @@ test "however its scheme is chosen, a bar is saved as ḻh just where it's betwe
   }
 
   plain = Converter { ..samples.converter(:deva), saves_labels }
-  decided = Converter { ..plain, decisions: Map.of_pairs([(passages.spelling(text), "slp1")]) }
+  decided = Converter { ..plain, decisions: Map.of_pairs([(decisions.spelling_of(text), "slp1")]) }
   labeled = convert(plain, "slp1: {text}", :absent)
   for found in [
     labeled,

@@ -1,11 +1,10 @@
 // Converts the passages in one file of notes.
 import ./converters { Converter }
-import ./headings
+import ./headings { Heading }
 import ./labels
 import ./lines
 import ./marks { Piece }
 import ./outcomes { Outcome }
-import ./passages { Heading }
 
 // What happened at an opening mark. `typed` is the passage as it was, with its marks.
 pub data Finding { line_number: Int, typed: Text, outcome: Outcome }

@@ -1,22 +1,13 @@
 // Converts one passage, or says why it has to be left as it is.
 import unicode
 import ./converters { Converter }
-import ./detection { Attempt, Reading, Source }
-import ./outcomes { Alternative, Outcome, Problem }
+import ./detection { Reading }
+import ./headings { Heading }
+import ./outcomes { Outcome, Problem }
 import ./rule_numbers
 import ./schemes { heading_label }
 import ./sounds { is_letter, is_punctuation }
-
-// What the last heading says about the unlabeled passages under it.
-pub type Heading =
-  | absent  // There has been none, or it named nothing.
-  | names(List<Text>)
-  | unusable(Problem)
-
-// All that a passage says, whatever it's written in.
-pub data Meaning { sounds: Reading, numbers: List<Text>, joints: List<Text?> }
-
-pub type Understanding = understood(Meaning, detected: List<Text>) | unclear(Problem)
+import ./understanding { Meaning, understand }
 
 pub fn convert(converter: Converter, body: Str, heading: Heading = :absent) -> Outcome {
   claim if result is :converted(new_body, _) { says_the_same(converter, body, heading, new_body) }
@@ -131,136 +122,6 @@ fn problem_reading_back(converter: Converter, body: Str, meaning: Meaning) -> Pr
   if again == meaning { none } else { :reads_back_differently }
 }
 
-// The default scheme is only this run's, so it's left out to see what a later run would read.
-pub fn understand(
-  converter: Converter,
-  body: Str,
-  heading: Heading,
-  uses_default: Bool = true,
-) -> Understanding {
-  // The sounds are those that detection settled on, given what she has said about the passage.
-  spec stated = source_of(converter, split_label(body).0, heading, uses_default)
-  claim if result is :understood(meaning, _) {
-    spec found = rule_numbers.separate(split_label(body).1)
-    meaning.numbers == found.numbers
-      and meaning.joints == found.joints()
-      and stated is some(source)
-      and detection.detect(converter.notations, source, found.stretches).agreed == meaning.sounds
-  }
-
-  // A passage that can be read in two ways is ambiguous, and comes with each of its readings.
-  spec is_well_labeled = (if stated is some(:declared(name)) {
-    converter.knows(name)
-  } else {
-    true
-  }) and misplaced_label(converter, body) is none
-
-  claim if is_well_labeled
-      and stated is some(source)
-      and rule_numbers.separate(split_label(body).1) returns found {
-    spec attempts = detection.detect(converter.notations, source, found.stretches).attempts
-    (result is :unclear(:ambiguous(_))) == has_two_readings(attempts)
-      and if result is :unclear(:ambiguous(listed)) {
-        lists(converter, listed, attempts, found.numbers)
-      }
-  }
-
-  // Whatever detection settles is understood, unless it's undeclared and there's a doubt about it.
-  claim if is_well_labeled
-      and stated is some(source)
-      and rule_numbers.separate(split_label(body).1) returns found {
-    if detection.detect(converter.notations, source, found.stretches).agreed is none {
-      result is :unclear(:ambiguous(_) | :nothing_fits(_))
-    } else if source is not :declared(_)
-        and detection.doubt(converter.notations, source, found.stretches) is some(doubt) {
-      result == :unclear(:doubtful(doubt))
-    } else {
-      result is :understood(_, _)
-    }
-  }
-
-  // Only a declaration gets a passage past a doubt, and it always does.
-  claim if result is :understood(_, _) and stated is some(source) and source is not :declared(_) {
-    spec found = rule_numbers.separate(split_label(body).1)
-    detection.doubt(converter.notations, source, found.stretches) is none
-  }
-
-  claim if result is :unclear(:doubtful(_)) { stated is not some(:declared(_)) }
-
-  // Under a heading that can't be used, only a label gets a passage read.
-  claim (result is :unclear(:under_unusable_heading))
-    == (heading is :unusable(_)
-      and split_label(body).0 is none
-      and misplaced_label(converter, body) is none)
-
-  if misplaced_label(converter, body) is some(name) { return :unclear(:misplaced_label(name)) }
-  (label, text) = split_label(body)
-  source =
-    source_of(converter, label, heading, uses_default) else return :unclear(:under_unusable_heading)
-  if source is :declared(name) and not converter.knows(name) {
-    return :unclear(:unknown_scheme(name))
-  }
-
-  found = rule_numbers.separate(text) catch e { return :unclear(:number_touches_letters(e.number)) }
-  detected = detection.detect(converter.notations, source, found.stretches)
-  fitting = detected.attempts.filter(attempt => attempt.fit is :fits(_))
-  if detected.agreed is some(sounds) {
-    if source is not :declared(_)
-        and detection.doubt(converter.notations, source, found.stretches) is some(doubt) {
-      return :unclear(:doubtful(doubt))
-    }
-
-    return :understood(
-      Meaning { sounds, numbers: found.numbers, joints: found.joints() },
-      fitting.map(attempt => attempt.name),
-    )
-  }
-
-  if fitting.is_empty() { return :unclear(:nothing_fits(detected.attempts)) }
-  :unclear(:ambiguous(alternatives(converter, fitting, found.numbers)))
-}
-
-// No heading changes how a labeled passage is read.
-pub proof fn label_wins(converter: Converter, body: Str, heading: Heading) {
-  require split_label(body).0 is not none
-  claim if understand(converter, body, heading) returns headed
-      and understand(converter, body, :absent) returns plain {
-    headed == plain
-  }
-}
-
-// A label wins over a heading, and a heading over the default scheme.
-fn source_of(
-  converter: Converter,
-  take label: Text?,
-  heading: Heading,
-  uses_default: Bool,
-) -> Source? {
-  // Only a label, or the default where there's no heading, declares a scheme.
-  claim every name: Text {
-    (result == :declared(name))
-      == (label == name
-        or (label is none
-          and heading is :absent
-          and uses_default
-          and converter.default_scheme == name))
-  }
-
-  claim if label is none and heading is :names(names) { result == :one_of(names) }
-  claim if result is some(:one_of(names)) { heading == :names(names) }
-
-  if label is some(name) { return :declared(name) }
-  match heading {
-    :absent => if uses_default and converter.default_scheme is some(name) {
-      :declared(name)
-    } else {
-      :unstated
-    }
-    :names(names) => :one_of(names)
-    :unusable(_) => none
-  }
-}
-
 // The label that an unlabeled passage was probably meant to have, and that would be read as
 // Sanskrit. A script's name needs a colon after it, since deva is a word too.
 pub fn misplaced_label(converter: Converter, body: Str) -> Text? {
@@ -294,82 +155,6 @@ fn starts_with_word(text: Str, word: Str) -> Bool {
     and not text[start.size..].first_chars(1).chars.any(c => is_letter(c) or unicode.is_digit(c))
 }
 
-spec fn has_two_readings(attempts: [Attempt]) -> Bool {
-  any one in attempts {
-    any other in attempts {
-      one.fit is :fits(_) and other.fit is :fits(_) and one.fit != other.fit
-    }
-  }
-}
-
-// Whether each scheme that fits is listed under its own reading, and nothing else is listed.
-spec fn lists(
-  converter: Converter,
-  listed: [Alternative],
-  attempts: [Attempt],
-  numbers: [Text],
-) -> Bool {
-  (every attempt in attempts {
-    if attempt.fit is :fits(sounds) {
-      any it in listed {
-        it.schemes.has(attempt.name) and it.text == converter.spelled(sounds, numbers)
-      }
-    }
-  })
-    and every it in listed {
-      every name in it.schemes { gives(converter, attempts, numbers, name, it.text) }
-    }
-}
-
-spec fn gives(
-  converter: Converter,
-  attempts: [Attempt],
-  numbers: [Text],
-  name: Str,
-  text: Str,
-) -> Bool {
-  any attempt in attempts {
-    attempt.name == name
-      and attempt.fit is :fits(sounds)
-      and text == converter.spelled(sounds, numbers)
-  }
-}
-
-// The readings of an ambiguous passage's spelling by these schemes, as a report would list them.
-pub fn readings(converter: Converter, spelling: Str, take names: List<Text>) -> List<Alternative> {
-  found = rule_numbers.separate(spelling) catch _ {
-    panic("whether a number touches letters doesn't depend on which spaces are around it")
-  }
-
-  detected = detection.detect(converter.notations, :one_of(names), found.stretches)
-  alternatives(converter, detected.attempts, found.numbers)
-}
-
-fn alternatives(converter: Converter, attempts: [Attempt], numbers: [Text]) -> List<Alternative> {
-  claim lists(converter, result, attempts, numbers)
-
-  var schemes_by_text = Map<Text, List<Text>>()
-  for at, attempt in attempts {
-    invariant every done in attempts[..at] {
-      if done.fit is :fits(sounds) {
-        any text, names in schemes_by_text {
-          names.has(done.name) and text == converter.spelled(sounds, numbers)
-        }
-      }
-    }
-
-    invariant every text, names in schemes_by_text {
-      every name in names { gives(converter, attempts, numbers, name, text) }
-    }
-
-    if attempt.fit is :fits(sounds) {
-      schemes_by_text.get_or_insert(converter.write(sounds, numbers), []).push(attempt.name)
-    }
-  }
-
-  schemes_by_text.map((text, names) => Alternative { text, schemes: names })
-}
-
 // Without a label, plain IAST such as chandas would be read by her tables in the next run.
 pub fn labeled(converter: Converter, text: Str) -> Text {
   spec space = if converter.marks.open_ends_with_letter() { " " } else { "" }
@@ -378,13 +163,6 @@ pub fn labeled(converter: Converter, text: Str) -> Text {
 
   gap = if text.starts_with("\n") or text.starts_with("\r") { "" } else { " " }
   converter.marks.spaced("{converter.target.name}:{gap}{text}")
-}
-
-const blanks = ascii_set(" \t\r\n")
-
-// A passage's text, with each run of blanks as one space and none at its ends.
-pub fn spelling(text: Str) -> Text {
-  text.split_in(blanks).filter(word => not word.is_empty()).join(" ")
 }
 
 // Splits "hk: rAma" into its label and its text.

@@ -1,4 +1,6 @@
+import ./detection { Attempt }
 import ./marks { Marks }
+import ./outcomes { Alternative }
 import ./samples
 import ./scripts { Script }
 
@@ -62,17 +64,6 @@ test "a label wins over the default scheme" {
   converter = Converter { ..samples.converter(:iast), default_scheme: "hk" }
   expect convert(converter, "ziva") == :converted("iast: śiva", ["hk"])
   expect convert(converter, "slp1: ziva") == :converted("iast: ṣiva", ["slp1"])
-}
-
-test "a passage can be read as if there were no default scheme" {
-  plain = samples.converter(:iast)
-  converter = Converter { ..plain, default_scheme: "hk" }
-  for heading in [Heading.absent, :names(["slp1"]), :unusable(:unclosed)] {
-    for body in ["ziva", "slp1: ziva", "शिव", "pA.sU."] {
-      expect understand(converter, body, heading, uses_default: false)
-        == understand(plain, body, heading)
-    }
-  }
 }
 
 // What becomes of a passage under a heading with these names, though SLP1 is the default.

@@ -1,7 +1,7 @@
 // Gathers the ambiguous passages of several files by their spelling, so that each is asked once.
+import ./decisions
 import ./marks { Marks }
 import ./notes { Finding }
-import ./passages
 
 pub data Question {
   spelling: Text,
@@ -21,7 +21,7 @@ pub fn Questions.add(edit self, marks: Marks, file: Str, findings: [Finding]) {
 
   for finding in findings {
     :left(:ambiguous(readings)) = finding.outcome else continue
-    spelling = passages.spelling(finding.typed.trim_prefix(marks.open).trim_suffix(marks.close))
+    spelling = decisions.spelling_of(finding.typed.trim_prefix(marks.open).trim_suffix(marks.close))
     edit question = @by_spelling.get_or_insert(spelling, Question {
       spelling,
       file,

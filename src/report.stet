@@ -1,9 +1,9 @@
 // Words what happened to a file's passages, or the questions that they leave.
 import printf
+import ./ambiguity
 import ./converters { Converter }
 import ./notes { Finding }
 import ./outcomes { Problem }
-import ./passages
 import ./questions { Question }
 
 // Lists the passages that were left, and in a dry run the conversions too, and then the counts.
@@ -61,7 +61,7 @@ fn question_lines(converter: Converter, question: Question) -> List<Text> {
   runs_into_mark = (question.spelling + close).cut_text(close).0 != question.spelling
   gap = if runs_into_mark { " " } else { "" }
   marked = converter.marks.join([:passage("?: {question.spelling}{gap}")])
-  readings = passages.readings(converter, question.spelling, question.schemes)
+  readings = ambiguity.readings(converter, question.spelling, question.schemes)
   ["{marked} {question.count} left, first at {question.file}:{question.line_number}"]
     + details(:ambiguous(readings)).map(it => "    {it}")
 }

@@ -1,5 +1,7 @@
-import ./lines
+import ./decisions
+import ./lines { has_blank_line }
 import ./marks { Marks }
+import ./passages
 import ./questions { Questions }
 import ./samples
 import ./scripts { Script }
@@ -142,10 +144,9 @@ test "however a passage is spaced, its question has the readings of its report" 
   converter = samples.converter(target)
   body = "{before.map(it => it.text).join("")} cha {after.map(it => it.text).join("")}"
   list = asked(converter, "\{\{{body}}}")
-  if not lines.has_blank_line(body)
-      and passages.convert(converter, body) is :left(:ambiguous(listed)) {
+  if not has_blank_line(body) and passages.convert(converter, body) is :left(:ambiguous(listed)) {
     expect list[1..]
-      == listed.map(it => "    {it.schemes.join(", ")}: {passages.spelling(it.text)}")
+      == listed.map(it => "    {it.schemes.join(", ")}: {decisions.spelling_of(it.text)}")
   } else {
     expect list.is_empty()
   }

@@ -1,8 +1,8 @@
 // What several modules' tests share.
 import ./converters { Converter }
 import ./detection
+import ./headings { Heading }
 import ./marks { Marks }
-import ./passages { Heading }
 import ./schemes
 import ./scripts { Script }
 
