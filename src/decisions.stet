@@ -1,49 +1,47 @@
 // Her answers to the questions, each of which gives a scheme for one ambiguous spelling.
 import ./converters { Converter }
 import ./detection { Reading }
-import ./headings { Heading }
 import ./lines
 import ./outcomes { Outcome }
-import ./passages { split_label }
+import ./rewriting { rewrite, split_label }
 import ./understanding { understand }
 
-// Converts a passage. If it's ambiguous, and a decision settles it, it's given that label first.
-pub fn convert(converter: Converter, body: Str, heading: Heading) -> Outcome {
+// The second step of passages.convert. If the first found the passage ambiguous, and a decision
+// settles it, it's given that label and rewritten again.
+pub fn settle(converter: Converter, body: Str, take undecided: Outcome) -> Outcome {
   // Only an ambiguous passage is affected.
-  spec undecided = passages.convert(converter, body, heading)
   claim if undecided is not :left(:ambiguous(_)) { result == undecided }
 
   // It can only become one of the readings that would have been listed.
   claim if undecided is :left(:ambiguous(listed)) and result is :converted(new_body, _) {
-    any reading in listed { new_body == passages.labeled(converter, reading.text) }
+    any reading in listed { new_body == rewriting.labeled(converter, reading.text) }
   }
 
   // A settled passage is treated as if it had the label, and any other as if there were no
   // decision.
-  claim match settled(converter, body, heading) {
-    some(labeled) => match passages.convert(converter, labeled) {
+  claim match as_decided(converter, body, undecided) {
+    some(labeled) => match rewrite(converter, labeled) {
       :converted(new_body, _) => result is :converted(saved, _) and saved == new_body
       as_labeled => result == as_labeled
     }
     none => result == undecided
   }
 
-  outcome = passages.convert(converter, body, heading)
-  :left(:ambiguous(listed)) = outcome else return outcome
-  scheme = converter.decisions.get(spelling_of(body)) else return outcome
+  :left(:ambiguous(listed)) = undecided else return undecided
+  scheme = converter.decisions.get(spelling_of(body)) else return undecided
   labeled = with_label(scheme, body)
-  :understood(meaning, _) = understand(converter, labeled, :absent) else return outcome
+  :understood(meaning, _) = understand(converter, labeled, :absent) else return undecided
   chosen = converter.write(meaning.sounds, meaning.numbers)
-  if not listed.any(reading => reading.text == chosen) { return outcome }
-  match passages.convert(converter, labeled) {
+  if not listed.any(reading => reading.text == chosen) { return undecided }
+  match rewrite(converter, labeled) {
     :converted(new_body, _) => :converted(new_body, ["decided"])
     as_labeled => as_labeled
   }
 }
 
 // The passage with its decision's label, if it's ambiguous and that scheme's reading is listed.
-pub spec fn settled(converter: Converter, body: Str, heading: Heading) -> Text? {
-  :left(:ambiguous(listed)) = passages.convert(converter, body, heading) else return none
+pub spec fn as_decided(converter: Converter, body: Str, undecided: Outcome) -> Text? {
+  :left(:ambiguous(listed)) = undecided else return none
   labeled = with_label(try converter.decisions.get(spelling_of(body)), body)
   :understood(meaning, _) = understand(converter, labeled, :absent) else return none
   is_listed = any reading in listed {

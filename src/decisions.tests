@@ -1,3 +1,5 @@
+import ./headings { Heading }
+import ./passages
 import ./samples { under }
 import ./scripts { Script }
 
@@ -8,27 +10,28 @@ fn decided(target: Script, spelling: Str, scheme: Str) -> Converter {
 test "a decision settles its spelling however it's spaced, and the spaces are kept" {
   converter = decided(:deva, "Ad guNaH", "hk")
   gap = each(" ", "  ", "\t", "\r", "\r\n  ")
-  expect convert(converter, " Ad{gap}guNaH{gap}", :absent)
+  expect passages.convert(converter, " Ad{gap}guNaH{gap}", :absent)
     == :converted("deva: आद्{gap}गुणः{gap}", ["decided"])
-  expect convert(converter, "\nAd guNaH", :absent) == :converted("deva:\nआद् गुणः", ["decided"])
+  expect passages.convert(converter, "\nAd guNaH", :absent)
+    == :converted("deva:\nआद् गुणः", ["decided"])
   for other in ["Ad guNaH 6.1.87", "guNaH", "ad guNaH", "Ad\u{a0}guNaH"] {
-    expect convert(converter, other, :absent) is :left(:ambiguous(_))
+    expect passages.convert(converter, other, :absent) is :left(:ambiguous(_))
   }
 }
 
 test "the decision's reading has to be listed, though its scheme needn't be" {
   converter = decided(:iast, "chandas", "hk")
-  expect convert(converter, "chandas", under("velthuis slp1"))
+  expect passages.convert(converter, "chandas", under("velthuis slp1"))
     == :converted("iast: chandas", ["decided"])
-  expect convert(converter, "chandas", under("itrans slp1")) is :left(:ambiguous(_))
+  expect passages.convert(converter, "chandas", under("itrans slp1")) is :left(:ambiguous(_))
 }
 
 test "a settled passage is treated as if it had the label" {
-  expect convert(decided(:iast, "k.r.s.na", "slp1"), "k.r.s.na", :absent)
+  expect passages.convert(decided(:iast, "k.r.s.na", "slp1"), "k.r.s.na", :absent)
     == :converted("iast: k|r|s|na", ["decided"])
-  expect convert(decided(:deva, "guN3", "hk"), "guN3", :absent)
+  expect passages.convert(decided(:deva, "guN3", "hk"), "guN3", :absent)
     == :left(:number_touches_letters("3"))
-  expect convert(decided(:iast, "dharma", "iast"), "dharma", :absent) == :unchanged
+  expect passages.convert(decided(:iast, "dharma", "iast"), "dharma", :absent) == :unchanged
 }
 
 test "a decision changes nothing but an ambiguous passage, and only to a reading that's listed" {
@@ -40,13 +43,13 @@ test "a decision changes nothing but an ambiguous passage, and only to a reading
   for spelling in ["guNa", "chandas", "aa", "Sap", "pA.sU.", "k.r.s.na", "īḷe", "ziva 2.47(a)"] {
     for scheme in ["hk", "itrans", "velthuis", "slp1", "iast", "deva"] {
       converter = Converter { ..undecided, decisions: Map.of_pairs([(copy spelling, copy scheme)]) }
-      as_labeled = passages.convert(undecided, "{scheme}: {spelling}")
+      as_labeled = rewrite(undecided, "{scheme}: {spelling}")
       for heading in headings {
-        expect convert(converter, "slp1: {spelling}", heading)
-          == passages.convert(undecided, "slp1: {spelling}")
+        expect passages.convert(converter, "slp1: {spelling}", heading)
+          == rewrite(undecided, "slp1: {spelling}")
 
-        before = passages.convert(undecided, spelling, heading)
-        after = convert(converter, spelling, heading)
+        before = rewrite(undecided, spelling, heading)
+        after = passages.convert(converter, spelling, heading)
         if before is :left(:ambiguous(listed))
             and as_labeled is :converted(body, _)
             and listed.any(reading => body == "{target.name}: {reading.text}") {

@@ -3,7 +3,7 @@ import unicode
 import ./converters { Converter }
 import ./marks { Piece }
 import ./outcomes { Problem }
-import ./passages { misplaced_label, split_label }
+import ./rewriting { misplaced_label, split_label }
 import ./schemes { heading_label }
 import ./sounds { is_letter }
 

@@ -1,10 +1,10 @@
 // Converts the passages in one file of notes.
 import ./converters { Converter }
 import ./headings { Heading }
-import ./labels
 import ./lines
 import ./marks { Piece }
 import ./outcomes { Outcome }
+import ./passages
 
 // What happened at an opening mark. `typed` is the passage as it was, with its marks.
 pub data Finding { line_number: Int, typed: Text, outcome: Outcome }
@@ -65,7 +65,7 @@ fn outcome_of(converter: Converter, piece: Piece, heading: Heading) -> Outcome? 
     :passage(body) => match headings.read(converter, body) {
       some(:unusable(problem)) => :left(problem)
       some(:absent | :names(_)) => none
-      none => labels.convert(converter, body, heading)
+      none => passages.convert(converter, body, heading)
     }
     :unclosed => :left(:unclosed)
   }
@@ -85,7 +85,7 @@ spec fn is_faithful(converter: Converter, pieces: [Piece], at: Int, after: Piece
   after == pieces[at]
     or (pieces[at] is :passage(body)
       and after is :passage(new_body)
-      and labels.says_the_same(converter, body, heading, new_body))
+      and passages.says_the_same(converter, body, heading, new_body))
 }
 
 spec fn is_result_of(converter: Converter, pieces: [Piece], at: Int, after: Piece) -> Bool {
@@ -93,7 +93,7 @@ spec fn is_result_of(converter: Converter, pieces: [Piece], at: Int, after: Piec
 
   if pieces[at] is :passage(body)
       and headings.read(converter, body) is none
-      and labels.convert(converter, body, heading_above(converter, pieces, at))
+      and passages.convert(converter, body, heading_above(converter, pieces, at))
         is :converted(new_body, _) {
     after is :passage(saved) and saved == new_body
   } else {
@@ -123,7 +123,7 @@ spec fn is_reported(
         :passage(body) if headings.read(converter, body) is some(:unusable(problem)) =>
           finding.outcome == :left(problem)
         :passage(body) =>
-          finding.outcome == labels.convert(converter, body, heading_above(converter, pieces, at))
+          finding.outcome == passages.convert(converter, body, heading_above(converter, pieces, at))
         else => finding.outcome is :left(:unclosed)
       }
   }

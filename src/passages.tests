@@ -1,535 +1,219 @@
-import ./detection { Attempt }
 import ./marks { Marks }
-import ./outcomes { Alternative }
-import ./samples
+import ./samples { under }
 import ./scripts { Script }
 
-fn outcome(target: Script, body: Str) -> Outcome { convert(samples.converter(target), body) }
-
-fn converted(target: Script, body: Str) -> Text? {
-  :converted(new_body, _) = outcome(target, body) else return none
-  new_body
+fn unlabeling(target: Script) -> Converter {
+  Converter { ..samples.converter(target), saves_labels: false }
 }
 
-test converted {
-  :iast, "rAma"                            => "iast: rāma"
-  :deva, "rAma"                            => "deva: राम"
-  :deva, " HK:ziva "                       => "deva: शिव "
-  :deva, "slp1: iko yaRaci 6.1.77 ."       => "deva: इको यणचि 6.1.77 ।"
-  :iast, "slp1: aiuR"                      => "iast: a·iuṇ"
-  :iast, "hk:\r\n  rAmo |\r\n  sItA ||1||" => "iast:\r\n  rāmo |\r\n  sītā ||1||"
-  :iast, "वृद्धिरादैच् १।१।१"                  => "iast: vṛddhirādaic १।१।१"
-  :iast, "hk: a a 8 | 4 | 68"              => "iast: a a 8 | 4 | 68"
-  :deva, "hk: ca || 47 || ca || 48 ||"     => "deva: च ॥ 47 ॥ च ॥ 48 ॥"
-  :deva, "iast: chandas"                   => "deva: छन्दस्"
-  :deva, "velthuis: o3.m"                  => "deva: ओ3\u{902}"
+fn outcome(target: Script, names: Str, body: Str) -> Outcome {
+  convert(unlabeling(target), body, under(names))
 }
 
-test "a passage that needs no work stays exactly as it is" {
-  expect outcome(:iast, each("iast:ra\u{304}ma", "", " 1.1.1 ", "hk: ?")) == :unchanged
+const unsafe = Outcome.left(:reads_back_differently)
+
+test outcome {
+  :deva, "", " HK:guNa "       => :converted("गुण ", ["hk"])
+  :iast, "", "hk:\r\n guNa"    => :converted("\r\n guṇa", ["hk"])
+  :deva, "slp1", "guRa 1.1.2"  => :converted("गुण 1.1.2", ["slp1"])
+  :deva, "", "deva: गुण"        => :converted("गुण", ["deva"])
+  :deva, "", "deva: गुण्3"       => :left(:number_touches_letters("3"))
+  :deva, "", "गुण"              => :unchanged
+  :deva, "", " गुण"             => :converted("गुण", ["deva"])
+  :deva, "", "गुण्3"             => :left(:number_touches_letters("3"))
+  :iast, "", "ra\u{304}ma"     => :converted("rāma", ["iast"])
+  :deva, "", "hk: 1.1.1"       => :unchanged
+  :deva, "", "deva: 1.1.1"     => :unchanged
+  :deva, "", "deva:"           => :unchanged
+  :iast, "", "hk: ca"          => :converted("ca", ["hk"])
+  :iast, "", "slp1: prauga"    => :converted("pra·uga", ["slp1"])
+  :iast, "hk", "dharma"        => :unchanged
+  :iast, "hk", "iast: dharma"  => :converted("dharma", ["iast"])
+  :iast, "iast", "hk: chandas" => :converted("chandas", ["hk"])
 }
 
-test "an ambiguous passage has each reading once" {
-  expect outcome(:deva, "ziva 1.2") == :left(:ambiguous([
-    Alternative { text: "शिव 1.2", schemes: ["hk"] },
-    Alternative { text: "षिव 1.2", schemes: ["slp1"] },
-  ]))
-  expect outcome(:iast, "dharma") == :left(:ambiguous([
-    Alternative { text: "dharma", schemes: ["hk", "itrans", "velthuis"] },
-    Alternative { text: "d·harma", schemes: ["slp1"] },
-  ]))
+test "a passage is left if a later run would read it otherwise, or not at all" {
+  (names, body) = each(
+    ("", "hk: chandas"),
+    ("", "iast: dharma"),
+    ("", "धर्म"),
+    ("itrans", "hk: chandas"),
+    ("slp1", "Darma"),
+    ("deva", "hk: ca"),
+    ("", "iast: īḷe"),
+    ("", "hk: a-1:2"),
+  )
+  expect convert(samples.converter(:iast), body, under(names)) is not :left(_)
+  expect outcome(:iast, names, body) == unsafe
 }
 
-test "a table that doesn't fit casts no doubt on a dot" {
-  expect converted(:iast, `"siva.h`) == "iast: śivaḥ"
-}
-
-test "a ḷ is in doubt only where it's typed as one, straight between the other letters" {
-  expect converted(:deva, "mfxa") == "deva: मृऌअ"
-  expect converted(:iast, "ईऌए") == "iast: īḷe"
-  expect converted(:deva, "ī·ḷe") == "deva: ईऌए"
-}
-
-test "a bar is in doubt only where her table reads it, by itself, as ḻh" {
-  expect converted(:iast, "slp1: iti 8|4|68") == "iast: iti 8|4|68"
-  expect outcome(:iast, "slp1: iti 8 | 4") == :left(:stray_bar)
-  tables = "[mine]\na = a\nā = ā\nkṣa = x\nḻh = |\n|| = ||\n[other]\na = a\nḻ = |"
-  converter = samples.converter_with(tables, :iast)
-  expect convert(converter, "mine: x|a\u{304} ||") == :converted("iast: kṣaḻhā ||", ["mine"])
-  expect convert(converter, "mine: a|x") == :left(:stray_bar)
-  expect convert(converter, "other: a|") == :converted("iast: aḻ", ["other"])
-}
-
-test "a label wins over the default scheme" {
-  converter = Converter { ..samples.converter(:iast), default_scheme: "hk" }
-  expect convert(converter, "ziva") == :converted("iast: śiva", ["hk"])
-  expect convert(converter, "slp1: ziva") == :converted("iast: ṣiva", ["slp1"])
-}
-
-// What becomes of a passage under a heading with these names, though SLP1 is the default.
-fn outcome_under(names: Str, body: Str) -> Outcome {
-  converter = Converter { ..samples.converter(:iast), default_scheme: "slp1" }
-  convert(converter, body, samples.under(names))
-}
-
-test outcome_under {
-  "hk", "ziva"           => :converted("iast: śiva", ["hk"])
-  "hk", "slp1: ziva"     => :converted("iast: ṣiva", ["slp1"])
-  "slp1 hk", "rAma"      => :converted("iast: rāma", ["hk", "slp1"])
-  "hk", "vfdDi"          => :left(:nothing_fits([Attempt { name: "hk", fit: :stops_at('f') }]))
-  "hk", "dhātu"          => :converted("iast: dhātu", ["iast"])
-  "hk", "धातु"            => :converted("iast: dhātu", ["deva"])
-  "iast", "dharma"       => :converted("iast: dharma", ["iast"])
-  "deva", "dharma"       => :left(:nothing_fits([Attempt { name: "deva", fit: :stops_at('d') }]))
-  "slp1", "pA.sU."       => :left(:doubtful(:dot_before_letter))
-  "iast", "agnim īḷe"    => :left(:doubtful(:vedic_l))
-  "hk", "agnim īḷe"      => :left(:doubtful(:vedic_l))
-  "velthuis", "k.r.s.na" => :converted("iast: kṛṣṇa", ["velthuis"])
-}
-
-test "a script that a heading names can make plain letters ambiguous" {
-  expect outcome_under("iast itrans", "chandas") == :left(:ambiguous([
-    Alternative { text: "candas", schemes: ["itrans"] },
-    Alternative { text: "chandas", schemes: ["iast"] },
-  ]))
-}
-
-test "under a heading that can't be used, only a label gets a passage read" {
-  converter = Converter { ..samples.converter(:iast), default_scheme: each(none, some("hk")) }
-  heading = Heading.unusable(:unclosed)
-  for body in ["ca", "च", "1.1.1", "ca 2.47a"] {
-    expect convert(converter, body, heading) == :left(:under_unusable_heading)
-  }
-
-  expect convert(converter, "hk: ca", heading) == :converted("iast: ca", ["hk"])
-  expect convert(converter, "hk : ca", heading) == :left(:misplaced_label("hk"))
-}
-
-// Beside the sample tables, one that types a visarga as a colon.
-fn converter_with_colon() -> Converter {
-  mine = "[mine]\nḥ = :\n" + "adehiklmrsv".chars.map(c => "{c} = {c}\n").join("")
-  samples.converter_with(samples.tables() + mine, :iast)
-}
-
-test "a label on the next line isn't converted as Sanskrit" {
-  expect convert(converter_with_colon(), "\nhk: rama\n") is :left(_)
-}
-
-test "however a label is spaced, it's obeyed or its passage is left" {
-  gaps = ["", " ", "\t", "\n", "\r\n  ", "\u{a0}"]
-  before = gaps[each(0..gaps.size)]
-  after = gaps[each(0..gaps.size)]
-  name = each("hk", "Mine", "velthuis")
-  converter = Converter { ..converter_with_colon(), default_scheme: each(none, some("mine")) }
-  found = convert(converter, "{before}{name}{after}: rama")
-  if before is "" | " " and after == "" {
-    expect found == :converted("iast: rama", [name.lower_ascii()])
-  } else {
-    expect found == :left(:misplaced_label(name.lower_ascii()))
-  }
-}
-
-test "a table's name is never Sanskrit as an unlabeled passage's first word, but a longer word is" {
-  names = ["k", "ka", "ka-ra", "ra_1"]
-  rows = "a = a\nā = a\u{304}\nk = k K\nr = r R\nḥ = : A\nbreak = _\n"
+test "a passage is left if her only table would misread it" {
   converter = Converter {
-    ..samples.converter_with(names.map(name => "[{name}]\n{rows}").join(""), :iast),
-    default_scheme: each(none, some("k")),
+    ..samples.converter_with(samples.tables_named(["slp1"]), :iast),
+    saves_labels: false,
+    default_scheme: each(none, some("slp1")),
   }
 
-  for name in names {
-    for word in [copy name, name.upper_ascii()] {
-      for before in ["", " ", "\r\n", "\u{a0}", "("] {
-        for after in ["", " ra", "; ra", ".", "-a", "_a", "\nra", " a: ra"] {
-          body = "{before}{word}{after}"
-          expect convert(converter, body) == :left(:misplaced_label(copy name))
-          expect convert(converter, "k: {body}") is not :left(:misplaced_label(_))
+  expect convert(converter, "Darma", :absent) == unsafe
+  expect convert(converter, "DAtu", :absent) == :converted("dhātu", ["slp1"])
+}
+
+test "no label is taken off under a heading that can't be used" {
+  expect convert(unlabeling(each(Script.all)), "hk: guNa", :unusable(:unclosed)) == unsafe
+}
+
+test "a passage is left if its bare text would look like a label" {
+  expect outcome(:iast, "", "hk: a-1:2 guNa") == unsafe
+}
+
+test "what only a label would make unsafe is still listed" {
+  converter = Converter { ..unlabeling(:deva), marks: Marks { open: "<", close: ":" } }
+  expect convert(converter, each("rAma", "राम"), :absent) == unsafe
+}
+
+fn saved_after(open: Str, saves_labels: Bool, body: Str) -> Outcome {
+  marks = Marks { open, close: "}" }
+  convert(Converter { ..samples.converter(:deva), marks, saves_labels }, body, under("hk"))
+}
+
+test saved_after {
+  `{\dn`, true, "\nca"     => :converted(" deva:\nच", ["hk"])
+  `{\dn`, false, " \r\nca" => :converted("\r\nच", ["hk"])
+  `{\dn`, false, "\nच"     => :unchanged
+  `{\dn`, false, "च"       => :converted(" च", ["deva"])
+  `{\dn`, false, "  च"     => :converted(" च", ["deva"])
+  `{\dn`, false, "1.1"     => :unchanged
+  `{\सं`, false, "ca"       => :converted(" च", ["hk"])
+  `{\dn `, true, " ca"     => :converted("deva: च", ["hk"])
+  `{\dn2`, false, " ca"    => :converted("च", ["hk"])
+}
+
+test "a passage is left if the space after its mark would spell the other mark" {
+  marks = Marks { open: "<s", close: " च" }
+  converter = Converter { ..unlabeling(:deva), marks }
+  expect convert(converter, "hk:ca", :absent) == unsafe
+}
+
+test "the default scheme and the decisions don't count for reading back" {
+  declared = Converter { ..unlabeling(:iast), default_scheme: "hk" }
+  expect convert(declared, "guNa", :absent) == :converted("guṇa", ["hk"])
+  expect convert(declared, "dharma", :absent) == :unchanged
+  expect convert(declared, "slp1: Darma", :absent) == unsafe
+
+  scheme = each("hk", "iast")
+  decided = Converter { ..unlabeling(:iast), decisions: Map.of_pairs([("dharma", copy scheme)]) }
+  expect convert(decided, "dharma", :absent) == :unchanged
+  expect convert(decided, "slp1: Darma", :absent) == unsafe
+}
+
+// Bits of a passage that the schemes and scripts read in different ways, or that get it listed.
+table Token | text: Str {
+  a         | "a"
+  aa        | "aa"
+  c         | "c"
+  d         | "d"
+  h         | "h"
+  capital   | "D"
+  long_a    | "A"
+  roman     | "ī"
+  vedic     | "ḷe"
+  deva      | "छ"
+  dot       | "."
+  bar       | "|"
+  space     | " "
+  three     | "3"
+  number    | " 1.1 "
+}
+
+type Tokens = List<Token> where it.size <= 5
+
+const sources = ["", "hk", "itrans", "velthuis", "slp1", "iast", "deva"]
+
+test "what's listed stays listed, and no later run gives a saved passage other sounds" (
+  tokens: Tokens,
+  target: Script,
+) {
+  with_labels = samples.converter(target)
+  without = Converter { ..with_labels, saves_labels: false }
+  later_runs = sources.map(name => Converter {
+    ..with_labels,
+    default_scheme: if name.is_empty() { none } else { copy name },
+  })
+
+  text = tokens.map(it => it.text).join("")
+  for label in sources {
+    body = if label.is_empty() { copy text } else { "{label}: {text}" }
+    for heading in sources.map(name => under(name)) + [under("hk slp1"), :unusable(:unclosed)] {
+      before = convert(with_labels, body, heading)
+      after = convert(without, body, heading)
+      if before is :left(_) or after is :left(:ambiguous(_)) { expect after == before }
+
+      // Devanagari can't be taken for anything else.
+      if target == :deva and heading is not :unusable(_) and before is :converted(_, _) {
+        expect after is not :left(_)
+      }
+
+      :converted(saved, _) = after else continue
+      if before is :converted(labeled, _) { expect labeled == "{target.name}: {saved}" }
+      expect convert(without, saved, heading) == :unchanged
+      :understood(typed, _) = understand(with_labels, body, heading) else panic("it was converted")
+      for later in later_runs {
+        match understand(later, saved, heading) {
+          :understood(again, _) => expect again == typed
+          :unclear(problem) =>
+            expect later.default_scheme is not none and problem is :nothing_fits(_)
         }
       }
     }
   }
-
-  for body in ["kar", "kra", "ka3", "ka\u{304}", "ra", "ra ka", "1 ka"] {
-    expect convert(converter, body) is :converted(_, _)
-  }
 }
 
-test "Sanskrit that begins with a table's name needs a label, even with a default scheme" {
-  converter = Converter { ..samples.converter(:iast), default_scheme: "slp1" }
-  expect convert(converter, "Hk.au") == :left(:misplaced_label("hk"))
-  expect convert(converter, "slp1: Hk.au") == :converted("iast: ḥk|a·u", ["slp1"])
-}
-
-test "a wrong declaration isn't overruled by detection" {
-  expect outcome(:iast, "hk: vfdDi")
-    == :left(:nothing_fits([Attempt { name: "hk", fit: :stops_at('f') }]))
-  expect outcome(:iast, "iast: rAma")
-    == :left(:nothing_fits([Attempt { name: "iast", fit: :stops_at('A') }]))
-  expect outcome(:iast, "kh: rAma") == :left(:unknown_scheme("kh"))
-}
-
-test "a rule number with letters is left, even if the scheme is declared" {
-  expect outcome(:deva, "slp1: iko yaRaci VI.1.77") == :left(:number_touches_letters("1.77"))
-}
-
-test "a rule number's Roman numeral or initial isn't converted as Sanskrit" {
-  expect outcome(:deva, each("hk: rAma I. 1. 1", "rAma I-1-1", "vfdDi VI/1/77", "rAma 1.1.1 v3"))
-    is :left(:number_touches_letters(_))
-}
-
-test "a passage is left if it would change the marks of a rule number that has spaces" {
-  (target, body) = each(
-    (Script.deva, "slp1: iko yaRaci 6 . 1 . 77"),
-    (Script.deva, "hk: a a 8 | 4 | 68"),
-    (Script.iast, "अ अ ८। ४। ६८"),
-  )
-  expect outcome(target, body) == :left(:marks_between_numbers)
-}
-
-test "a passage is left if converting it would change a rule number or spell a mark" {
-  expect outcome(:iast, `velthuis: 12"s`) == :left(:reads_back_differently)
-  expect outcome(:iast, "अ 8.4.68 अ") == :left(:reads_back_differently)
-  converter = Converter { ..samples.converter(:iast), marks: Marks { open: "<", close: "|" } }
-  expect convert(converter, "slp1: iti .") == :left(:reads_back_differently)
-}
-
-// SLP1 has one key for each sound, so a model needs no parsing. These are the sounds that run
-// together in one script or the other.
-table Key     | slp1: Str | letter: sounds.Letter {
-  a           | "a"       | :a
-  i           | "i"       | :i
-  u           | "u"       | :u
-  ai          | "E"       | :ai
-  k           | "k"       | :k
-  kh          | "K"       | :kh
-  h           | "h"       | :h
-  m           | "m"       | :m
-  candrabindu | "~"       | :candrabindu
-  visarga     | "H"       | :visarga
-  avagraha    | "'"       | :avagraha
-}
-
-type Keys = List<Key> where 1 <= it.size <= 30
-
-test "any sounds are converted, and keep through both scripts" (keys: Keys) {
-  typed = "slp1: {keys.map(key => key.slp1).join("")} (1.1.1)"
-  roman = converted(:iast, typed) else panic("IAST was refused")
-  deva = converted(:deva, roman) else panic("Devanagari was refused")
-  expect converted(:deva, typed) == deva
-  expect converted(:iast, deva) == roman
-
-  letters = deva.trim_prefix("deva: ").trim_suffix(" (1.1.1)")
-  expect Script.deva.read(letters) == keys.map(key => sounds.Sound.letter(key.letter))
-}
-
-test "a full stop with no space after it is a danda only if that's declared" (
-  first: Keys,
-  second: Keys,
-  target: Script,
-) {
-  (before, after) = each(("", ""), ("iti 1.1 ", ""), ("", "a 1.1 iti"))
-  text =
-    "{before}{first.map(key => key.slp1).join("")}.a{second.map(key => key.slp1).join("")}" + after
-  expect converted(target, text) is none
-
-  declared = converted(target, "slp1: {text}") else panic("a label was refused")
-  expect declared.contains(target.write([:letter(:danda)]))
-  by_default = convert(Converter { ..samples.converter(target), default_scheme: "slp1" }, text)
-  if text.first_bytes(3).lower_ascii() is "hk." | "hk'" | "hk~" {
-    expect by_default == :left(:misplaced_label("hk"))
-  } else {
-    expect by_default == :converted(declared, ["slp1"])
-  }
-}
-
-// Every text that's made of this many of these characters.
-fn all_texts(characters: Str, size: Int) -> List<Text> {
-  if size == 0 { return [""] }
-  all_texts(characters, size - 1).flat_map(start => characters.chars.map(c => "{start}{c}"))
-}
-
-test "whatever a table spells with dots, only a lone one before a letter needs a label" {
-  rows = [each("", "| = ."), each("", "|| = .."), each("", "ṛ = .r"), each("", "ā = a.")]
-  undeclared = samples.converter_with("[mine]\na = a\nr = r\n{rows.join("\n")}", :iast)
-  declared = Converter { ..undeclared, default_scheme: "mine" }
-  for text in all_texts("ar. ", 4) {
-    padded = " {text} "
-    is_doubtful = rows.has("| = .") and any at in 1..=text.size {
-      padded[at] == '.'
-        and (padded[at - 1] is 'r' | ' ' or (padded[at - 1] == 'a' and not rows.has("ā = a.")))
-        and (padded[at + 1] == 'a' or (padded[at + 1] == 'r' and not rows.has("ṛ = .r")))
-    }
-
-    if is_doubtful {
-      expect convert(declared, text) is :converted(_, _)
-      expect convert(undeclared, text) == :left(:doubtful(:dot_before_letter))
-    } else {
-      expect convert(undeclared, text) == convert(declared, text)
-    }
-  }
-}
-
-test "a ḷ needs a label just where it could be a consonant, between any two sounds" {
-  undeclared = samples.converter(each(Script.all))
-  declared = Converter { ..undeclared, default_scheme: "iast" }
-  spelling = each("ḷ", "l\u{323}")
-  vowels = "a ā i ī u ū ṛ ṝ ḷ ḹ e ai o au".split(' ').list()
-  neighbors = sounds.Letter.all.map(it => Script.iast.write([:letter(it)])) + ["", " ", "-"]
-  for before in neighbors {
-    for after in neighbors {
-      text = "1.1 {before}{spelling}{after}"
-      as_declared = convert(declared, text)
-      expect as_declared is :converted(_, _)
-      if vowels.has(before) and (vowels.has(after) or after == "h") {
-        expect convert(undeclared, text) == :left(:doubtful(:vedic_l))
-      } else {
-        expect convert(undeclared, text) == as_declared
-      }
-    }
-  }
-}
-
-// The claims let a passage be left if it doesn't read back, which mustn't happen to mere sounds.
-test "no two sounds side by side keep a passage from being converted" {
-  var all = sounds.Letter.all.map(letter => sounds.Sound.letter(letter))
-  for code in 0..0x3000 {
-    if Char.of(u32(code)) is some(c) and sounds.Punctuation.of(c) is some(mark) {
-      all.push(:punctuation(mark))
-    }
-  }
-
-  // Two line ends are left out, since a blank line ends a passage. CR LF is only one.
-  var pairs = List<sounds.Sound>()
-  for first in all {
-    for second in all {
-      if Script.iast.write([first, second]) is "\n\n" | "\n\r" | "\r\r" { continue }
-      pairs.extend([:letter(:o), first, second])
-    }
-  }
-
-  roman = "iast: {Script.iast.write(pairs)}"
-  deva = "deva: {Script.deva.write(pairs)}"
-  expect converted(:deva, roman) == deva
-  expect converted(:iast, deva) == roman
-}
-
-table Digits | text: Str {
-  one        | "1"
-  three      | "3"
-  several    | "077"
-  devanagari | "४२"
-  kannada    | "೭"
-}
-
-// Some of these spell a sound in one scheme or another.
-table Joint | text: Str {
-  dot       | "."
-  two_dots  | ".."
+// Bits of an SLP1 passage. None but the bar has a ḻ.
+table Slp1  | text: Str | begins_with_vowel: Bool = false | ends_with_vowel: Bool = false {
   bar       | "|"
-  danda     | "।"
-  slash     | "/"
-  dash      | "–"
-  comma     | ","
-  colon     | ":"
-}
-
-data RuleNumber { first: Digits, later: LaterParts, has_full_stop: Bool }
-type LaterParts = List<(Joint, Digits)> where it.size <= 4
-
-fn RuleNumber.text(self) -> Text {
-  later = @later.map(((joint, digits)) => "{joint.text}{digits.text}").join("")
-  "{@first.text}{later}{if @has_full_stop { "." } else { "" }}"
-}
-
-test "rule numbers keep every character, in every scheme" (first: RuleNumber, last: RuleNumber) {
-  (label, word) = each(
-    ("hk", "rAma"),
-    ("itrans", "raama"),
-    ("velthuis", "raama"),
-    ("slp1", "rAma"),
-    ("iast", "rāma"),
-  )
-  expect converted(:deva, "{label}: {first.text()} {word} ({last.text()}) {last.text()}")
-    == "deva: {first.text()} राम ({last.text()}) {last.text()}"
-}
-
-table Gap  | text: Str {
-  nothing  | ""
-  space    | " "
-  new_line | "\n"
-  no_break | "\u{a0}"
-}
-
-type SpacedParts = List<(Gap, Joint, Gap, Digits)> where 1 <= it.size <= 3
-
-test "however a rule number is spaced, it's kept or its passage is left" (
-  first: Digits,
-  later: SpacedParts,
-  target: Script,
-) {
-  label = each("hk", "itrans", "velthuis", "slp1", "iast")
-  number = later
-    .map(((before, joint, after, digits)) => "{before.text}{joint.text}{after.text}{digits.text}")
-    .join("")
-  word = if target == :iast { "iti" } else { "इति" }
-  match outcome(target, "{label}: iti {first.text}{number}") {
-    :converted(body, _) => expect body == "{target.name}: {word} {first.text}{number}"
-    :unchanged => expect label == target.name
-
-    // No scheme spells a sound with a comma or a dash.
-    :left(_) => expect later.any(part => part.1 is not :comma | :dash)
-  }
-}
-
-table Chapter | numeral: Str {
-  one         | "I"
-  two         | "II"
-  three       | "III"
-  four        | "IV"
-  five        | "V"
-  six         | "VI"
-  seven       | "VII"
-  eight       | "VIII"
-  ten         | "X"
-}
-
-test "a rule number with a Roman numeral is left, however it's joined" (
-  chapter: Chapter,
-  is_lower: Bool,
-  before: Gap,
-  joint: Joint,
-  after: Gap,
-) {
-  label = each("", "hk: ", "itrans: ", "velthuis: ", "slp1: ")
-  start = each("", "iti ", "iti (", "iti 6.", "iti 6-", "iti 6, ", "iti||")
-  numeral = if is_lower { chapter.numeral.lower_ascii() } else { copy chapter.numeral }
-  body = "{label}{start}{numeral}{before.text}{joint.text}{after.text}1.77"
-  if body.starts_with("{numeral}:") {
-    expect outcome(:deva, body) == :left(:unknown_scheme(numeral.lower_ascii()))
-  } else {
-    expect outcome(:deva, body) is :left(:number_touches_letters(_))
-  }
-}
-
-table Space | text: Str {
+  vowel     | "a"       | true                            | true
+  vocalic   | "f"       | true                            | true
+  syllable  | "kE"      | false                           | true
+  closed    | "uz"      | true                            | false
+  visarga   | "H"
+  danda     | "."
   space     | " "
-  tab       | "\t"
-  lf        | "\n"
-  cr        | "\r"
-  cr_lf     | "\r\n"
-  no_break  | "\u{a0}"
+  dash      | "-"
+  prolonged | "o3"      | true                            | false
+  number    | " (8|4) "
 }
 
-// One of these with a plain space on each side, any of which may be missing.
-data Spacing { has_first: Bool, middle: Space?, has_last: Bool }
+type Slp1Bits = List<Slp1> where it.size <= 3
 
-fn Spacing.text(self) -> Text {
-  "{if @has_first { " " } else { "" }}{@middle?.text else ""}{if @has_last { " " } else { "" }}"
-}
-
-// Expects the passage to be listed for its number, or else converted with the number kept.
-fn expect_citation(is_cited: Bool, converter: Converter, body: Str, number: Str) {
-  if is_cited {
-    expect convert(converter, body) == :left(:number_touches_letters(number))
-  } else {
-    expect convert(converter, body) is :converted(new_body, _) and new_body.contains(number)
-  }
-}
-
-test "a word before a number is Sanskrit unless it has the form of a source" (
-  start: Spacing,
-  space: Space,
-  target: Script,
+test "however its scheme is chosen, a bar is saved as ḻh just where it's between two vowels" (
+  before: Slp1Bits,
+  after: Slp1Bits,
+  saves_labels: Bool,
 ) {
-  converter = samples.converter(target)
-
-  // Only SLP1 has an f, so the passage is clear without a label too.
-  opening = each("slp1: ", "kft (", "slp1: 2.1 kft,{start.text()}")
-  size = each(1..=5)
-  for word in all_texts("Pa", size) {
-    is_capitals = not word.has('a')
-    is_short_name = word.starts_with("P") and size <= 4
-    for (between, is_cited) in [
-      (copy space.text, is_capitals),
-      (".{space.text}", is_capitals or is_short_name),
-      (" .{space.text} ", is_capitals or is_short_name),
-      (",{space.text}", false),
-      ("..{space.text}", false),
-      ("{space.text}(", false),
-    ] {
-      expect_citation(is_cited, converter, "{opening}{word}{between}6.1.77 iti", "6.1.77")
+  bits = [Slp1.vowel] + before + [Slp1.bar] + after
+  text = bits.map(bit => bit.text).join("")
+  is_sound = every at, bit in bits {
+    if bit == :bar {
+      bits[at - 1].ends_with_vowel and bits.get(at + 1)?.begins_with_vowel == true
     }
   }
-}
 
-test "letters after a number are Sanskrit unless they have the form of a verse's part" (
-  gap: Spacing,
-  padding: Spacing,
-  target: Script,
-) {
-  converter = samples.converter(target)
-  opening = each("slp1: te ", "kft ")
-  (open, close) = each(("(", ")"), ("[", "]"), (" ", ""), ("(", "]"), ("(", ""), (" ", ")"))
-  for letters in all_texts("abcde", 1) + all_texts("abcd", 2) + ["A", "abc"] {
-    for rest in ["", " iti"] {
-      is_alone = "{open}{close}" is "()" | "[]" or (open == " " and close == "" and rest == "")
-      is_cited = is_alone and letters is "a" | "b" | "c" | "d" | "ab" | "cd"
-      body = "{opening}2.47{gap.text()}{open}{letters}{padding.text()}{close}{rest}"
-      expect_citation(is_cited, converter, body, "2.47")
-    }
+  plain = Converter { ..samples.converter(:deva), saves_labels }
+  decided = Converter { ..plain, decisions: Map.of_pairs([(decisions.spelling_of(text), "slp1")]) }
+  labeled = convert(plain, "slp1: {text}", :absent)
+  for found in [
+    labeled,
+    convert(Converter { ..plain, default_scheme: "slp1" }, text, :absent),
+    convert(plain, text, under("slp1")),
+    convert(plain, text, :absent),
+    convert(decided, text, :absent),
+  ] {
+    if not is_sound { expect found is :left(_) }
   }
-}
 
-test "a 3 after a letter is converted only if it can prolong a vowel" {
-  letter = each(sounds.Letter.all)
-  body = "iast: a {Script.iast.write([:letter(letter)])}3"
-  if letter.kind == :consonant {
-    expect outcome(:deva, body) == :left(:number_touches_letters("3"))
-  } else {
-    expect converted(:deva, body) == "deva: अ {letter.devanagari}3"
-  }
-}
-
-// What may follow a word. None has the 3 that's tested, or puts a number against it.
-table Sequel | text: Str {
-  dot        | "."
-  bar        | "|"
-  bracket    | ")"
-  space      | " "
-  new_line   | "\n"
-  word       | " iti"
-  dotted     | ".iti"
-  number     | " 8.2.84"
-  stop       | " 1."
-}
-
-type Sequels = List<Sequel> where it.size <= 4
-
-// An outcome with no 3 in its text.
-fn unprolonged(found: Outcome) -> Outcome {
-  match found {
-    :converted(body, detected) => :converted(body.replace("3", ""), detected)
-    :left(:ambiguous(listed)) =>
-      :left(:ambiguous(listed.map(it => Alternative { ..it, text: it.text.replace("3", "") })))
-    else => found
-  }
-}
-
-test "the 3 of a prolonged vowel changes nothing about how the rest is read" (
-  sequels: Sequels,
-  target: Script,
-) {
-  converter = samples.converter(target)
-  rest = sequels.map(it => it.text).join("")
-  for label in ["", "hk: ", "itrans: ", "velthuis: ", "slp1: ", "iast: ", "deva: "] {
-    for word in ["ehi", "1.1 he", "agnA", "tvaM", "hU~", "agnā", "देव"] {
-      found = convert(converter, "{label}{word}3{rest}")
-      if word == "hU~" and rest.starts_with(".iti") {
-        // Only straight after a letter may a 3 have letters against it.
-        expect found == :left(:number_touches_letters("3"))
-      } else {
-        expect unprolonged(found) == convert(converter, "{label}{word}{rest}")
-      }
-    }
-  }
+  // Lh is the way around, and is never in doubt.
+  spelled_out = bits.map(bit => if bit == :bar { "Lh" } else { bit.text }).join("")
+  with_lh = convert(plain, "slp1: {spelled_out}", :absent)
+  if is_sound { expect labeled == with_lh }
+  if not bits.has(:number) and not bits.has(:prolonged) { expect with_lh is :converted(_, _) }
 }

@@ -1,8 +1,8 @@
 import ./decisions
 import ./lines { has_blank_line }
 import ./marks { Marks }
-import ./passages
 import ./questions { Questions }
+import ./rewriting { rewrite }
 import ./samples
 import ./scripts { Script }
 import ./sounds { Letter }
@@ -144,7 +144,7 @@ test "however a passage is spaced, its question has the readings of its report" 
   converter = samples.converter(target)
   body = "{before.map(it => it.text).join("")} cha {after.map(it => it.text).join("")}"
   list = asked(converter, "\{\{{body}}}")
-  if not has_blank_line(body) and passages.convert(converter, body) is :left(:ambiguous(listed)) {
+  if not has_blank_line(body) and rewrite(converter, body) is :left(:ambiguous(listed)) {
     expect list[1..]
       == listed.map(it => "    {it.schemes.join(", ")}: {decisions.spelling_of(it.text)}")
   } else {

@@ -4,7 +4,7 @@ import ./converters { Converter }
 import ./detection { Attempt, Reading, Source }
 import ./headings { Heading }
 import ./outcomes { Problem }
-import ./passages { misplaced_label, split_label }
+import ./rewriting { misplaced_label, split_label }
 import ./rule_numbers
 
 // All that a passage says, whatever it's written in.

@@ -1,96 +1,0 @@
-// Takes the label off a converted passage, if she asks for that and its sounds don't depend on it.
-import ./converters { Converter }
-import ./decisions
-import ./headings { Heading }
-import ./outcomes { Outcome }
-import ./passages { split_label }
-import ./rule_numbers
-import ./understanding { understand }
-
-// Converts a passage to what's saved. It's first converted with a label in any case, so that
-// whatever would be listed still is.
-pub fn convert(converter: Converter, body: Str, heading: Heading) -> Outcome {
-  claim if result is :converted(saved, _) { says_the_same(converter, body, heading, saved) }
-
-  // One space or a line break parts it from a mark that ends with a letter. Others get no space.
-  claim if result is :converted(saved, _) {
-    if converter.marks.open_ends_with_letter() {
-      saved.get(0) is some('\n' | '\r') or (saved.get(0) == ' ' and saved.get(1) != ' ')
-    } else {
-      saved.get(0) != ' '
-    }
-  }
-
-  // Only a converted passage is affected, and only if she asked.
-  spec with_label = decisions.convert(converter, body, heading)
-  claim if converter.saves_labels or with_label is not :converted(_, _) { result == with_label }
-
-  // It loses just its label, unless that's needless or unsafe.
-  claim if not converter.saves_labels and with_label is :converted(labeled, detected) {
-    spec bare = converter.marks.spaced(split_label(labeled).1)
-    if bare == body {
-      result is :unchanged
-    } else if passages.is_one_passage(converter, bare)
-        and says_the_same(converter, body, heading, bare) {
-      result is :converted(saved, shown) and saved == bare and shown == detected
-    } else {
-      result == :left(:reads_back_differently)
-    }
-  }
-
-  // With no heading to narrow them, none of her tables can take a bare passage for other sounds.
-  claim if not converter.saves_labels and heading is :absent and result is :converted(saved, _) {
-    understand(converter, saved, heading, uses_default: false) is :understood(meaning, _)
-      and if split_label(saved) is (none, text) and rule_numbers.separate(text) returns found {
-        every notation in converter.notations {
-          if notation is :scheme(_) and notation.read(found.stretches) is :fits(sounds) {
-            sounds == meaning.sounds
-          }
-        }
-      }
-  }
-
-  outcome = decisions.convert(converter, body, heading)
-  if converter.saves_labels { return outcome }
-  :converted(labeled, detected) = outcome else return outcome
-  text = converter.marks.spaced(split_label(labeled).1)
-  if text == body { return :unchanged }
-  if not reads_back(converter, labeled, text, heading) { return :left(:reads_back_differently) }
-  :converted(text, detected)
-}
-
-// What's listed with labels is listed without them, for the same reason, and nothing else becomes
-// ambiguous.
-pub proof fn stays_listed(converter: Converter, body: Str, heading: Heading) {
-  require converter.saves_labels
-  claim if convert(converter, body, heading) returns usual
-      and convert(Converter { ..converter, saves_labels: false }, body, heading) returns bare {
-    if usual is :left(_) or bare is :left(:ambiguous(_)) { bare == usual }
-  }
-}
-
-// Whether a later run would find the bare text, and read it as it would with the label. It's read
-// under its heading, and by her tables if it's in plain letters, as the IAST chandas is.
-fn reads_back(converter: Converter, labeled: Str, text: Str, heading: Heading) -> Bool {
-  converter.marks.split(converter.marks.join([:passage(text)])).has(:passage(text))
-    and understand(converter, labeled, :absent) is :understood(meaning, _)
-    and understand(converter, text, heading, uses_default: false) is :understood(again, _)
-    and again == meaning
-}
-
-// Whether the saved passage has the sounds and rule numbers that she typed. What she typed is read
-// with its decision's label, if it has one. What's saved is read under its heading, if it's bare.
-pub spec fn says_the_same(converter: Converter, body: Str, heading: Heading, saved: Str) -> Bool {
-  typed = match decisions.settled(converter, body, heading) {
-    some(labeled) => understand(converter, labeled, :absent)
-    none => understand(converter, body, heading)
-  }
-
-  later = if converter.saves_labels {
-    understand(converter, saved, :absent)
-  } else {
-    understand(converter, saved, heading, uses_default: false)
-  }
-
-  typed is :understood(before, _) and later is :understood(after, _) and after == before
-}

@@ -1,0 +1,535 @@
+import ./detection { Attempt }
+import ./marks { Marks }
+import ./outcomes { Alternative }
+import ./samples
+import ./scripts { Script }
+
+fn outcome(target: Script, body: Str) -> Outcome { rewrite(samples.converter(target), body) }
+
+fn converted(target: Script, body: Str) -> Text? {
+  :converted(new_body, _) = outcome(target, body) else return none
+  new_body
+}
+
+test converted {
+  :iast, "rAma"                            => "iast: rāma"
+  :deva, "rAma"                            => "deva: राम"
+  :deva, " HK:ziva "                       => "deva: शिव "
+  :deva, "slp1: iko yaRaci 6.1.77 ."       => "deva: इको यणचि 6.1.77 ।"
+  :iast, "slp1: aiuR"                      => "iast: a·iuṇ"
+  :iast, "hk:\r\n  rAmo |\r\n  sItA ||1||" => "iast:\r\n  rāmo |\r\n  sītā ||1||"
+  :iast, "वृद्धिरादैच् १।१।१"                  => "iast: vṛddhirādaic १।१।१"
+  :iast, "hk: a a 8 | 4 | 68"              => "iast: a a 8 | 4 | 68"
+  :deva, "hk: ca || 47 || ca || 48 ||"     => "deva: च ॥ 47 ॥ च ॥ 48 ॥"
+  :deva, "iast: chandas"                   => "deva: छन्दस्"
+  :deva, "velthuis: o3.m"                  => "deva: ओ3\u{902}"
+}
+
+test "a passage that needs no work stays exactly as it is" {
+  expect outcome(:iast, each("iast:ra\u{304}ma", "", " 1.1.1 ", "hk: ?")) == :unchanged
+}
+
+test "an ambiguous passage has each reading once" {
+  expect outcome(:deva, "ziva 1.2") == :left(:ambiguous([
+    Alternative { text: "शिव 1.2", schemes: ["hk"] },
+    Alternative { text: "षिव 1.2", schemes: ["slp1"] },
+  ]))
+  expect outcome(:iast, "dharma") == :left(:ambiguous([
+    Alternative { text: "dharma", schemes: ["hk", "itrans", "velthuis"] },
+    Alternative { text: "d·harma", schemes: ["slp1"] },
+  ]))
+}
+
+test "a table that doesn't fit casts no doubt on a dot" {
+  expect converted(:iast, `"siva.h`) == "iast: śivaḥ"
+}
+
+test "a ḷ is in doubt only where it's typed as one, straight between the other letters" {
+  expect converted(:deva, "mfxa") == "deva: मृऌअ"
+  expect converted(:iast, "ईऌए") == "iast: īḷe"
+  expect converted(:deva, "ī·ḷe") == "deva: ईऌए"
+}
+
+test "a bar is in doubt only where her table reads it, by itself, as ḻh" {
+  expect converted(:iast, "slp1: iti 8|4|68") == "iast: iti 8|4|68"
+  expect outcome(:iast, "slp1: iti 8 | 4") == :left(:stray_bar)
+  tables = "[mine]\na = a\nā = ā\nkṣa = x\nḻh = |\n|| = ||\n[other]\na = a\nḻ = |"
+  converter = samples.converter_with(tables, :iast)
+  expect rewrite(converter, "mine: x|a\u{304} ||") == :converted("iast: kṣaḻhā ||", ["mine"])
+  expect rewrite(converter, "mine: a|x") == :left(:stray_bar)
+  expect rewrite(converter, "other: a|") == :converted("iast: aḻ", ["other"])
+}
+
+test "a label wins over the default scheme" {
+  converter = Converter { ..samples.converter(:iast), default_scheme: "hk" }
+  expect rewrite(converter, "ziva") == :converted("iast: śiva", ["hk"])
+  expect rewrite(converter, "slp1: ziva") == :converted("iast: ṣiva", ["slp1"])
+}
+
+// What becomes of a passage under a heading with these names, though SLP1 is the default.
+fn outcome_under(names: Str, body: Str) -> Outcome {
+  converter = Converter { ..samples.converter(:iast), default_scheme: "slp1" }
+  rewrite(converter, body, samples.under(names))
+}
+
+test outcome_under {
+  "hk", "ziva"           => :converted("iast: śiva", ["hk"])
+  "hk", "slp1: ziva"     => :converted("iast: ṣiva", ["slp1"])
+  "slp1 hk", "rAma"      => :converted("iast: rāma", ["hk", "slp1"])
+  "hk", "vfdDi"          => :left(:nothing_fits([Attempt { name: "hk", fit: :stops_at('f') }]))
+  "hk", "dhātu"          => :converted("iast: dhātu", ["iast"])
+  "hk", "धातु"            => :converted("iast: dhātu", ["deva"])
+  "iast", "dharma"       => :converted("iast: dharma", ["iast"])
+  "deva", "dharma"       => :left(:nothing_fits([Attempt { name: "deva", fit: :stops_at('d') }]))
+  "slp1", "pA.sU."       => :left(:doubtful(:dot_before_letter))
+  "iast", "agnim īḷe"    => :left(:doubtful(:vedic_l))
+  "hk", "agnim īḷe"      => :left(:doubtful(:vedic_l))
+  "velthuis", "k.r.s.na" => :converted("iast: kṛṣṇa", ["velthuis"])
+}
+
+test "a script that a heading names can make plain letters ambiguous" {
+  expect outcome_under("iast itrans", "chandas") == :left(:ambiguous([
+    Alternative { text: "candas", schemes: ["itrans"] },
+    Alternative { text: "chandas", schemes: ["iast"] },
+  ]))
+}
+
+test "under a heading that can't be used, only a label gets a passage read" {
+  converter = Converter { ..samples.converter(:iast), default_scheme: each(none, some("hk")) }
+  heading = Heading.unusable(:unclosed)
+  for body in ["ca", "च", "1.1.1", "ca 2.47a"] {
+    expect rewrite(converter, body, heading) == :left(:under_unusable_heading)
+  }
+
+  expect rewrite(converter, "hk: ca", heading) == :converted("iast: ca", ["hk"])
+  expect rewrite(converter, "hk : ca", heading) == :left(:misplaced_label("hk"))
+}
+
+// Beside the sample tables, one that types a visarga as a colon.
+fn converter_with_colon() -> Converter {
+  mine = "[mine]\nḥ = :\n" + "adehiklmrsv".chars.map(c => "{c} = {c}\n").join("")
+  samples.converter_with(samples.tables() + mine, :iast)
+}
+
+test "a label on the next line isn't converted as Sanskrit" {
+  expect rewrite(converter_with_colon(), "\nhk: rama\n") is :left(_)
+}
+
+test "however a label is spaced, it's obeyed or its passage is left" {
+  gaps = ["", " ", "\t", "\n", "\r\n  ", "\u{a0}"]
+  before = gaps[each(0..gaps.size)]
+  after = gaps[each(0..gaps.size)]
+  name = each("hk", "Mine", "velthuis")
+  converter = Converter { ..converter_with_colon(), default_scheme: each(none, some("mine")) }
+  found = rewrite(converter, "{before}{name}{after}: rama")
+  if before is "" | " " and after == "" {
+    expect found == :converted("iast: rama", [name.lower_ascii()])
+  } else {
+    expect found == :left(:misplaced_label(name.lower_ascii()))
+  }
+}
+
+test "a table's name is never Sanskrit as an unlabeled passage's first word, but a longer word is" {
+  names = ["k", "ka", "ka-ra", "ra_1"]
+  rows = "a = a\nā = a\u{304}\nk = k K\nr = r R\nḥ = : A\nbreak = _\n"
+  converter = Converter {
+    ..samples.converter_with(names.map(name => "[{name}]\n{rows}").join(""), :iast),
+    default_scheme: each(none, some("k")),
+  }
+
+  for name in names {
+    for word in [copy name, name.upper_ascii()] {
+      for before in ["", " ", "\r\n", "\u{a0}", "("] {
+        for after in ["", " ra", "; ra", ".", "-a", "_a", "\nra", " a: ra"] {
+          body = "{before}{word}{after}"
+          expect rewrite(converter, body) == :left(:misplaced_label(copy name))
+          expect rewrite(converter, "k: {body}") is not :left(:misplaced_label(_))
+        }
+      }
+    }
+  }
+
+  for body in ["kar", "kra", "ka3", "ka\u{304}", "ra", "ra ka", "1 ka"] {
+    expect rewrite(converter, body) is :converted(_, _)
+  }
+}
+
+test "Sanskrit that begins with a table's name needs a label, even with a default scheme" {
+  converter = Converter { ..samples.converter(:iast), default_scheme: "slp1" }
+  expect rewrite(converter, "Hk.au") == :left(:misplaced_label("hk"))
+  expect rewrite(converter, "slp1: Hk.au") == :converted("iast: ḥk|a·u", ["slp1"])
+}
+
+test "a wrong declaration isn't overruled by detection" {
+  expect outcome(:iast, "hk: vfdDi")
+    == :left(:nothing_fits([Attempt { name: "hk", fit: :stops_at('f') }]))
+  expect outcome(:iast, "iast: rAma")
+    == :left(:nothing_fits([Attempt { name: "iast", fit: :stops_at('A') }]))
+  expect outcome(:iast, "kh: rAma") == :left(:unknown_scheme("kh"))
+}
+
+test "a rule number with letters is left, even if the scheme is declared" {
+  expect outcome(:deva, "slp1: iko yaRaci VI.1.77") == :left(:number_touches_letters("1.77"))
+}
+
+test "a rule number's Roman numeral or initial isn't converted as Sanskrit" {
+  expect outcome(:deva, each("hk: rAma I. 1. 1", "rAma I-1-1", "vfdDi VI/1/77", "rAma 1.1.1 v3"))
+    is :left(:number_touches_letters(_))
+}
+
+test "a passage is left if it would change the marks of a rule number that has spaces" {
+  (target, body) = each(
+    (Script.deva, "slp1: iko yaRaci 6 . 1 . 77"),
+    (Script.deva, "hk: a a 8 | 4 | 68"),
+    (Script.iast, "अ अ ८। ४। ६८"),
+  )
+  expect outcome(target, body) == :left(:marks_between_numbers)
+}
+
+test "a passage is left if converting it would change a rule number or spell a mark" {
+  expect outcome(:iast, `velthuis: 12"s`) == :left(:reads_back_differently)
+  expect outcome(:iast, "अ 8.4.68 अ") == :left(:reads_back_differently)
+  converter = Converter { ..samples.converter(:iast), marks: Marks { open: "<", close: "|" } }
+  expect rewrite(converter, "slp1: iti .") == :left(:reads_back_differently)
+}
+
+// SLP1 has one key for each sound, so a model needs no parsing. These are the sounds that run
+// together in one script or the other.
+table Key     | slp1: Str | letter: sounds.Letter {
+  a           | "a"       | :a
+  i           | "i"       | :i
+  u           | "u"       | :u
+  ai          | "E"       | :ai
+  k           | "k"       | :k
+  kh          | "K"       | :kh
+  h           | "h"       | :h
+  m           | "m"       | :m
+  candrabindu | "~"       | :candrabindu
+  visarga     | "H"       | :visarga
+  avagraha    | "'"       | :avagraha
+}
+
+type Keys = List<Key> where 1 <= it.size <= 30
+
+test "any sounds are converted, and keep through both scripts" (keys: Keys) {
+  typed = "slp1: {keys.map(key => key.slp1).join("")} (1.1.1)"
+  roman = converted(:iast, typed) else panic("IAST was refused")
+  deva = converted(:deva, roman) else panic("Devanagari was refused")
+  expect converted(:deva, typed) == deva
+  expect converted(:iast, deva) == roman
+
+  letters = deva.trim_prefix("deva: ").trim_suffix(" (1.1.1)")
+  expect Script.deva.read(letters) == keys.map(key => sounds.Sound.letter(key.letter))
+}
+
+test "a full stop with no space after it is a danda only if that's declared" (
+  first: Keys,
+  second: Keys,
+  target: Script,
+) {
+  (before, after) = each(("", ""), ("iti 1.1 ", ""), ("", "a 1.1 iti"))
+  text =
+    "{before}{first.map(key => key.slp1).join("")}.a{second.map(key => key.slp1).join("")}" + after
+  expect converted(target, text) is none
+
+  declared = converted(target, "slp1: {text}") else panic("a label was refused")
+  expect declared.contains(target.write([:letter(:danda)]))
+  by_default = rewrite(Converter { ..samples.converter(target), default_scheme: "slp1" }, text)
+  if text.first_bytes(3).lower_ascii() is "hk." | "hk'" | "hk~" {
+    expect by_default == :left(:misplaced_label("hk"))
+  } else {
+    expect by_default == :converted(declared, ["slp1"])
+  }
+}
+
+// Every text that's made of this many of these characters.
+fn all_texts(characters: Str, size: Int) -> List<Text> {
+  if size == 0 { return [""] }
+  all_texts(characters, size - 1).flat_map(start => characters.chars.map(c => "{start}{c}"))
+}
+
+test "whatever a table spells with dots, only a lone one before a letter needs a label" {
+  rows = [each("", "| = ."), each("", "|| = .."), each("", "ṛ = .r"), each("", "ā = a.")]
+  undeclared = samples.converter_with("[mine]\na = a\nr = r\n{rows.join("\n")}", :iast)
+  declared = Converter { ..undeclared, default_scheme: "mine" }
+  for text in all_texts("ar. ", 4) {
+    padded = " {text} "
+    is_doubtful = rows.has("| = .") and any at in 1..=text.size {
+      padded[at] == '.'
+        and (padded[at - 1] is 'r' | ' ' or (padded[at - 1] == 'a' and not rows.has("ā = a.")))
+        and (padded[at + 1] == 'a' or (padded[at + 1] == 'r' and not rows.has("ṛ = .r")))
+    }
+
+    if is_doubtful {
+      expect rewrite(declared, text) is :converted(_, _)
+      expect rewrite(undeclared, text) == :left(:doubtful(:dot_before_letter))
+    } else {
+      expect rewrite(undeclared, text) == rewrite(declared, text)
+    }
+  }
+}
+
+test "a ḷ needs a label just where it could be a consonant, between any two sounds" {
+  undeclared = samples.converter(each(Script.all))
+  declared = Converter { ..undeclared, default_scheme: "iast" }
+  spelling = each("ḷ", "l\u{323}")
+  vowels = "a ā i ī u ū ṛ ṝ ḷ ḹ e ai o au".split(' ').list()
+  neighbors = sounds.Letter.all.map(it => Script.iast.write([:letter(it)])) + ["", " ", "-"]
+  for before in neighbors {
+    for after in neighbors {
+      text = "1.1 {before}{spelling}{after}"
+      as_declared = rewrite(declared, text)
+      expect as_declared is :converted(_, _)
+      if vowels.has(before) and (vowels.has(after) or after == "h") {
+        expect rewrite(undeclared, text) == :left(:doubtful(:vedic_l))
+      } else {
+        expect rewrite(undeclared, text) == as_declared
+      }
+    }
+  }
+}
+
+// The claims let a passage be left if it doesn't read back, which mustn't happen to mere sounds.
+test "no two sounds side by side keep a passage from being converted" {
+  var all = sounds.Letter.all.map(letter => sounds.Sound.letter(letter))
+  for code in 0..0x3000 {
+    if Char.of(u32(code)) is some(c) and sounds.Punctuation.of(c) is some(mark) {
+      all.push(:punctuation(mark))
+    }
+  }
+
+  // Two line ends are left out, since a blank line ends a passage. CR LF is only one.
+  var pairs = List<sounds.Sound>()
+  for first in all {
+    for second in all {
+      if Script.iast.write([first, second]) is "\n\n" | "\n\r" | "\r\r" { continue }
+      pairs.extend([:letter(:o), first, second])
+    }
+  }
+
+  roman = "iast: {Script.iast.write(pairs)}"
+  deva = "deva: {Script.deva.write(pairs)}"
+  expect converted(:deva, roman) == deva
+  expect converted(:iast, deva) == roman
+}
+
+table Digits | text: Str {
+  one        | "1"
+  three      | "3"
+  several    | "077"
+  devanagari | "४२"
+  kannada    | "೭"
+}
+
+// Some of these spell a sound in one scheme or another.
+table Joint | text: Str {
+  dot       | "."
+  two_dots  | ".."
+  bar       | "|"
+  danda     | "।"
+  slash     | "/"
+  dash      | "–"
+  comma     | ","
+  colon     | ":"
+}
+
+data RuleNumber { first: Digits, later: LaterParts, has_full_stop: Bool }
+type LaterParts = List<(Joint, Digits)> where it.size <= 4
+
+fn RuleNumber.text(self) -> Text {
+  later = @later.map(((joint, digits)) => "{joint.text}{digits.text}").join("")
+  "{@first.text}{later}{if @has_full_stop { "." } else { "" }}"
+}
+
+test "rule numbers keep every character, in every scheme" (first: RuleNumber, last: RuleNumber) {
+  (label, word) = each(
+    ("hk", "rAma"),
+    ("itrans", "raama"),
+    ("velthuis", "raama"),
+    ("slp1", "rAma"),
+    ("iast", "rāma"),
+  )
+  expect converted(:deva, "{label}: {first.text()} {word} ({last.text()}) {last.text()}")
+    == "deva: {first.text()} राम ({last.text()}) {last.text()}"
+}
+
+table Gap  | text: Str {
+  nothing  | ""
+  space    | " "
+  new_line | "\n"
+  no_break | "\u{a0}"
+}
+
+type SpacedParts = List<(Gap, Joint, Gap, Digits)> where 1 <= it.size <= 3
+
+test "however a rule number is spaced, it's kept or its passage is left" (
+  first: Digits,
+  later: SpacedParts,
+  target: Script,
+) {
+  label = each("hk", "itrans", "velthuis", "slp1", "iast")
+  number = later
+    .map(((before, joint, after, digits)) => "{before.text}{joint.text}{after.text}{digits.text}")
+    .join("")
+  word = if target == :iast { "iti" } else { "इति" }
+  match outcome(target, "{label}: iti {first.text}{number}") {
+    :converted(body, _) => expect body == "{target.name}: {word} {first.text}{number}"
+    :unchanged => expect label == target.name
+
+    // No scheme spells a sound with a comma or a dash.
+    :left(_) => expect later.any(part => part.1 is not :comma | :dash)
+  }
+}
+
+table Chapter | numeral: Str {
+  one         | "I"
+  two         | "II"
+  three       | "III"
+  four        | "IV"
+  five        | "V"
+  six         | "VI"
+  seven       | "VII"
+  eight       | "VIII"
+  ten         | "X"
+}
+
+test "a rule number with a Roman numeral is left, however it's joined" (
+  chapter: Chapter,
+  is_lower: Bool,
+  before: Gap,
+  joint: Joint,
+  after: Gap,
+) {
+  label = each("", "hk: ", "itrans: ", "velthuis: ", "slp1: ")
+  start = each("", "iti ", "iti (", "iti 6.", "iti 6-", "iti 6, ", "iti||")
+  numeral = if is_lower { chapter.numeral.lower_ascii() } else { copy chapter.numeral }
+  body = "{label}{start}{numeral}{before.text}{joint.text}{after.text}1.77"
+  if body.starts_with("{numeral}:") {
+    expect outcome(:deva, body) == :left(:unknown_scheme(numeral.lower_ascii()))
+  } else {
+    expect outcome(:deva, body) is :left(:number_touches_letters(_))
+  }
+}
+
+table Space | text: Str {
+  space     | " "
+  tab       | "\t"
+  lf        | "\n"
+  cr        | "\r"
+  cr_lf     | "\r\n"
+  no_break  | "\u{a0}"
+}
+
+// One of these with a plain space on each side, any of which may be missing.
+data Spacing { has_first: Bool, middle: Space?, has_last: Bool }
+
+fn Spacing.text(self) -> Text {
+  "{if @has_first { " " } else { "" }}{@middle?.text else ""}{if @has_last { " " } else { "" }}"
+}
+
+// Expects the passage to be listed for its number, or else converted with the number kept.
+fn expect_citation(is_cited: Bool, converter: Converter, body: Str, number: Str) {
+  if is_cited {
+    expect rewrite(converter, body) == :left(:number_touches_letters(number))
+  } else {
+    expect rewrite(converter, body) is :converted(new_body, _) and new_body.contains(number)
+  }
+}
+
+test "a word before a number is Sanskrit unless it has the form of a source" (
+  start: Spacing,
+  space: Space,
+  target: Script,
+) {
+  converter = samples.converter(target)
+
+  // Only SLP1 has an f, so the passage is clear without a label too.
+  opening = each("slp1: ", "kft (", "slp1: 2.1 kft,{start.text()}")
+  size = each(1..=5)
+  for word in all_texts("Pa", size) {
+    is_capitals = not word.has('a')
+    is_short_name = word.starts_with("P") and size <= 4
+    for (between, is_cited) in [
+      (copy space.text, is_capitals),
+      (".{space.text}", is_capitals or is_short_name),
+      (" .{space.text} ", is_capitals or is_short_name),
+      (",{space.text}", false),
+      ("..{space.text}", false),
+      ("{space.text}(", false),
+    ] {
+      expect_citation(is_cited, converter, "{opening}{word}{between}6.1.77 iti", "6.1.77")
+    }
+  }
+}
+
+test "letters after a number are Sanskrit unless they have the form of a verse's part" (
+  gap: Spacing,
+  padding: Spacing,
+  target: Script,
+) {
+  converter = samples.converter(target)
+  opening = each("slp1: te ", "kft ")
+  (open, close) = each(("(", ")"), ("[", "]"), (" ", ""), ("(", "]"), ("(", ""), (" ", ")"))
+  for letters in all_texts("abcde", 1) + all_texts("abcd", 2) + ["A", "abc"] {
+    for rest in ["", " iti"] {
+      is_alone = "{open}{close}" is "()" | "[]" or (open == " " and close == "" and rest == "")
+      is_cited = is_alone and letters is "a" | "b" | "c" | "d" | "ab" | "cd"
+      body = "{opening}2.47{gap.text()}{open}{letters}{padding.text()}{close}{rest}"
+      expect_citation(is_cited, converter, body, "2.47")
+    }
+  }
+}
+
+test "a 3 after a letter is converted only if it can prolong a vowel" {
+  letter = each(sounds.Letter.all)
+  body = "iast: a {Script.iast.write([:letter(letter)])}3"
+  if letter.kind == :consonant {
+    expect outcome(:deva, body) == :left(:number_touches_letters("3"))
+  } else {
+    expect converted(:deva, body) == "deva: अ {letter.devanagari}3"
+  }
+}
+
+// What may follow a word. None has the 3 that's tested, or puts a number against it.
+table Sequel | text: Str {
+  dot        | "."
+  bar        | "|"
+  bracket    | ")"
+  space      | " "
+  new_line   | "\n"
+  word       | " iti"
+  dotted     | ".iti"
+  number     | " 8.2.84"
+  stop       | " 1."
+}
+
+type Sequels = List<Sequel> where it.size <= 4
+
+// An outcome with no 3 in its text.
+fn unprolonged(found: Outcome) -> Outcome {
+  match found {
+    :converted(body, detected) => :converted(body.replace("3", ""), detected)
+    :left(:ambiguous(listed)) =>
+      :left(:ambiguous(listed.map(it => Alternative { ..it, text: it.text.replace("3", "") })))
+    else => found
+  }
+}
+
+test "the 3 of a prolonged vowel changes nothing about how the rest is read" (
+  sequels: Sequels,
+  target: Script,
+) {
+  converter = samples.converter(target)
+  rest = sequels.map(it => it.text).join("")
+  for label in ["", "hk: ", "itrans: ", "velthuis: ", "slp1: ", "iast: ", "deva: "] {
+    for word in ["ehi", "1.1 he", "agnA", "tvaM", "hU~", "agnā", "देव"] {
+      found = rewrite(converter, "{label}{word}3{rest}")
+      if word == "hU~" and rest.starts_with(".iti") {
+        // Only straight after a letter may a 3 have letters against it.
+        expect found == :left(:number_touches_letters("3"))
+      } else {
+        expect unprolonged(found) == rewrite(converter, "{label}{word}{rest}")
+      }
+    }
+  }
+}
