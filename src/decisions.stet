@@ -1,9 +1,10 @@
 // Her answers to the questions, each of which gives a scheme for one ambiguous spelling.
 import ./converters { Converter }
 import ./detection { Reading }
+import ./labels { split_label }
 import ./lines
 import ./outcomes { Outcome }
-import ./rewriting { rewrite, split_label }
+import ./rewriting { rewrite }
 import ./understanding { understand }
 
 // The second step of passages.convert. If the first found the passage ambiguous, and a decision
@@ -14,7 +15,9 @@ pub fn settle(converter: Converter, body: Str, take undecided: Outcome) -> Outco
 
   // It can only become one of the readings that would have been listed.
   claim if undecided is :left(:ambiguous(listed)) and result is :converted(new_body, _) {
-    any reading in listed { new_body == rewriting.labeled(converter, reading.text) }
+    any reading in listed {
+      new_body == labels.with_target_label(converter, reading.text)
+    }
   }
 
   // A settled passage is treated as if it had the label, and any other as if there were no
@@ -29,7 +32,7 @@ pub fn settle(converter: Converter, body: Str, take undecided: Outcome) -> Outco
 
   :left(:ambiguous(listed)) = undecided else return undecided
   scheme = converter.decisions.get(spelling_of(body)) else return undecided
-  labeled = with_label(scheme, body)
+  labeled = labels.with_label(scheme, body)
   :understood(meaning, _) = understand(converter, labeled, :absent) else return undecided
   chosen = converter.write(meaning.sounds, meaning.numbers)
   if not listed.any(reading => reading.text == chosen) { return undecided }
@@ -42,7 +45,7 @@ pub fn settle(converter: Converter, body: Str, take undecided: Outcome) -> Outco
 // The passage with its decision's label, if it's ambiguous and that scheme's reading is listed.
 pub spec fn as_decided(converter: Converter, body: Str, undecided: Outcome) -> Text? {
   :left(:ambiguous(listed)) = undecided else return none
-  labeled = with_label(try converter.decisions.get(spelling_of(body)), body)
+  labeled = labels.with_label(try converter.decisions.get(spelling_of(body)), body)
   :understood(meaning, _) = understand(converter, labeled, :absent) else return none
   is_listed = any reading in listed {
     reading.text == converter.spelled(meaning.sounds, meaning.numbers)
@@ -50,8 +53,6 @@ pub spec fn as_decided(converter: Converter, body: Str, undecided: Outcome) -> T
 
   if is_listed { labeled } else { none }
 }
-
-fn with_label(scheme: Str, text: Str) -> Text { "{scheme}:{text}" }
 
 const blanks = ascii_set(" \t\r\n")
 
@@ -96,7 +97,7 @@ fn read(converter: Converter, body: Str) -> Decision {
     else fail Mistake { message: "a decision has to begin with a scheme's name and a colon" }
   if not converter.knows(scheme) { fail Mistake { message: "there's no table named {scheme}" } }
   spelling = spelling_of(text)
-  match understand(converter, with_label(scheme, spelling), :absent) {
+  match understand(converter, labels.with_label(scheme, spelling), :absent) {
     :understood(meaning, _) => Decision { spelling, scheme, sounds: meaning.sounds }
     :unclear(:number_touches_letters(number)) => fail Mistake {
       message: "{spelling} has letters against the number {number}",

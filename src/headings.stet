@@ -1,9 +1,9 @@
 // Reads a heading, such as {{from: hk velthuis}}, which names the schemes of the passages under it.
 import unicode
 import ./converters { Converter }
+import ./labels { misplaced_label, split_label }
 import ./marks { Piece }
 import ./outcomes { Problem }
-import ./rewriting { misplaced_label, split_label }
 import ./schemes { heading_label }
 import ./sounds { is_letter }
 

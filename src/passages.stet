@@ -2,8 +2,9 @@
 import ./converters { Converter }
 import ./decisions
 import ./headings { Heading }
+import ./labels { split_label }
 import ./outcomes { Outcome }
-import ./rewriting { rewrite, split_label }
+import ./rewriting { rewrite }
 import ./rule_numbers
 import ./understanding { understand }
 

@@ -3,10 +3,9 @@ import unicode
 import ./converters { Converter }
 import ./detection { Reading }
 import ./headings { Heading }
+import ./labels { split_label }
 import ./outcomes { Outcome, Problem }
 import ./rule_numbers
-import ./schemes { heading_label }
-import ./sounds { is_letter, is_punctuation }
 import ./understanding { Meaning, understand }
 
 // Any other passage is left, and so is one that can't be written safely.
@@ -18,7 +17,8 @@ pub fn rewrite(converter: Converter, body: Str, heading: Heading = :absent) -> O
   claim if understand(converter, body, heading) is :understood(meaning, detected) {
     spec is_needless = (converter.saves_labels and split_label(body).0 == converter.target.name)
       or has_no_letters(meaning.sounds)
-    spec wanted = labeled(converter, converter.write(meaning.sounds, meaning.numbers))
+    spec wanted =
+      labels.with_target_label(converter, converter.write(meaning.sounds, meaning.numbers))
     if is_needless {
       result is :unchanged
     } else if has_stray_bar(converter, body, detected) {
@@ -42,7 +42,8 @@ pub fn rewrite(converter: Converter, body: Str, heading: Heading = :absent) -> O
         return :left(:number_touches_letters(number))
       }
 
-      new_body = labeled(converter, converter.write(meaning.sounds, meaning.numbers))
+      new_body =
+        labels.with_target_label(converter, converter.write(meaning.sounds, meaning.numbers))
       if problem_reading_back(converter, new_body, meaning) is some(problem) {
         return :left(problem)
       }
@@ -116,69 +117,4 @@ fn problem_reading_back(converter: Converter, body: Str, meaning: Meaning) -> Pr
   :understood(again, _) = understand(converter, body, :absent) else return :reads_back_differently
   if again.joints != meaning.joints { return :marks_between_numbers }
   if again == meaning { none } else { :reads_back_differently }
-}
-
-// The label that an unlabeled passage was probably meant to have, and that would be read as
-// Sanskrit. A script's name needs a colon after it, since deva is a word too.
-pub fn misplaced_label(converter: Converter, body: Str) -> Text? {
-  claim if result is some(name) {
-    (converter.knows(name) or name == heading_label) and split_label(body).0 is none
-  }
-
-  if split_label(body).0 is not none { return none }
-  if body.cut(':') is (start, some(_)) {
-    name = unicode.trim(start).lower_ascii()
-    if converter.knows(name) { return name }
-  }
-
-  // Two names may fit, as hk and hk-old do, and then the longer one is meant.
-  text = unicode.split_prefix_where(body, c => c.is_space() or is_punctuation(c)).1
-  var longest: Str? = if starts_with_word(text, heading_label) { heading_label } else { none }
-  for notation in converter.notations {
-    :scheme(scheme) = notation else continue
-    if starts_with_word(text, scheme.name) and scheme.name.size > (longest?.size else 0) {
-      longest = scheme.name
-    }
-  }
-
-  copy try longest
-}
-
-// Whether a text begins with this word, in either case, and no letter or digit follows.
-fn starts_with_word(text: Str, word: Str) -> Bool {
-  start = text.first_bytes(word.size)
-  start.equals_no_case_ascii(word)
-    and not text[start.size..].first_chars(1).chars.any(c => is_letter(c) or unicode.is_digit(c))
-}
-
-// Without a label, plain IAST such as chandas would be read by her tables in the next run.
-pub fn labeled(converter: Converter, text: Str) -> Text {
-  spec space = if converter.marks.open_ends_with_letter() { " " } else { "" }
-  claim result == "{space}{converter.target.name}: {text}"
-    or result == "{space}{converter.target.name}:{text}"
-
-  gap = if text.starts_with("\n") or text.starts_with("\r") { "" } else { " " }
-  converter.marks.spaced("{converter.target.name}:{gap}{text}")
-}
-
-// Splits "hk: rAma" into its label and its text.
-pub fn split_label(body: Str) -> (Text?, Str) {
-  // Only spaces and the label are taken off, so no sound or rule number is lost with them.
-  claim body.ends_with(result.1)
-  spec dropped = body.bytes[..body.size - result.1.size].trim_chars(" ")
-  claim match result.0 {
-    some(label) => dropped.lower_ascii() == label.bytes + ":"
-    none => dropped.size == 0
-  }
-
-  // A label is never overlooked.
-  claim (result.0 is not none)
-    == (body.trim_start_chars(" ").cut(':') is (name, some(_)) and schemes.is_name(name))
-
-  start = body.trim_start_chars(" ")
-  if start.cut(':') is (name, some(text)) and schemes.is_name(name) {
-    return (name.lower_ascii(), text.trim_start_chars(" "))
-  }
-
-  (none, start)
 }

@@ -3,8 +3,8 @@ import ./ambiguity
 import ./converters { Converter }
 import ./detection { Attempt, Reading, Source }
 import ./headings { Heading }
+import ./labels { misplaced_label, split_label }
 import ./outcomes { Problem }
-import ./rewriting { misplaced_label, split_label }
 import ./rule_numbers
 
 // All that a passage says, whatever it's written in.
