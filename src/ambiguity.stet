@@ -5,7 +5,7 @@ import ./outcomes { Alternative }
 import ./rule_numbers
 
 // The readings of an ambiguous passage's spelling by these schemes, as a report would list them.
-pub fn readings(converter: Converter, spelling: Str, take names: List<Text>) -> List<Alternative> {
+pub fn readings(converter: Converter, spelling: Str, names: [Text]) -> List<Alternative> {
   found = rule_numbers.separate(spelling) catch _ {
     panic("whether a number touches letters doesn't depend on which spaces are around it")
   }

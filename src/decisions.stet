@@ -33,7 +33,7 @@ pub fn settle(converter: Converter, body: Str, take undecided: Outcome) -> Outco
   :left(:ambiguous(listed)) = undecided else return undecided
   scheme = converter.decisions.get(spelling_of(body)) else return undecided
   labeled = labels.with_label(scheme, body)
-  :understood(meaning, _) = understand(converter, labeled, :absent) else return undecided
+  :understood(meaning, _) = understand(converter, labeled) else return undecided
   chosen = converter.write(meaning.sounds, meaning.numbers)
   if not listed.any(reading => reading.text == chosen) { return undecided }
   match rewrite(converter, labeled) {
@@ -46,7 +46,7 @@ pub fn settle(converter: Converter, body: Str, take undecided: Outcome) -> Outco
 pub spec fn as_decided(converter: Converter, body: Str, undecided: Outcome) -> Text? {
   :left(:ambiguous(listed)) = undecided else return none
   labeled = labels.with_label(try converter.decisions.get(spelling_of(body)), body)
-  :understood(meaning, _) = understand(converter, labeled, :absent) else return none
+  :understood(meaning, _) = understand(converter, labeled) else return none
   is_listed = any reading in listed {
     reading.text == converter.spelled(meaning.sounds, meaning.numbers)
   }
@@ -97,7 +97,7 @@ fn read(converter: Converter, body: Str) -> Decision {
     else fail Mistake { message: "a decision has to begin with a scheme's name and a colon" }
   if not converter.knows(scheme) { fail Mistake { message: "there's no table named {scheme}" } }
   spelling = spelling_of(text)
-  match understand(converter, labels.with_label(scheme, spelling), :absent) {
+  match understand(converter, labels.with_label(scheme, spelling)) {
     :understood(meaning, _) => Decision { spelling, scheme, sounds: meaning.sounds }
     :unclear(:number_touches_letters(number)) => fail Mistake {
       message: "{spelling} has letters against the number {number}",

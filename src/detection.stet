@@ -63,8 +63,8 @@ spec fn Notation.sounds_in(self, stretch: Str) -> [Sound]? {
 
 // What she has said about how a passage was typed.
 pub type Source =
-  | declared(Text)
-  | one_of(List<Text>)  // the names in a heading
+  | declared(Str)
+  | one_of([Text])  // the names in a heading
   | unstated
 
 // Unless she names a script, a passage in plain letters was typed in one of her schemes. That it

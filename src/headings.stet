@@ -1,6 +1,7 @@
 // Reads a heading, such as {{from: hk velthuis}}, which names the schemes of the passages under it.
 import unicode
 import ./converters { Converter }
+import ./detection { Source }
 import ./labels { misplaced_label, split_label }
 import ./marks { Piece }
 import ./outcomes { Problem }
@@ -12,6 +13,25 @@ pub type Heading =
   | absent  // There has been none, or it named nothing.
   | names(List<Text>)
   | unusable(Problem)
+
+// What's been said of an unlabeled passage under this heading, or none if it can't be read at all.
+// A heading wins over the default scheme.
+pub fn Heading.source(self, default_scheme: Text?) -> Source? {
+  // Only the default, where there's no heading, declares a scheme.
+  claim every name: Text {
+    (result == :declared(name)) == (self is :absent and default_scheme == name)
+  }
+
+  claim if self is :names(names) { result == :one_of(names) }
+  claim if result is some(:one_of(names)) { self is :names(its) and its == names }
+  claim (result is none) == (self is :unusable(_))
+
+  match self {
+    :absent => if default_scheme is some(name) { :declared(name) } else { :unstated }
+    :names(names) => :one_of(names)
+    :unusable(_) => none
+  }
+}
 
 // The heading that this piece of a file is, if it's one. What follows a mark that isn't closed
 // counts too, or the passages under it would be read by the heading before.

@@ -4,6 +4,7 @@ import ./decisions
 import ./headings { Heading }
 import ./labels { split_label }
 import ./outcomes { Outcome }
+import ./read_back
 import ./rewriting { rewrite }
 import ./rule_numbers
 import ./understanding { understand }
@@ -31,7 +32,7 @@ pub fn convert(converter: Converter, body: Str, heading: Heading = :absent) -> O
     spec bare = converter.marks.spaced(split_label(labeled).1)
     if bare == body {
       result is :unchanged
-    } else if rewriting.is_one_passage(converter, bare)
+    } else if read_back.is_one_passage(converter, bare)
         and says_the_same(converter, body, heading, bare) {
       result is :converted(saved, shown) and saved == bare and shown == detected
     } else {
@@ -41,7 +42,7 @@ pub fn convert(converter: Converter, body: Str, heading: Heading = :absent) -> O
 
   // With no heading to narrow them, none of her tables can take a bare passage for other sounds.
   claim if not converter.saves_labels and heading is :absent and result is :converted(saved, _) {
-    understand(converter, saved, heading, uses_default: false) is :understood(meaning, _)
+    understand(converter, saved, heading.source(default_scheme: none)) is :understood(meaning, _)
       and if split_label(saved) is (none, text) and rule_numbers.separate(text) returns found {
         every notation in converter.notations {
           if notation is :scheme(_) and notation.read(found.stretches) is :fits(sounds) {
@@ -66,8 +67,9 @@ fn without_label(
   :converted(labeled, detected) = outcome else return outcome
   bare = converter.marks.spaced(split_label(labeled).1)
   if bare == body { return :unchanged }
-  if not reads_back(converter, labeled, bare, heading) { return :left(:reads_back_differently) }
-  :converted(bare, detected)
+  is_safe = understand(converter, labeled) is :understood(meaning, _)
+    and read_back.problem(converter, bare, heading, meaning) is none
+  if is_safe { :converted(bare, detected) } else { :left(:reads_back_differently) }
 }
 
 // What's listed with labels is listed without them, for the same reason, and nothing else becomes
@@ -80,27 +82,18 @@ pub proof fn stays_listed(converter: Converter, body: Str, heading: Heading) {
   }
 }
 
-// Whether a later run would find the bare text, and read it as it would with the label. It's read
-// under its heading, and by her tables if it's in plain letters, as the IAST chandas is.
-fn reads_back(converter: Converter, labeled: Str, text: Str, heading: Heading) -> Bool {
-  converter.marks.split(converter.marks.join([:passage(text)])).has(:passage(text))
-    and understand(converter, labeled, :absent) is :understood(meaning, _)
-    and understand(converter, text, heading, uses_default: false) is :understood(again, _)
-    and again == meaning
-}
-
 // Whether the saved passage has the sounds and rule numbers that she typed. What she typed is read
 // with its decision's label, if it has one. What's saved is read under its heading, if it's bare.
 pub spec fn says_the_same(converter: Converter, body: Str, heading: Heading, saved: Str) -> Bool {
   typed = match decisions.as_decided(converter, body, rewrite(converter, body, heading)) {
-    some(labeled) => understand(converter, labeled, :absent)
-    none => understand(converter, body, heading)
+    some(labeled) => understand(converter, labeled)
+    none => understand(converter, body, heading.source(converter.default_scheme))
   }
 
   later = if converter.saves_labels {
-    understand(converter, saved, :absent)
+    understand(converter, saved)
   } else {
-    understand(converter, saved, heading, uses_default: false)
+    understand(converter, saved, heading.source(default_scheme: none))
   }
 
   typed is :understood(before, _) and later is :understood(after, _) and after == before

@@ -4,17 +4,19 @@ import ./converters { Converter }
 import ./detection { Reading }
 import ./headings { Heading }
 import ./labels { split_label }
-import ./outcomes { Outcome, Problem }
+import ./outcomes { Outcome }
+import ./read_back
 import ./rule_numbers
 import ./understanding { Meaning, understand }
 
 // Any other passage is left, and so is one that can't be written safely.
 pub fn rewrite(converter: Converter, body: Str, heading: Heading = :absent) -> Outcome {
   claim if result is :converted(new_body, _) { keeps_meaning(converter, body, heading, new_body) }
-  claim if understand(converter, body, heading) is :unclear(problem) { result == :left(problem) }
+  spec typed = understand(converter, body, heading.source(converter.default_scheme))
+  claim if typed is :unclear(problem) { result == :left(problem) }
 
   // A clear passage is converted to the target script, unless that's needless or unsafe.
-  claim if understand(converter, body, heading) is :understood(meaning, detected) {
+  claim if typed is :understood(meaning, detected) {
     spec is_needless = (converter.saves_labels and split_label(body).0 == converter.target.name)
       or has_no_letters(meaning.sounds)
     spec wanted =
@@ -25,7 +27,7 @@ pub fn rewrite(converter: Converter, body: Str, heading: Heading = :absent) -> O
       result == :left(:stray_bar)
     } else if number_after_consonant(meaning) is some(number) {
       result == :left(:number_touches_letters(number))
-    } else if is_one_passage(converter, wanted)
+    } else if read_back.is_one_passage(converter, wanted)
         and keeps_meaning(converter, body, heading, wanted) {
       result is :converted(new_body, _) and new_body == wanted
     } else {
@@ -33,7 +35,7 @@ pub fn rewrite(converter: Converter, body: Str, heading: Heading = :absent) -> O
     }
   }
 
-  match understand(converter, body, heading) {
+  match understand(converter, body, heading.source(converter.default_scheme)) {
     :unclear(problem) => :left(problem)
     :understood(meaning, detected) => {
       if is_finished(converter, body, meaning) { return :unchanged }
@@ -44,7 +46,7 @@ pub fn rewrite(converter: Converter, body: Str, heading: Heading = :absent) -> O
 
       new_body =
         labels.with_target_label(converter, converter.write(meaning.sounds, meaning.numbers))
-      if problem_reading_back(converter, new_body, meaning) is some(problem) {
+      if read_back.problem(converter, new_body, :absent, meaning) is some(problem) {
         return :left(problem)
       }
 
@@ -56,8 +58,8 @@ pub fn rewrite(converter: Converter, body: Str, heading: Heading = :absent) -> O
 // Whether both passages can be read, and have the same sounds and the same rule numbers. The
 // new one has a label, so it needs no heading.
 spec fn keeps_meaning(converter: Converter, body: Str, heading: Heading, new_body: Str) -> Bool {
-  understand(converter, body, heading) is :understood(before, _)
-    and understand(converter, new_body, :absent) is :understood(after, _)
+  understand(converter, body, heading.source(converter.default_scheme)) is :understood(before, _)
+    and understand(converter, new_body) is :understood(after, _)
     and after.sounds == before.sounds
     and after.numbers == before.numbers
     and after.joints == before.joints
@@ -67,11 +69,6 @@ spec fn has_no_letters(reading: Reading) -> Bool {
   every stretch in reading {
     every sound in stretch { sound is not :letter(_) }
   }
-}
-
-// Whether a later run would find this body between its marks.
-pub spec fn is_one_passage(converter: Converter, body: Str) -> Bool {
-  converter.marks.split(converter.marks.join([:passage(body)])).has(:passage(body))
 }
 
 fn is_finished(converter: Converter, body: Str, meaning: Meaning) -> Bool {
@@ -106,15 +103,4 @@ fn number_after_consonant(meaning: Meaning) -> Text? {
   }
 
   none
-}
-
-// The scripts are proved to read back, but a new passage could still run into a rule number,
-// change what joins its parts, or spell one of the marks. So it's read again, just as a later run
-// would read it.
-fn problem_reading_back(converter: Converter, body: Str, meaning: Meaning) -> Problem? {
-  marked = converter.marks.join([:passage(body)])
-  if not converter.marks.split(marked).has(:passage(body)) { return :reads_back_differently }
-  :understood(again, _) = understand(converter, body, :absent) else return :reads_back_differently
-  if again.joints != meaning.joints { return :marks_between_numbers }
-  if again == meaning { none } else { :reads_back_differently }
 }

@@ -2,7 +2,6 @@
 import ./ambiguity
 import ./converters { Converter }
 import ./detection { Attempt, Reading, Source }
-import ./headings { Heading }
 import ./labels { misplaced_label, split_label }
 import ./outcomes { Problem }
 import ./rule_numbers
@@ -12,15 +11,15 @@ pub data Meaning { sounds: Reading, numbers: List<Text>, joints: List<Text?> }
 
 pub type Understanding = understood(Meaning, detected: List<Text>) | unclear(Problem)
 
-// The default scheme is only this run's, so it's left out to see what a later run would read.
+// A passage is read as its label says. `if_unlabeled` is what's been said of one that has no label,
+// as Heading.source gives it.
 pub fn understand(
   converter: Converter,
   body: Str,
-  heading: Heading,
-  uses_default: Bool = true,
+  if_unlabeled: Source? = :unstated,
 ) -> Understanding {
   // The sounds are those that detection settled on, given what she has said about the passage.
-  spec stated = source_of(converter, split_label(body).0, heading, uses_default)
+  spec stated = source_of(split_label(body).0, if_unlabeled)
   claim if result is :understood(meaning, _) {
     spec found = rule_numbers.separate(split_label(body).1)
     meaning.numbers == found.numbers
@@ -70,15 +69,14 @@ pub fn understand(
 
   // Under a heading that can't be used, only a label gets a passage read.
   claim (result is :unclear(:under_unusable_heading))
-    == (heading is :unusable(_)
+    == (if_unlabeled is none
       and split_label(body).0 is none
       and misplaced_label(converter, body) is none)
 
   if misplaced_label(converter, body) is some(name) { return :unclear(:misplaced_label(name)) }
 
   (label, text) = split_label(body)
-  source =
-    source_of(converter, label, heading, uses_default) else return :unclear(:under_unusable_heading)
+  source = source_of(label, if_unlabeled) else return :unclear(:under_unusable_heading)
   if source is :declared(name) and not converter.knows(name) {
     return :unclear(:unknown_scheme(name))
   }
@@ -102,45 +100,19 @@ pub fn understand(
   :unclear(:ambiguous(ambiguity.alternatives(converter, fitting, found.numbers)))
 }
 
-// No heading changes how a labeled passage is read.
-pub proof fn label_wins(converter: Converter, body: Str, heading: Heading) {
+// Neither a heading nor the default scheme changes how a labeled passage is read.
+pub proof fn label_wins(converter: Converter, body: Str, if_unlabeled: Source?) {
   require split_label(body).0 is not none
-  claim if understand(converter, body, heading) returns headed
-      and understand(converter, body, :absent) returns plain {
+  claim if understand(converter, body, if_unlabeled) returns headed
+      and understand(converter, body) returns plain {
     headed == plain
   }
 }
 
-// A label wins over a heading, and a heading over the default scheme.
-fn source_of(
-  converter: Converter,
-  take label: Text?,
-  heading: Heading,
-  uses_default: Bool,
-) -> Source? {
-  // Only a label, or the default where there's no heading, declares a scheme.
-  claim every name: Text {
-    (result == :declared(name))
-      == (label == name
-        or (label is none
-          and heading is :absent
-          and uses_default
-          and converter.default_scheme == name))
-  }
+fn source_of(label: Text?, if_unlabeled: Source?) -> Source? {
+  claim if label is some(name) { result == :declared(name) } else { result == if_unlabeled }
 
-  claim if label is none and heading is :names(names) { result == :one_of(names) }
-  claim if result is some(:one_of(names)) { heading == :names(names) }
-
-  if label is some(name) { return :declared(name) }
-  match heading {
-    :absent => if uses_default and converter.default_scheme is some(name) {
-      :declared(name)
-    } else {
-      :unstated
-    }
-    :names(names) => :one_of(names)
-    :unusable(_) => none
-  }
+  if label is some(name) { :declared(name) } else { if_unlabeled }
 }
 
 spec fn has_two_readings(attempts: [Attempt]) -> Bool {

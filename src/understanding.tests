@@ -1,3 +1,4 @@
+import ./headings { Heading }
 import ./samples
 
 test "a passage can be read as if there were no default scheme" {
@@ -5,8 +6,8 @@ test "a passage can be read as if there were no default scheme" {
   converter = Converter { ..plain, default_scheme: "hk" }
   for heading in [Heading.absent, :names(["slp1"]), :unusable(:unclosed)] {
     for body in ["ziva", "slp1: ziva", "शिव", "pA.sU."] {
-      expect understand(converter, body, heading, uses_default: false)
-        == understand(plain, body, heading)
+      source = heading.source(default_scheme: none)
+      expect understand(converter, body, source) == understand(plain, body, source)
     }
   }
 }
