@@ -38,20 +38,21 @@ pub fn Heading.source(self, default_scheme: Text?) -> Source? {
 pub fn of(converter: Converter, piece: Piece, follows_unclosed: Bool) -> Heading? {
   match piece {
     :passage(body) => read(converter, body)
-    :commentary(text) if follows_unclosed and begins_heading(converter, text) =>
+    :commentary(text) if follows_unclosed and read(converter, as_if_closed(text)) is not none =>
       :unusable(:unclosed)
     :commentary(_) | :unclosed => none
   }
 }
 
-// The heading that's between these marks, if it's one.
+// The heading that's between these marks, if it's one. A mistyped heading counts, and can't be
+// used.
 pub fn read(converter: Converter, body: Str) -> Heading? {
   claim if result is some(:names(names)) {
     names.size > 0 and every name in names { converter.knows(name) }
   }
 
   (some(label), text) = split_label(body) else {
-    if misplaced_label(converter, body) != heading_label { return none }
+    if not lacks_its_label(converter, body) { return none }
     return :unusable(:misplaced_label(heading_label))
   }
 
@@ -69,16 +70,10 @@ pub fn read(converter: Converter, body: Str) -> Heading? {
   if names.is_empty() { :absent } else { :names(names) }
 }
 
-// Whether the text after an unclosed mark begins with a heading. With no closing mark to end its
-// names, they end with their line, or at anything that a list of names can't have.
-fn begins_heading(converter: Converter, text: Str) -> Bool {
-  (some(label), rest) =
-    split_label(text) else return misplaced_label(converter, text) == heading_label
-  (list, _) = unicode.split_prefix_where(unicode.trim(rest), c => {
-    is_letter(c) or c.is_digit() or c is '-' | '_' | ',' | ' ' | '\t' | '\u{a0}'
-  })
-
-  label == heading_label or is_misspelled(converter, label, list)
+// Whether an unlabeled passage was meant as a heading, as {{from hk}} was. A table may have a name
+// such as from-x, and then it's that table's label that was meant.
+fn lacks_its_label(converter: Converter, body: Str) -> Bool {
+  labels.has_first_word(body, heading_label) and misplaced_label(converter, body) is none
 }
 
 // Whether an unknown label has only schemes' names after it, as in {{form: hk}}.
@@ -90,4 +85,16 @@ fn is_misspelled(converter: Converter, label: Str, text: Str) -> Bool {
 
 fn names_in(text: Str) -> List<Text> {
   unicode.words(text.replace(",", " ")).map(word => word.lower_ascii())
+}
+
+// The text after an unclosed mark, as far as a heading could reach. With no closing mark to end the
+// names after a label, they end with their line, or at anything that a list of names can't have.
+fn as_if_closed(text: Str) -> Str {
+  (some(_), after_label) = split_label(text) else return text
+  (_, names) = unicode.split_prefix_where(after_label, c => c.is_space())
+  (_, rest) = unicode.split_prefix_where(names, c => {
+    is_letter(c) or c.is_digit() or c is '-' | '_' | ',' | ' ' | '\t' | '\u{a0}'
+  })
+
+  text[..text.size - rest.size]
 }

@@ -44,3 +44,10 @@ test "however its label is spaced, a heading is obeyed or can't be used" {
     expect first_heading("{start}}}") == :unusable(:misplaced_label("from"))
   }
 }
+
+test "a table whose name begins with from has labels, and not headings" {
+  converter = samples.converter_with("[from-x]\na = a", :deva)
+  expect read(converter, each("from-x a", "\nfrom-x: a", "from-x: a")) is none
+  expect misplaced_label(converter, "from-x a") == "from-x"
+  expect read(converter, "from-y a") == :unusable(:misplaced_label("from"))
+}

@@ -1,7 +1,7 @@
 // Labels, such as the "hk:" of {{hk: rAma}}: finding one, noticing a slip in one, and adding one.
 import unicode
 import ./converters { Converter }
-import ./schemes { heading_label }
+import ./schemes
 import ./sounds { is_letter, is_punctuation }
 
 // Splits "hk: rAma" into its label and its text.
@@ -27,29 +27,36 @@ pub fn split_label(body: Str) -> (Text?, Str) {
 }
 
 // The label that an unlabeled passage was probably meant to have, and that would be read as
-// Sanskrit. A script's name needs a colon after it, since deva is a word too.
+// Sanskrit. Two names may fit, as hk and hk-old do, and then the longer one is meant.
 pub fn misplaced_label(converter: Converter, body: Str) -> Text? {
-  claim if result is some(name) {
-    (converter.knows(name) or name == heading_label) and split_label(body).0 is none
-  }
+  claim if result is some(name) { converter.knows(name) and split_label(body).0 is none }
 
   if split_label(body).0 is not none { return none }
-  if body.cut(':') is (start, some(_)) {
-    name = unicode.trim(start).lower_ascii()
-    if converter.knows(name) { return name }
-  }
-
-  // Two names may fit, as hk and hk-old do, and then the longer one is meant.
-  text = unicode.split_prefix_where(body, c => c.is_space() or is_punctuation(c)).1
-  var longest: Str? = if starts_with_word(text, heading_label) { heading_label } else { none }
+  words = from_first_word(body)
+  var longest: Str? = none
   for notation in converter.notations {
-    :scheme(scheme) = notation else continue
-    if starts_with_word(text, scheme.name) and scheme.name.size > (longest?.size else 0) {
-      longest = scheme.name
+    name = notation.name()
+    fits = match notation {
+      :scheme(_) => starts_with_word(words, name)
+
+      // A script's name needs a colon after it, since deva is a word too.
+      :script(_) =>
+        body.cut(':') is (start, some(_)) and unicode.trim(start).equals_no_case_ascii(name)
     }
+
+    if fits and name.size > (longest?.size else 0) { longest = name }
   }
 
   copy try longest
+}
+
+// Whether this is a passage's first word, which may come after spaces and punctuation.
+pub fn has_first_word(body: Str, word: Str) -> Bool {
+  starts_with_word(from_first_word(body), word)
+}
+
+fn from_first_word(body: Str) -> Str {
+  unicode.split_prefix_where(body, c => c.is_space() or is_punctuation(c)).1
 }
 
 // Whether a text begins with this word, in either case, and no letter or digit follows.

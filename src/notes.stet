@@ -40,10 +40,18 @@ pub fn convert(converter: Converter, notes: Str) -> Conversion {
     invariant line_number == lines.number_at(notes, offset)
     invariant heading == heading_above(converter, old_pieces, at)
 
-    outcome = outcome_of(converter, piece, heading)
-    if headings.of(converter, piece, pieces.last() is some(:unclosed)) is some(next) {
-      heading = next
+    new_heading = headings.of(converter, piece, pieces.last() is some(:unclosed))
+    outcome: Outcome? = match piece {
+      :commentary(_) => none
+      :unclosed => :left(:unclosed)
+      :passage(body) => match new_heading {
+        some(:unusable(problem)) => :left(problem)
+        some(:absent | :names(_)) => none
+        none => passages.convert(converter, body, heading)
+      }
     }
+
+    if new_heading is some(next) { heading = next }
 
     pieces.push(if outcome is some(:converted(body, _)) { :passage(body) } else { piece })
 
@@ -57,18 +65,6 @@ pub fn convert(converter: Converter, notes: Str) -> Conversion {
   }
 
   Conversion { text: converter.marks.join(pieces), findings, pieces: proof_only(pieces) }
-}
-
-fn outcome_of(converter: Converter, piece: Piece, heading: Heading) -> Outcome? {
-  match piece {
-    :commentary(_) => none
-    :passage(body) => match headings.read(converter, body) {
-      some(:unusable(problem)) => :left(problem)
-      some(:absent | :names(_)) => none
-      none => passages.convert(converter, body, heading)
-    }
-    :unclosed => :left(:unclosed)
-  }
 }
 
 // The last heading before this piece, in its own file.

@@ -37,12 +37,12 @@ fn entry(converter: Converter, file: Str, finding: Finding, is_dry_run: Bool) ->
     }
   }
 
-  heading = "{file}:{finding.line_number}: {finding.typed}"
+  passage = "{file}:{finding.line_number}: {finding.typed}"
   match finding.outcome {
-    :left(problem) => ["{heading} {summary(problem)}"] + details(problem).map(it => "    {it}")
+    :left(problem) => ["{passage} {summary(problem)}"] + details(problem).map(it => "    {it}")
     :converted(body, detected) if is_dry_run => {
       marked = converter.marks.join([:passage(body)])
-      ["{heading} would become {marked} ({detected.join(", ")})"]
+      ["{passage} would become {marked} ({detected.join(", ")})"]
     }
     :converted(_, _) | :unchanged => []
   }

@@ -148,14 +148,14 @@ pub data TableError { line_number: Int, message: Text }
 
 // Parses a file of tables, each of which is a `[name]` and then lines of `sounds = spellings`.
 pub fn parse(file: Str) -> List<Scheme> {
-  var schemes = List<Scheme>(), heading_lines = List<Int>()
+  var schemes = List<Scheme>(), name_lines = List<Int>()
   for index, untrimmed in unicode.nfc(file.trim_prefix("\u{feff}")).lines() {
     line = unicode.trim(untrimmed)
     if line.is_empty() or line.starts_with("#") { continue }
     {
       if line.strip_prefix("[")?.strip_suffix("]") is some(name) {
         schemes.push(new_scheme(name.lower_ascii(), schemes))
-        heading_lines.push(index + 1)
+        name_lines.push(index + 1)
       } else {
         edit scheme = schemes.last() else fail Mistake { message: "a [name] has to come first" }
         scheme.add_row(line)
@@ -170,7 +170,7 @@ pub fn parse(file: Str) -> List<Scheme> {
   }
 
   if schemes.find_where(scheme => scheme.spellings.is_empty()) is some(at) {
-    fail TableError { line_number: heading_lines[at], message: "this table is empty" }
+    fail TableError { line_number: name_lines[at], message: "this table is empty" }
   }
 
   schemes
