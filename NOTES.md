@@ -40,7 +40,7 @@ These are the ones that neither SPEC.md nor README.md gives.
 - A passage is listed if a number in it touches a letter, directly or by a dot, as in `2.47ab` or `VI.1.77`. The exception is the 3 of a prolonged vowel, which may also come after a sign such as ṃ.
 - My table reads what follows that 3 even if a rule number comes next, as in `devadatta3. 8.2.84`. If the sign is typed as punctuation, as in Velthuis `huu/3`, the 3 can't be told from a rule number. Then a full stop or a number after it gets the passage listed, and `huu3/` is the way around.
 - A passage is also listed if a Roman numeral comes before a number, as in `I. 1. 1`, `VI 1.77` or `vi-1-77`. In lower case that takes a mark between them, other than an opening bracket, so `vi 1.4.58` and `vi (1.4.58)` are Sanskrit.
-- In a citation, the spaces may be on either side of the full stop, as in `P . 6.1.77`, and inside the brackets, as in `2.47( a )`. A no-break space counts. A word begins after a space, punctuation or a danda, so the last word of `Ch.Up. 6.1` is `Up`, but `kR^I 6.116` has no word `I`. The 3 of a prolonged vowel isn't part of a citation.
+- In a citation, the spaces may be on either side of the full stop, as in `P . 6.1.77`, and inside the brackets, as in `2.47( a )`. A no-break space counts. A word begins after a space, punctuation or a danda other than ॥, so the last word of `Ch.Up. 6.1` is `Up`, but `kR^I 6.116` has no word `I`. A 3 straight after a letter isn't part of a citation.
 - A passage is listed if converting would change the marks between two numbers. They may be part of one rule number, as in `8 | 4 | 68`, or dandas, as in `|| 1.1.1 || 23 ||`.
 
 ### What's saved

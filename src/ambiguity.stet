@@ -7,7 +7,7 @@ import ./rule_numbers
 // The readings of an ambiguous passage's spelling by these schemes, as a report would list them.
 pub fn readings(converter: Converter, spelling: Str, names: [Text]) -> List<Alternative> {
   found = rule_numbers.separate(spelling) catch _ {
-    panic("whether a number touches letters doesn't depend on which spaces are around it")
+    panic("whether a number has letters against it doesn't depend on the kind of spaces")
   }
 
   detected = detection.detect(converter.notations, :one_of(names), found.stretches)

@@ -99,7 +99,7 @@ fn read(converter: Converter, body: Str) -> Decision {
   spelling = spelling_of(text)
   match understand(converter, labels.with_label(scheme, spelling)) {
     :understood(meaning, _) => Decision { spelling, scheme, sounds: meaning.sounds }
-    :unclear(:number_touches_letters(number)) => fail Mistake {
+    :unclear(:letters_against_number(number)) => fail Mistake {
       message: "{spelling} has letters against the number {number}",
     }
     :unclear(_) => fail Mistake { message: "{scheme} can't read {spelling}" }

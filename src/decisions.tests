@@ -30,7 +30,7 @@ test "a settled passage is treated as if it had the label" {
   expect passages.convert(decided(:iast, "k.r.s.na", "slp1"), "k.r.s.na", :absent)
     == :converted("iast: k|r|s|na", ["decided"])
   expect passages.convert(decided(:deva, "guN3", "hk"), "guN3", :absent)
-    == :left(:number_touches_letters("3"))
+    == :left(:letters_against_number("3"))
   expect passages.convert(decided(:iast, "dharma", "iast"), "dharma", :absent) == :unchanged
 }
 

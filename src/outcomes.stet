@@ -14,7 +14,7 @@ pub type Problem =
   | unknown_scheme(Text)
   | misplaced_label(Text)
   | under_unusable_heading
-  | number_touches_letters(Text)
+  | letters_against_number(Text)
   | marks_between_numbers
   | reads_back_differently
   | unclosed

@@ -17,10 +17,10 @@ test outcome {
   :iast, "", "hk:\r\n guNa"    => :converted("\r\n guṇa", ["hk"])
   :deva, "slp1", "guRa 1.1.2"  => :converted("गुण 1.1.2", ["slp1"])
   :deva, "", "deva: गुण"        => :converted("गुण", ["deva"])
-  :deva, "", "deva: गुण्3"       => :left(:number_touches_letters("3"))
+  :deva, "", "deva: गुण्3"       => :left(:letters_against_number("3"))
   :deva, "", "गुण"              => :unchanged
   :deva, "", " गुण"             => :converted("गुण", ["deva"])
-  :deva, "", "गुण्3"             => :left(:number_touches_letters("3"))
+  :deva, "", "गुण्3"             => :left(:letters_against_number("3"))
   :iast, "", "ra\u{304}ma"     => :converted("rāma", ["iast"])
   :deva, "", "hk: 1.1.1"       => :unchanged
   :deva, "", "deva: 1.1.1"     => :unchanged

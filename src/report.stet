@@ -85,7 +85,7 @@ fn summary(problem: Problem) -> Text {
     :unknown_scheme(name) => "declares {name}, which has no table"
     :misplaced_label(name) => "needs \"{name}:\" straight after its opening mark"
     :under_unusable_heading => "is under a heading that can't be used"
-    :number_touches_letters(number) => "has letters against the number {number}"
+    :letters_against_number(number) => "has letters against the number {number}"
     :marks_between_numbers => "has marks between numbers that may be part of a rule number"
     :reads_back_differently => "wouldn't read back the same once converted"
     :unclosed => "isn't closed before the next passage or the end of its paragraph"

@@ -26,7 +26,7 @@ pub fn rewrite(converter: Converter, body: Str, heading: Heading = :absent) -> O
     } else if has_stray_bar(converter, body, detected) {
       result == :left(:stray_bar)
     } else if number_after_consonant(meaning) is some(number) {
-      result == :left(:number_touches_letters(number))
+      result == :left(:letters_against_number(number))
     } else if read_back.is_one_passage(converter, wanted)
         and keeps_meaning(converter, body, heading, wanted) {
       result is :converted(new_body, _) and new_body == wanted
@@ -41,7 +41,7 @@ pub fn rewrite(converter: Converter, body: Str, heading: Heading = :absent) -> O
       if is_finished(converter, body, meaning) { return :unchanged }
       if has_stray_bar(converter, body, detected) { return :left(:stray_bar) }
       if number_after_consonant(meaning) is some(number) {
-        return :left(:number_touches_letters(number))
+        return :left(:letters_against_number(number))
       }
 
       new_body =

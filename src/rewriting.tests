@@ -1,7 +1,7 @@
 import ./detection { Attempt }
 import ./marks { Marks }
 import ./outcomes { Alternative }
-import ./samples
+import ./samples { all_texts }
 import ./scripts { Script }
 import ./sounds
 
@@ -115,12 +115,12 @@ test "a wrong declaration isn't overruled by detection" {
 }
 
 test "a rule number with letters is left, even if the scheme is declared" {
-  expect outcome(:deva, "slp1: iko yaRaci VI.1.77") == :left(:number_touches_letters("1.77"))
+  expect outcome(:deva, "slp1: iko yaRaci VI.1.77") == :left(:letters_against_number("1.77"))
 }
 
 test "a rule number's Roman numeral or initial isn't converted as Sanskrit" {
   expect outcome(:deva, each("hk: rAma I. 1. 1", "rAma I-1-1", "vfdDi VI/1/77", "rAma 1.1.1 v3"))
-    is :left(:number_touches_letters(_))
+    is :left(:letters_against_number(_))
 }
 
 test "a passage is left if it would change the marks of a rule number that has spaces" {
@@ -186,12 +186,6 @@ test "a full stop with no space after it is a danda only if that's declared" (
   } else {
     expect by_default == :converted(declared, ["slp1"])
   }
-}
-
-// Every text that's made of this many of these characters.
-fn all_texts(characters: Str, size: Int) -> List<Text> {
-  if size == 0 { return [""] }
-  all_texts(characters, size - 1).flat_map(start => characters.chars.map(c => "{start}{c}"))
 }
 
 test "whatever a table spells with dots, only a lone one before a letter needs a label" {
@@ -353,76 +347,7 @@ test "a rule number with a Roman numeral is left, however it's joined" (
   if body.starts_with("{numeral}:") {
     expect outcome(:deva, body) == :left(:unknown_scheme(numeral.lower_ascii()))
   } else {
-    expect outcome(:deva, body) is :left(:number_touches_letters(_))
-  }
-}
-
-table Space | text: Str {
-  space     | " "
-  tab       | "\t"
-  lf        | "\n"
-  cr        | "\r"
-  cr_lf     | "\r\n"
-  no_break  | "\u{a0}"
-}
-
-// One of these with a plain space on each side, any of which may be missing.
-data Spacing { has_first: Bool, middle: Space?, has_last: Bool }
-
-fn Spacing.text(self) -> Text {
-  "{if @has_first { " " } else { "" }}{@middle?.text else ""}{if @has_last { " " } else { "" }}"
-}
-
-// Expects the passage to be listed for its number, or else converted with the number kept.
-fn expect_citation(is_cited: Bool, converter: Converter, body: Str, number: Str) {
-  if is_cited {
-    expect rewrite(converter, body) == :left(:number_touches_letters(number))
-  } else {
-    expect rewrite(converter, body) is :converted(new_body, _) and new_body.contains(number)
-  }
-}
-
-test "a word before a number is Sanskrit unless it has the form of a source" (
-  start: Spacing,
-  space: Space,
-  target: Script,
-) {
-  converter = samples.converter(target)
-
-  // Only SLP1 has an f, so the passage is clear without a label too.
-  opening = each("slp1: ", "kft (", "slp1: 2.1 kft,{start.text()}")
-  size = each(1..=5)
-  for word in all_texts("Pa", size) {
-    is_capitals = not word.has('a')
-    is_short_name = word.starts_with("P") and size <= 4
-    for (between, is_cited) in [
-      (copy space.text, is_capitals),
-      (".{space.text}", is_capitals or is_short_name),
-      (" .{space.text} ", is_capitals or is_short_name),
-      (",{space.text}", false),
-      ("..{space.text}", false),
-      ("{space.text}(", false),
-    ] {
-      expect_citation(is_cited, converter, "{opening}{word}{between}6.1.77 iti", "6.1.77")
-    }
-  }
-}
-
-test "letters after a number are Sanskrit unless they have the form of a verse's part" (
-  gap: Spacing,
-  padding: Spacing,
-  target: Script,
-) {
-  converter = samples.converter(target)
-  opening = each("slp1: te ", "kft ")
-  (open, close) = each(("(", ")"), ("[", "]"), (" ", ""), ("(", "]"), ("(", ""), (" ", ")"))
-  for letters in all_texts("abcde", 1) + all_texts("abcd", 2) + ["A", "abc"] {
-    for rest in ["", " iti"] {
-      is_alone = "{open}{close}" is "()" | "[]" or (open == " " and close == "" and rest == "")
-      is_cited = is_alone and letters is "a" | "b" | "c" | "d" | "ab" | "cd"
-      body = "{opening}2.47{gap.text()}{open}{letters}{padding.text()}{close}{rest}"
-      expect_citation(is_cited, converter, body, "2.47")
-    }
+    expect outcome(:deva, body) is :left(:letters_against_number(_))
   }
 }
 
@@ -430,7 +355,7 @@ test "a 3 after a letter is converted only if it can prolong a vowel" {
   letter = each(sounds.Letter.all)
   body = "iast: a {Script.iast.write([:letter(letter)])}3"
   if letter.kind == :consonant {
-    expect outcome(:deva, body) == :left(:number_touches_letters("3"))
+    expect outcome(:deva, body) == :left(:letters_against_number("3"))
   } else {
     expect converted(:deva, body) == "deva: अ {letter.devanagari}3"
   }
@@ -472,7 +397,7 @@ test "the 3 of a prolonged vowel changes nothing about how the rest is read" (
       found = rewrite(converter, "{label}{word}3{rest}")
       if word == "hU~" and rest.starts_with(".iti") {
         // Only straight after a letter may a 3 have letters against it.
-        expect found == :left(:number_touches_letters("3"))
+        expect found == :left(:letters_against_number("3"))
       } else {
         expect unprolonged(found) == rewrite(converter, "{label}{word}{rest}")
       }

@@ -1,14 +1,15 @@
 // Takes the rule numbers out of a passage before any scheme sees it, so that the dots in 1.1.1
 // can't be read as dandas, and puts them back afterward.
 import unicode
-import ./sounds { is_letter }
+import ./citations
+import ./sounds { is_letter, parts_words }
 
 // A text as its numbers, and the stretches before, between and after them.
 pub data Separated { stretches: List<Text>, numbers: List<Text> }
   where stretches.size == numbers.size + 1
 
-// A number touches letters, as in RV 1.1.1 or 2.47ab, and they may belong to it or be Sanskrit.
-pub data TouchesLetters { number: Text }
+// Some letters may belong to this number or be Sanskrit, as in 2.47ab or RV 1.1.1.
+pub data LettersAgainstNumber { number: Text }
 
 pub fn separate(text: Str) -> Separated {
   // Nothing is lost, changed or moved.
@@ -42,7 +43,10 @@ pub fn separate(text: Str) -> Separated {
     start = done + offset
     end = start + number_size(chars[..start], chars[start..])
     number = Text.from_chars(chars[start..end])
-    if touches_letters(chars[..start], number, chars[end..]) { fail TouchesLetters { number } }
+    if has_letters_against(chars[..start], number, chars[end..]) {
+      fail LettersAgainstNumber { number }
+    }
+
     proof chars_read_back(chars[done..start])
     proof spells_more(woven(stretches, numbers), chars, done, start)
     stretches.push(Text.from_chars(chars[done..start]))
@@ -99,7 +103,7 @@ fn Separated.is_prolonging(self, at: Int) -> Bool {
 fn prolongs_vowel(before: [Char], digits: [Char]) -> Bool {
   digits is ['3' | '३']
     and before.last() is some(last)
-    and not (parts_words(last) or last == '॥')
+    and not parts_words(last)
     and before.last_items(2).any(c => is_letter(c))
 }
 
@@ -126,74 +130,16 @@ fn number_size(before: [Char], chars: [Char]) -> Size {
   if has_full_stop { size + 1 } else { size }
 }
 
-fn touches_letters(before: [Char], number: Str, after: [Char]) -> Bool {
+// Whether letters touch a number, directly or by a dot, or make a citation with it.
+fn has_letters_against(before: [Char], number: Str, after: [Char]) -> Bool {
   if before.last() is some(c) and is_letter(c) {
     return not prolongs_vowel(before, number.char_list())
   }
 
   leads_to_letter(before.last_items(2).reversed())
     or leads_to_letter(after)
-    or ends_with_citation(before)
-    or starts_with_verse_part(after)
+    or citations.is_cited(before, after)
 }
-
-// Whether the last word may belong to a number that comes next.
-fn ends_with_citation(chars: [Char]) -> Bool {
-  claim if result { chars.any(c => is_letter(c)) }
-
-  last = chars.find_last_where(c => is_letter(c) or unicode.is_digit(c)) else return false
-  if not is_letter(chars[last]) { return false }
-  border = chars[..last].find_last_where(c => not is_letter(c))
-
-  // The I of kR^I and the i of agnA3i only end a longer word.
-  if border is some(at) and not parts_words(chars[at]) { return false }
-  word = chars[border.map(at => at + 1) else 0..=last]
-  gap = chars[last + 1..]
-  is_roman_numeral(word, gap) or is_source(word, gap)
-}
-
-// A chapter's numeral, as in I. 1. 1 or vi-1-77. The gap is what parts it from the number.
-fn is_roman_numeral(word: [Char], gap: [Char]) -> Bool {
-  // Sanskrit has the words i and vi, so in lower case it takes a mark to join one to a number.
-  is_joined = gap.any(c => parts_words(c) and not c.is_space() and c is not '(' | '[')
-  word.all(c => c is 'I' | 'V' | 'X') or (is_joined and word.all(c => c is 'i' | 'v' | 'x'))
-}
-
-// The short title of a work, as in RV 1.1.1, P. 6.1.77 or Mbh. 1.1.
-fn is_source(word: [Char], gap: [Char]) -> Bool {
-  is_capitals = word.all(c => c is 'A'..='Z')
-  is_short_name =
-    word.size <= 4 and word.first() is some('A'..='Z') and word.all(c => c is 'A'..='Z' | 'a'..='z')
-  match gap.filter(c => not c.is_space())[..] {
-    [] => is_capitals
-    ['.'] => is_capitals or is_short_name
-    else => false
-  }
-}
-
-// Whether a quarter or a half of a verse comes first, either in brackets or with nothing after it,
-// as in 2.47(a) or 2.47 cd.
-fn starts_with_verse_part(chars: [Char]) -> Bool {
-  claim if result { chars.any(c => is_letter(c)) }
-
-  rest = after_spaces(chars)
-  closing_bracket: Char? = match rest.first() {
-    some('(') => ')'
-    some('[') => ']'
-    else => none
-  }
-
-  inside = if closing_bracket is none { rest } else { after_spaces(rest[1..]) }
-  word = inside[..inside.find_where(c => not is_letter(c)) else inside.size]
-  word is ['a'..='d'] | ['a', 'b'] | ['c', 'd']
-    and after_spaces(inside[word.size..]).first() == closing_bracket
-}
-
-fn after_spaces(chars: [Char]) -> [Char] {
-  chars[chars.find_where(c => not c.is_space()) else chars.size..]
-}
-
-fn parts_words(c: Char) -> Bool { sounds.is_punctuation(c) or c is '|' | '।' | ':' }
 
 // Whether a letter comes first, or straight after a dot.
 fn leads_to_letter(chars: [Char]) -> Bool {

@@ -1,6 +1,6 @@
 // Shows each number in angle brackets.
 fn bracketed(text: Str) -> Text {
-  found = separate(text) catch e { return "{e.number} touches letters" }
+  found = separate(text) catch e { return "{e.number} has letters against it" }
   Separated { stretches: found.stretches, numbers: found.numbers.map(n => "<{n}>") }.joined()
 }
 
@@ -14,25 +14,25 @@ test bracketed {
   "o3m o3.m devadatta3. अग्ना३इ" => "o<3>m o<3>.m devadatta<3>. अग्ना<३>इ"
   "hU~3. देव३. a 3. a-3. a|3."   => "hU~<3>. देव<३>. a <3.> a-<3.> a|<3.>"
   "इति॥3. '3."                  => "इति॥<3.> '<3.>"
-  "a3.1."                       => "3.1. touches letters"
-  "VI.1.77"                     => "1.77 touches letters"
-  "2.47ab"                      => "2.47 touches letters"
-  "1.1.a"                       => "1.1 touches letters"
-  "P3.1.1"                      => "3.1.1 touches letters"
-  "I 1.1"                       => "1.1 touches letters"
-  "vi. 1. 77"                   => "1. touches letters"
+  "a3.1."                       => "3.1. has letters against it"
+  "VI.1.77"                     => "1.77 has letters against it"
+  "2.47ab"                      => "2.47 has letters against it"
+  "1.1.a"                       => "1.1 has letters against it"
+  "P3.1.1"                      => "3.1.1 has letters against it"
+  "I 1.1"                       => "1.1 has letters against it"
+  "vi. 1. 77"                   => "1. has letters against it"
   "vi 1.4.58, i (2.36)"         => "vi <1.4.58>, i (<2.36>)"
   "div, 7.1.84 kR^I 6.116"      => "div, <7.1.84> kR^I <6.116>"
   "I3 agnA3i, 8.2.107"          => "I<3> agnA<3>i, <8.2.107>"
   "i' 1.1.1"                    => "i' <1.1.1>"
-  "Ch.Up. 6.1"                  => "6.1 touches letters"
-  "1.1 BU 1.3.1"                => "1.3.1 touches letters"
+  "Ch.Up. 6.1"                  => "6.1 has letters against it"
+  "1.1 BU 1.3.1"                => "1.3.1 has letters against it"
   "Ra\u{304}m. 1.1 Mbh 1.1"     => "Ra\u{304}m. <1.1> Mbh <1.1>"
-  "2.47. cd"                    => "2.47. touches letters"
+  "2.47. cd"                    => "2.47. has letters against it"
   "(2.47 a) 2.48 cd."           => "(<2.47> a) <2.48> cd."
   "2.47 a\u{304}"               => "<2.47> a\u{304}"
   "agnA3 a"                     => "agnA<3> a"
-  "3sg"                         => "3 touches letters"
+  "3sg"                         => "3 has letters against it"
 }
 
 table Key | text: Str {

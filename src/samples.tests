@@ -28,3 +28,9 @@ pub fn converter_with(file: Str, target: Script) -> Converter {
 pub fn under(names: Str) -> Heading {
   if names.is_empty() { :absent } else { :names(names.words().map(name => copy name)) }
 }
+
+// Every text that's made of this many of these characters.
+pub fn all_texts(characters: Str, size: Int) -> List<Text> {
+  if size == 0 { return [""] }
+  all_texts(characters, size - 1).flat_map(start => characters.chars.map(c => "{start}{c}"))
+}

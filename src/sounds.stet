@@ -77,6 +77,10 @@ pub fn is_punctuation(c: Char) -> Bool {
     | '-' | '–' | '—' | '“' | '”' | '…' | '/' | '+' | '=' | '*' | '<' | '>' | '→' | '√' | '°'
 }
 
+// Whether a character comes between words. Others that aren't letters, such as the ^ of kR^I, may
+// be part of a spelling.
+pub fn parts_words(c: Char) -> Bool { is_punctuation(c) or c is '|' | '।' | '॥' | ':' }
+
 pub type Punctuation = Char where is_punctuation(it)
 
 pub type Sound = letter(Letter) | punctuation(Punctuation)

@@ -81,7 +81,7 @@ pub fn understand(
     return :unclear(:unknown_scheme(name))
   }
 
-  found = rule_numbers.separate(text) catch e { return :unclear(:number_touches_letters(e.number)) }
+  found = rule_numbers.separate(text) catch e { return :unclear(:letters_against_number(e.number)) }
   detected = detection.detect(converter.notations, source, found.stretches)
   fitting = detected.attempts.filter(attempt => attempt.fit is :fits(_))
   if detected.agreed is some(sounds) {
