@@ -1,42 +1,42 @@
 // Lists the readings of an ambiguous passage, each with the schemes that give it.
 import ./converters { Converter }
 import ./detection { Attempt }
+import ./numerals { separate, texts_of }
 import ./outcomes { Alternative }
-import ./rule_numbers
 
 // The readings of an ambiguous passage's spelling by these schemes, as a report would list them.
 pub fn readings(converter: Converter, spelling: Str, names: [Text]) -> List<Alternative> {
-  found = rule_numbers.separate(spelling) catch _ {
+  found = separate(spelling) catch _ {
     panic("whether a number has letters against it doesn't depend on the kind of spaces")
   }
 
   detected = detection.detect(converter.notations, :one_of(names), found.stretches)
-  alternatives(converter, detected.attempts, found.numbers)
+  alternatives(converter, detected.attempts, texts_of(found.numerals))
 }
 
 pub fn alternatives(
   converter: Converter,
   attempts: [Attempt],
-  numbers: [Text],
+  numerals: [Text],
 ) -> List<Alternative> {
-  claim lists(converter, result, attempts, numbers)
+  claim lists(converter, result, attempts, numerals)
 
   var schemes_by_text = Map<Text, List<Text>>()
   for at, attempt in attempts {
     invariant every done in attempts[..at] {
       if done.fit is :fits(sounds) {
         any text, names in schemes_by_text {
-          names.has(done.name) and text == converter.spelled(sounds, numbers)
+          names.has(done.name) and text == converter.spelled(sounds, numerals)
         }
       }
     }
 
     invariant every text, names in schemes_by_text {
-      every name in names { gives(converter, attempts, numbers, name, text) }
+      every name in names { gives(converter, attempts, numerals, name, text) }
     }
 
     if attempt.fit is :fits(sounds) {
-      schemes_by_text.get_or_insert(converter.write(sounds, numbers), []).push(attempt.name)
+      schemes_by_text.get_or_insert(converter.write(sounds, numerals), []).push(attempt.name)
     }
   }
 
@@ -48,30 +48,30 @@ pub spec fn lists(
   converter: Converter,
   listed: [Alternative],
   attempts: [Attempt],
-  numbers: [Text],
+  numerals: [Text],
 ) -> Bool {
   (every attempt in attempts {
     if attempt.fit is :fits(sounds) {
       any it in listed {
-        it.schemes.has(attempt.name) and it.text == converter.spelled(sounds, numbers)
+        it.schemes.has(attempt.name) and it.text == converter.spelled(sounds, numerals)
       }
     }
   })
     and every it in listed {
-      every name in it.schemes { gives(converter, attempts, numbers, name, it.text) }
+      every name in it.schemes { gives(converter, attempts, numerals, name, it.text) }
     }
 }
 
 spec fn gives(
   converter: Converter,
   attempts: [Attempt],
-  numbers: [Text],
+  numerals: [Text],
   name: Str,
   text: Str,
 ) -> Bool {
   any attempt in attempts {
     attempt.name == name
       and attempt.fit is :fits(sounds)
-      and text == converter.spelled(sounds, numbers)
+      and text == converter.spelled(sounds, numerals)
   }
 }

@@ -1,7 +1,7 @@
 // The settings of one run: her tables, marks and decisions, and the script that she wants.
 import ./detection { Notation, Reading }
 import ./marks { Marks }
-import ./rule_numbers { Separated, woven }
+import ./numerals { weave, woven }
 import ./scripts { Script }
 
 pub data Converter {
@@ -19,14 +19,13 @@ pub fn Converter.knows(self, name: Str) -> Bool {
   @notations.any(notation => notation.name() == name)
 }
 
-pub fn Converter.write(self, reading: Reading, numbers: [Text]) -> Text {
-  claim result == @spelled(reading, numbers)
+pub fn Converter.write(self, reading: Reading, numerals: [Text]) -> Text {
+  claim result == @spelled(reading, numerals)
 
-  stretches = reading.map(sounds => @target.write(sounds))
-  Separated { stretches, numbers: copy numbers }.joined()
+  weave(reading.map(sounds => @target.write(sounds)), numerals)
 }
 
-// These sounds in the target script, with the numbers between them as they were typed.
-pub spec fn Converter.spelled(self, sounds: Reading, numbers: [Text]) -> [u8] {
-  woven(sounds.map(stretch => @target.write(stretch)), numbers)
+// These sounds in the target script, with the numerals between them as they were typed.
+pub spec fn Converter.spelled(self, sounds: Reading, numerals: [Text]) -> [u8] {
+  woven(sounds.map(stretch => @target.write(stretch)), numerals)
 }

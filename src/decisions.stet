@@ -34,7 +34,7 @@ pub fn settle(converter: Converter, body: Str, take undecided: Outcome) -> Outco
   scheme = converter.decisions.get(spelling_of(body)) else return undecided
   labeled = labels.with_label(scheme, body)
   :understood(meaning, _) = understand(converter, labeled) else return undecided
-  chosen = converter.write(meaning.sounds, meaning.numbers)
+  chosen = converter.write(meaning.sounds, meaning.numerals)
   if not listed.any(reading => reading.text == chosen) { return undecided }
   match rewrite(converter, labeled) {
     :converted(new_body, _) => :converted(new_body, ["decided"])
@@ -48,7 +48,7 @@ pub spec fn as_decided(converter: Converter, body: Str, undecided: Outcome) -> T
   labeled = labels.with_label(try converter.decisions.get(spelling_of(body)), body)
   :understood(meaning, _) = understand(converter, labeled) else return none
   is_listed = any reading in listed {
-    reading.text == converter.spelled(meaning.sounds, meaning.numbers)
+    reading.text == converter.spelled(meaning.sounds, meaning.numerals)
   }
 
   if is_listed { labeled } else { none }

@@ -20,7 +20,7 @@ pub fn Notation.name(self) -> Str {
   }
 }
 
-// The sounds of each stretch of a passage between its rule numbers.
+// The sounds of each stretch of a passage between its numerals.
 pub type Reading = List<List<Sound>>
 
 pub type Fit = fits(Reading) | stops_at(Char)

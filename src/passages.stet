@@ -3,10 +3,10 @@ import ./converters { Converter }
 import ./decisions
 import ./headings { Heading }
 import ./labels { split_label }
+import ./numerals { separate }
 import ./outcomes { Outcome }
 import ./read_back
 import ./rewriting { rewrite }
-import ./rule_numbers
 import ./understanding { understand }
 
 // There are three steps. The passage is rewritten with a label, and if it's ambiguous, a decision
@@ -43,7 +43,7 @@ pub fn convert(converter: Converter, body: Str, heading: Heading = :absent) -> O
   // With no heading to narrow them, none of her tables can take a bare passage for other sounds.
   claim if not converter.saves_labels and heading is :absent and result is :converted(saved, _) {
     understand(converter, saved, heading.source(default_scheme: none)) is :understood(meaning, _)
-      and if split_label(saved) is (none, text) and rule_numbers.separate(text) returns found {
+      and if split_label(saved) is (none, text) and separate(text) returns found {
         every notation in converter.notations {
           if notation is :scheme(_) and notation.read(found.stretches) is :fits(sounds) {
             sounds == meaning.sounds

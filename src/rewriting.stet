@@ -4,9 +4,9 @@ import ./converters { Converter }
 import ./detection { Reading }
 import ./headings { Heading }
 import ./labels { split_label }
+import ./numerals { separate }
 import ./outcomes { Outcome }
 import ./read_back
-import ./rule_numbers
 import ./understanding { Meaning, understand }
 
 // Any other passage is left, and so is one that can't be written safely.
@@ -20,12 +20,12 @@ pub fn rewrite(converter: Converter, body: Str, heading: Heading = :absent) -> O
     spec is_needless = (converter.saves_labels and split_label(body).0 == converter.target.name)
       or has_no_letters(meaning.sounds)
     spec wanted =
-      labels.with_target_label(converter, converter.write(meaning.sounds, meaning.numbers))
+      labels.with_target_label(converter, converter.write(meaning.sounds, meaning.numerals))
     if is_needless {
       result is :unchanged
     } else if has_stray_bar(converter, body, detected) {
       result == :left(:stray_bar)
-    } else if number_after_consonant(meaning) is some(number) {
+    } else if numerals.after_consonant(meaning.numerals, meaning.sounds) is some(number) {
       result == :left(:letters_against_number(number))
     } else if read_back.is_one_passage(converter, wanted)
         and keeps_meaning(converter, body, heading, wanted) {
@@ -40,12 +40,12 @@ pub fn rewrite(converter: Converter, body: Str, heading: Heading = :absent) -> O
     :understood(meaning, detected) => {
       if is_finished(converter, body, meaning) { return :unchanged }
       if has_stray_bar(converter, body, detected) { return :left(:stray_bar) }
-      if number_after_consonant(meaning) is some(number) {
+      if numerals.after_consonant(meaning.numerals, meaning.sounds) is some(number) {
         return :left(:letters_against_number(number))
       }
 
       new_body =
-        labels.with_target_label(converter, converter.write(meaning.sounds, meaning.numbers))
+        labels.with_target_label(converter, converter.write(meaning.sounds, meaning.numerals))
       if read_back.problem(converter, new_body, :absent, meaning) is some(problem) {
         return :left(problem)
       }
@@ -61,7 +61,7 @@ spec fn keeps_meaning(converter: Converter, body: Str, heading: Heading, new_bod
   understand(converter, body, heading.source(converter.default_scheme)) is :understood(before, _)
     and understand(converter, new_body) is :understood(after, _)
     and after.sounds == before.sounds
-    and after.numbers == before.numbers
+    and after.numerals == before.numerals
     and after.joints == before.joints
 }
 
@@ -83,24 +83,9 @@ fn has_stray_bar(converter: Converter, body: Str, detected: [Text]) -> Bool {
   for notation in converter.notations {
     :scheme(scheme) = notation else continue
     if not detected.has(scheme.name) { continue }
-    found = rule_numbers.separate(split_label(body).1) catch _ { panic("it has been understood") }
+    found = separate(split_label(body).1) catch _ { panic("it has been understood") }
     if found.stretches.any(it => scheme.spells_stray_bar(unicode.nfc(it))) { return true }
   }
 
   false
-}
-
-// Only the sounds can tell the 3 of a prolonged vowel from that of a reference, such as v3.
-fn number_after_consonant(meaning: Meaning) -> Text? {
-  claim (result is not none) == any at in 0..min(meaning.numbers.size, meaning.sounds.size) {
-    meaning.sounds[at].last() is some(:letter(letter)) and letter.kind == :consonant
-  }
-
-  for at, number in meaning.numbers {
-    if meaning.sounds[at].last() is some(:letter(letter)) and letter.kind == :consonant {
-      return copy number
-    }
-  }
-
-  none
 }

@@ -23,6 +23,7 @@ test converted {
   :iast, "hk: a a 8 | 4 | 68"              => "iast: a a 8 | 4 | 68"
   :deva, "hk: ca || 47 || ca || 48 ||"     => "deva: च ॥ 47 ॥ च ॥ 48 ॥"
   :deva, "iast: chandas"                   => "deva: छन्दस्"
+  :iast, "velthuis: huu/3"                 => "iast: hūm\u{310}3"
   :deva, "velthuis: o3.m"                  => "deva: ओ3\u{902}"
 }
 

@@ -3,11 +3,13 @@ import ./ambiguity
 import ./converters { Converter }
 import ./detection { Attempt, Reading, Source }
 import ./labels { misplaced_label, split_label }
+import ./numerals { separate, texts_of }
 import ./outcomes { Problem }
-import ./rule_numbers
 
-// All that a passage says, whatever it's written in.
-pub data Meaning { sounds: Reading, numbers: List<Text>, joints: List<Text?> }
+// All that a passage says, whatever it's written in. A numeral's role is left out, since it can
+// depend on the scheme: the 3 of Velthuis huu/3 is only seen to prolong a vowel once it's
+// converted.
+pub data Meaning { sounds: Reading, numerals: List<Text>, joints: List<Text?> }
 
 pub type Understanding = understood(Meaning, detected: List<Text>) | unclear(Problem)
 
@@ -21,8 +23,8 @@ pub fn understand(
   // The sounds are those that detection settled on, given what she has said about the passage.
   spec stated = source_of(split_label(body).0, if_unlabeled)
   claim if result is :understood(meaning, _) {
-    spec found = rule_numbers.separate(split_label(body).1)
-    meaning.numbers == found.numbers
+    spec found = separate(split_label(body).1)
+    meaning.numerals == texts_of(found.numerals)
       and meaning.joints == found.joints()
       and stated is some(source)
       and detection.detect(converter.notations, source, found.stretches).agreed == meaning.sounds
@@ -37,18 +39,18 @@ pub fn understand(
 
   claim if is_well_labeled
       and stated is some(source)
-      and rule_numbers.separate(split_label(body).1) returns found {
+      and separate(split_label(body).1) returns found {
     spec attempts = detection.detect(converter.notations, source, found.stretches).attempts
     (result is :unclear(:ambiguous(_))) == has_two_readings(attempts)
       and if result is :unclear(:ambiguous(listed)) {
-        ambiguity.lists(converter, listed, attempts, found.numbers)
+        ambiguity.lists(converter, listed, attempts, texts_of(found.numerals))
       }
   }
 
   // Whatever detection settles is understood, unless it's undeclared and there's a doubt about it.
   claim if is_well_labeled
       and stated is some(source)
-      and rule_numbers.separate(split_label(body).1) returns found {
+      and separate(split_label(body).1) returns found {
     if detection.detect(converter.notations, source, found.stretches).agreed is none {
       result is :unclear(:ambiguous(_) | :nothing_fits(_))
     } else if source is not :declared(_)
@@ -61,7 +63,7 @@ pub fn understand(
 
   // Only a declaration gets a passage past a doubt, and it always does.
   claim if result is :understood(_, _) and stated is some(source) and source is not :declared(_) {
-    spec found = rule_numbers.separate(split_label(body).1)
+    spec found = separate(split_label(body).1)
     detection.doubt(converter.notations, source, found.stretches) is none
   }
 
@@ -81,7 +83,7 @@ pub fn understand(
     return :unclear(:unknown_scheme(name))
   }
 
-  found = rule_numbers.separate(text) catch e { return :unclear(:letters_against_number(e.number)) }
+  found = separate(text) catch e { return :unclear(:letters_against_number(e.number)) }
   detected = detection.detect(converter.notations, source, found.stretches)
   fitting = detected.attempts.filter(attempt => attempt.fit is :fits(_))
   if detected.agreed is some(sounds) {
@@ -91,13 +93,13 @@ pub fn understand(
     }
 
     return :understood(
-      Meaning { sounds, numbers: found.numbers, joints: found.joints() },
+      Meaning { sounds, numerals: texts_of(found.numerals), joints: found.joints() },
       fitting.map(attempt => attempt.name),
     )
   }
 
   if fitting.is_empty() { return :unclear(:nothing_fits(detected.attempts)) }
-  :unclear(:ambiguous(ambiguity.alternatives(converter, fitting, found.numbers)))
+  :unclear(:ambiguous(ambiguity.alternatives(converter, fitting, texts_of(found.numerals))))
 }
 
 // Neither a heading nor the default scheme changes how a labeled passage is read.

@@ -1,7 +1,7 @@
 // Shows each number in angle brackets.
 fn bracketed(text: Str) -> Text {
   found = separate(text) catch e { return "{e.number} has letters against it" }
-  Separated { stretches: found.stretches, numbers: found.numbers.map(n => "<{n}>") }.joined()
+  weave(found.stretches, found.numerals.map(numeral => "<{numeral.text}>"))
 }
 
 test bracketed {
@@ -35,6 +35,14 @@ test bracketed {
   "3sg"                         => "3 has letters against it"
 }
 
+fn roles(text: Str) -> List<Role> { separate(text).numerals.map(numeral => numeral.role) }
+
+test roles {
+  "o3m hU~3 देव३"  => [:prolongation, :prolongation, :prolongation]
+  "a 3 a|3 इति॥3" => [:rule_number, :rule_number, :rule_number]
+  "huu/3 he3 3"   => [:rule_number, :prolongation, :rule_number]
+}
+
 table Key | text: Str {
   digit   | "1"
   three   | "3"
@@ -51,7 +59,7 @@ test "nothing is lost, and no digit is left for a scheme to read" (keys: List<Ke
     return
   }
 
-  expect found.joined() == text
+  expect weave(found.stretches, texts_of(found.numerals)) == text
   expect not found.stretches.any(stretch => stretch.has('1') or stretch.has('3'))
-  expect not found.numbers.any(number => number.contains("ā") or number.has(' '))
+  expect not found.numerals.any(it => it.text.contains("ā") or it.text.has(' '))
 }
