@@ -1,6 +1,6 @@
 // Lists the readings of an ambiguous passage, each with the schemes that give it.
 import ./converters { Converter }
-import ./detection { Attempt }
+import ./detection { Attempt, compose }
 import ./numerals { separate, texts_of }
 import ./outcomes { Alternative }
 
@@ -10,7 +10,7 @@ pub fn readings(converter: Converter, spelling: Str, names: [Text]) -> List<Alte
     panic("whether a number has letters against it doesn't depend on the kind of spaces")
   }
 
-  detected = detection.detect(converter.notations, :one_of(names), found.stretches)
+  detected = detection.detect(converter.notations, :one_of(names), compose(found.stretches))
   alternatives(converter, detected.attempts, texts_of(found.numerals))
 }
 

@@ -33,7 +33,7 @@ pub fn settle(converter: Converter, body: Str, take undecided: Outcome) -> Outco
   :left(:ambiguous(listed)) = undecided else return undecided
   scheme = converter.decisions.get(spelling_of(body)) else return undecided
   labeled = labels.with_label(scheme, body)
-  :understood(meaning, _) = understand(converter, labeled) else return undecided
+  :understood(meaning, _, _) = understand(converter, labeled) else return undecided
   chosen = converter.write(meaning.sounds, meaning.numerals)
   if not listed.any(reading => reading.text == chosen) { return undecided }
   match rewrite(converter, labeled) {
@@ -46,7 +46,7 @@ pub fn settle(converter: Converter, body: Str, take undecided: Outcome) -> Outco
 pub spec fn as_decided(converter: Converter, body: Str, undecided: Outcome) -> Text? {
   :left(:ambiguous(listed)) = undecided else return none
   labeled = labels.with_label(try converter.decisions.get(spelling_of(body)), body)
-  :understood(meaning, _) = understand(converter, labeled) else return none
+  :understood(meaning, _, _) = understand(converter, labeled) else return none
   is_listed = any reading in listed {
     reading.text == converter.spelled(meaning.sounds, meaning.numerals)
   }
@@ -98,7 +98,7 @@ fn read(converter: Converter, body: Str) -> Decision {
   if not converter.knows(scheme) { fail Mistake { message: "there's no table named {scheme}" } }
   spelling = spelling_of(text)
   match understand(converter, labels.with_label(scheme, spelling)) {
-    :understood(meaning, _) => Decision { spelling, scheme, sounds: meaning.sounds }
+    :understood(meaning, _, _) => Decision { spelling, scheme, sounds: meaning.sounds }
     :unclear(:letters_against_number(number)) => fail Mistake {
       message: "{spelling} has letters against the number {number}",
     }

@@ -20,11 +20,34 @@ pub fn Notation.name(self) -> Str {
   }
 }
 
+// The stretches between a passage's numerals, in Unicode's form NFC, as the tables and scripts are.
+pub data Composed { stretches: List<Text>, has_special_letter: Bool }
+
+pub fn compose(typed: [Text]) -> Composed {
+  claim result.stretches.size == typed.size
+  claim every at, stretch in typed { result.stretches[at] == unicode.nfc(stretch) }
+
+  // This goes by what she typed, since composing turns a few special characters into plain ones.
+  claim result.has_special_letter == any stretch in typed {
+    any c in stretch.chars { Int(c) > 127 and not sounds.is_punctuation(c) }
+  }
+
+  Composed {
+    stretches: typed.map(stretch => unicode.nfc(stretch)),
+    has_special_letter: typed.any(stretch => has_special_letter(stretch)),
+  }
+}
+
+fn has_special_letter(text: Str) -> Bool {
+  text.chars.any(c => Int(c) > 127 and not sounds.is_punctuation(c))
+}
+
 // The sounds of each stretch of a passage between its numerals.
 pub type Reading = List<List<Sound>>
 
 pub type Fit = fits(Reading) | stops_at(Char)
 
+// Reads the stretches of a `Composed`.
 pub fn Notation.read(self, stretches: [Text]) -> Fit {
   claim if result is :fits(reading) {
     reading.size == stretches.size
@@ -42,10 +65,9 @@ pub fn Notation.read(self, stretches: [Text]) -> Fit {
     // Each stretch so far has its own sounds, in the same place.
     invariant every done in 0..at { @sounds_in(stretches[done]) == reading[done] }
 
-    composed = unicode.nfc(stretch)
     sounds = match self {
-      :scheme(scheme) => scheme.read(composed) catch e { return :stops_at(e.character) }
-      :script(script) => script.read(composed) catch e { return :stops_at(e.character) }
+      :scheme(scheme) => scheme.read(stretch) catch e { return :stops_at(e.character) }
+      :script(script) => script.read(stretch) catch e { return :stops_at(e.character) }
     }
 
     reading.push(sounds)
@@ -56,8 +78,8 @@ pub fn Notation.read(self, stretches: [Text]) -> Fit {
 
 spec fn Notation.sounds_in(self, stretch: Str) -> [Sound]? {
   match self {
-    :scheme(scheme) => scheme.sounds_of(unicode.nfc(stretch), follows_dot: false)
-    :script(script) => if script.read(unicode.nfc(stretch)) returns sounds { sounds } else { none }
+    :scheme(scheme) => scheme.sounds_of(stretch, follows_dot: false)
+    :script(script) => if script.read(stretch) returns sounds { sounds } else { none }
   }
 }
 
@@ -69,27 +91,20 @@ pub type Source =
 
 // Unless she names a script, a passage in plain letters was typed in one of her schemes. That it
 // would also pass for IAST doesn't make it ambiguous.
-pub fn Notation.is_candidate(self, source: Source, stretches: [Text]) -> Bool {
+pub fn Notation.is_candidate(self, source: Source, text: Composed) -> Bool {
   claim if source is :declared(name) { result == (@name() == name) }
   claim if source is :unstated and self is :scheme(_) { result }
   claim if source is :one_of(names) and self is :scheme(_) { result == names.has(@name()) }
   claim if source is not :declared(_) and self is :script(_) {
-    result
-      == ((source is :one_of(names) and names.has(@name())) or any stretch in stretches {
-        any c in stretch.chars { Int(c) > 127 and not sounds.is_punctuation(c) }
-      })
+    result == ((source is :one_of(names) and names.has(@name())) or text.has_special_letter)
   }
 
   match source {
     :declared(name) => @name() == name
     :one_of(names) if names.has(@name()) => true
     :unstated if self is :scheme(_) => true
-    else => self is :script(_) and stretches.any(stretch => has_special_letter(stretch))
+    else => self is :script(_) and text.has_special_letter
   }
-}
-
-fn has_special_letter(text: Str) -> Bool {
-  text.chars.any(c => Int(c) > 127 and not sounds.is_punctuation(c))
 }
 
 pub data Attempt { name: Text, fit: Fit }
@@ -97,26 +112,28 @@ pub data Attempt { name: Text, fit: Fit }
 // What each candidate made of a passage, and the reading that they settle on, if they do.
 pub data Detection { attempts: List<Attempt>, agreed: Reading? }
 
-pub fn detect(notations: [Notation], source: Source, stretches: [Text]) -> Detection {
+pub fn detect(notations: [Notation], source: Source, text: Composed) -> Detection {
   // The reading comes from a real scheme or script, and from the declared one if there is one.
   claim if result.agreed is some(reading) {
     any notation in notations {
       (if source is :declared(name) { name == notation.name() } else { true })
-        and notation.read(stretches) == :fits(reading)
+        and notation.read(text.stretches) == :fits(reading)
     }
   }
 
   // No table of hers reads an undeclared passage in any other way.
   claim if source is :unstated and result.agreed is some(reading) {
     every notation in notations {
-      if notation is :scheme(_) and notation.read(stretches) is :fits(other) { other == reading }
+      if notation is :scheme(_) and notation.read(text.stretches) is :fits(other) {
+        other == reading
+      }
     }
   }
 
   // Nor does any that its heading names.
   claim if source is :one_of(names) and result.agreed is some(reading) {
     every notation in notations {
-      if names.has(notation.name()) and notation.read(stretches) is :fits(other) {
+      if names.has(notation.name()) and notation.read(text.stretches) is :fits(other) {
         other == reading
       }
     }
@@ -129,24 +146,24 @@ pub fn detect(notations: [Notation], source: Source, stretches: [Text]) -> Detec
 
   // Every candidate is reported, with its own reading.
   claim every notation in notations {
-    if notation.is_candidate(source, stretches) {
-      result.attempts.has(Attempt { name: notation.name(), fit: notation.read(stretches) })
+    if notation.is_candidate(source, text) {
+      result.attempts.has(Attempt { name: notation.name(), fit: notation.read(text.stretches) })
     }
   }
 
   // Nothing else is reported, so nothing else can keep a passage from being settled.
   claim every attempt in result.attempts {
     any notation in notations {
-      notation.is_candidate(source, stretches)
+      notation.is_candidate(source, text)
         and attempt.name == notation.name()
-        and attempt.fit == notation.read(stretches)
+        and attempt.fit == notation.read(text.stretches)
     }
   }
 
   var attempts = List<Attempt>()
   for notation in notations {
-    if notation.is_candidate(source, stretches) {
-      attempts.push(Attempt { name: notation.name(), fit: notation.read(stretches) })
+    if notation.is_candidate(source, text) {
+      attempts.push(Attempt { name: notation.name(), fit: notation.read(text.stretches) })
     }
   }
 
@@ -173,19 +190,18 @@ fn agreed_reading(attempts: [Attempt]) -> Reading? {
 pub type Doubt = dot_before_letter | vedic_l
 
 // The doubt about an undeclared passage, if any candidate that fits it has one.
-pub fn doubt(notations: [Notation], source: Source, stretches: [Text]) -> Doubt? {
+pub fn doubt(notations: [Notation], source: Source, text: Composed) -> Doubt? {
   claim (result is none) == every notation in notations {
-    if notation.is_candidate(source, stretches) and notation.read(stretches) is :fits(_) {
-      every stretch in stretches { notation.doubt(unicode.nfc(stretch)) is none }
+    if notation.is_candidate(source, text) and notation.read(text.stretches) is :fits(_) {
+      every stretch in text.stretches { notation.doubt(stretch) is none }
     }
   }
 
-  composed = stretches.map(stretch => unicode.nfc(stretch))
   for notation in notations {
-    if not notation.is_candidate(source, stretches) { continue }
-    for stretch in composed {
+    if not notation.is_candidate(source, text) { continue }
+    for stretch in text.stretches {
       found = notation.doubt(stretch) else continue
-      if notation.read(stretches) is :fits(_) { return found }
+      if notation.read(text.stretches) is :fits(_) { return found }
       break
     }
   }
@@ -193,10 +209,20 @@ pub fn doubt(notations: [Notation], source: Source, stretches: [Text]) -> Doubt?
   none
 }
 
-fn Notation.doubt(self, composed: Str) -> Doubt? {
+fn Notation.doubt(self, stretch: Str) -> Doubt? {
   match self {
-    :scheme(scheme) if scheme.spells_lone_dot(composed) => :dot_before_letter
-    :script(:iast) if composed.contains("ḷ") and iast.has_vedic_l(composed.char_list()) => :vedic_l
+    :scheme(scheme) if scheme.spells_lone_dot(stretch) => :dot_before_letter
+    :script(:iast) if stretch.contains("ḷ") and iast.has_vedic_l(stretch.char_list()) => :vedic_l
     else => none
   }
+}
+
+// Whether one of the named tables reads a bar as ḻh where she may have meant a danda. Unlike a
+// doubt, this isn't settled by declaring the scheme.
+pub fn has_stray_bar(notations: [Notation], names: [Text], text: Composed) -> Bool {
+  text.stretches.any(
+    stretch => stretch.has('|') and notations.any(notation => {
+      notation is :scheme(scheme) and names.has(scheme.name) and scheme.spells_stray_bar(stretch)
+    })
+  )
 }

@@ -3,7 +3,7 @@ import ./samples
 // The agreed reading in IAST, or a question mark, and then the candidates that fit.
 fn detected(declared: Str?, text: Str) -> Text {
   source: Source = if declared is some(name) { :declared(name) } else { :unstated }
-  found = detect(samples.converter(:iast).notations, source, [copy text])
+  found = detect(samples.converter(:iast).notations, source, compose([copy text]))
   reading = if found.agreed is some(agreed) { Script.iast.write(agreed[0]) } else { "?" }
   fitting = found.attempts.filter(attempt => attempt.fit is :fits(_)).map(attempt => attempt.name)
   "{reading} by {fitting.join(" ")}"
@@ -36,4 +36,9 @@ test "punctuation between two words doesn't rule out a scheme" {
   // A lone dot before a letter is taken for a spelling, as in k.r.s.na.
   fitting = if between == "." { " by slp1" } else { " by hk slp1" }
   expect detected(none, "ziva{between}rAma").ends_with(fitting)
+}
+
+test "a character that's composed into a plain one still gets the scripts tried" {
+  expect detected(none, "ca;") == "ca; by hk velthuis slp1"
+  expect detected(none, "ca\u{37e}") == "ca; by hk velthuis slp1 iast"
 }

@@ -1,6 +1,7 @@
 // Has the last word on a passage: what's saved in its place, or why it's left as it is.
 import ./converters { Converter }
 import ./decisions
+import ./detection { compose }
 import ./headings { Heading }
 import ./labels { split_label }
 import ./numerals { separate }
@@ -42,10 +43,11 @@ pub fn convert(converter: Converter, body: Str, heading: Heading = :absent) -> O
 
   // With no heading to narrow them, none of her tables can take a bare passage for other sounds.
   claim if not converter.saves_labels and heading is :absent and result is :converted(saved, _) {
-    understand(converter, saved, heading.source(default_scheme: none)) is :understood(meaning, _)
+    understand(converter, saved, heading.source(default_scheme: none)) is :understood(meaning, _, _)
       and if split_label(saved) is (none, text) and separate(text) returns found {
         every notation in converter.notations {
-          if notation is :scheme(_) and notation.read(found.stretches) is :fits(sounds) {
+          if notation is :scheme(_)
+              and notation.read(compose(found.stretches).stretches) is :fits(sounds) {
             sounds == meaning.sounds
           }
         }
@@ -67,7 +69,7 @@ fn without_label(
   :converted(labeled, detected) = outcome else return outcome
   bare = converter.marks.spaced(split_label(labeled).1)
   if bare == body { return :unchanged }
-  is_safe = understand(converter, labeled) is :understood(meaning, _)
+  is_safe = understand(converter, labeled) is :understood(meaning, _, _)
     and read_back.problem(converter, bare, heading, meaning) is none
   if is_safe { :converted(bare, detected) } else { :left(:reads_back_differently) }
 }
@@ -96,5 +98,5 @@ pub spec fn says_the_same(converter: Converter, body: Str, heading: Heading, sav
     understand(converter, saved, heading.source(default_scheme: none))
   }
 
-  typed is :understood(before, _) and later is :understood(after, _) and after == before
+  typed is :understood(before, _, _) and later is :understood(after, _, _) and after == before
 }

@@ -156,14 +156,14 @@ test "what's listed stays listed, and no later run gives a saved passage other s
       :converted(saved, _) = after else continue
       if before is :converted(labeled, _) { expect labeled == "{target.name}: {saved}" }
       expect convert(without, saved, heading) == :unchanged
-      :understood(typed, _) = understand(
+      :understood(typed, _, _) = understand(
         with_labels,
         body,
         heading.source(with_labels.default_scheme),
       ) else panic("it was converted")
       for later in later_runs {
         match understand(later, saved, heading.source(later.default_scheme)) {
-          :understood(again, _) => expect again == typed
+          :understood(again, _, _) => expect again == typed
           :unclear(problem) =>
             expect later.default_scheme is not none and problem is :nothing_fits(_)
         }

@@ -11,7 +11,7 @@ import ./understanding { Meaning, understand }
 pub fn problem(converter: Converter, body: Str, heading: Heading, meaning: Meaning) -> Problem? {
   marked = converter.marks.join([:passage(body)])
   if not converter.marks.split(marked).has(:passage(body)) { return :reads_back_differently }
-  :understood(again, _) = understand(converter, body, heading.source(default_scheme: none))
+  :understood(again, _, _) = understand(converter, body, heading.source(default_scheme: none))
     else return :reads_back_differently
   if again.joints != meaning.joints { return :marks_between_numbers }
   if again == meaning { none } else { :reads_back_differently }

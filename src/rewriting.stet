@@ -1,10 +1,9 @@
 // The first step of passages.convert: writes a clear passage in the target script, with a label.
-import unicode
 import ./converters { Converter }
 import ./detection { Reading }
 import ./headings { Heading }
 import ./labels { split_label }
-import ./numerals { separate }
+import ./numerals
 import ./outcomes { Outcome }
 import ./read_back
 import ./understanding { Meaning, understand }
@@ -16,14 +15,14 @@ pub fn rewrite(converter: Converter, body: Str, heading: Heading = :absent) -> O
   claim if typed is :unclear(problem) { result == :left(problem) }
 
   // A clear passage is converted to the target script, unless that's needless or unsafe.
-  claim if typed is :understood(meaning, detected) {
+  claim if typed is :understood(meaning, _, has_stray_bar) {
     spec is_needless = (converter.saves_labels and split_label(body).0 == converter.target.name)
       or has_no_letters(meaning.sounds)
     spec wanted =
       labels.with_target_label(converter, converter.write(meaning.sounds, meaning.numerals))
     if is_needless {
       result is :unchanged
-    } else if has_stray_bar(converter, body, detected) {
+    } else if has_stray_bar {
       result == :left(:stray_bar)
     } else if numerals.after_consonant(meaning.numerals, meaning.sounds) is some(number) {
       result == :left(:letters_against_number(number))
@@ -37,9 +36,9 @@ pub fn rewrite(converter: Converter, body: Str, heading: Heading = :absent) -> O
 
   match understand(converter, body, heading.source(converter.default_scheme)) {
     :unclear(problem) => :left(problem)
-    :understood(meaning, detected) => {
+    :understood(meaning, detected, has_stray_bar) => {
       if is_finished(converter, body, meaning) { return :unchanged }
-      if has_stray_bar(converter, body, detected) { return :left(:stray_bar) }
+      if has_stray_bar { return :left(:stray_bar) }
       if numerals.after_consonant(meaning.numerals, meaning.sounds) is some(number) {
         return :left(:letters_against_number(number))
       }
@@ -58,8 +57,8 @@ pub fn rewrite(converter: Converter, body: Str, heading: Heading = :absent) -> O
 // Whether both passages can be read, and have the same sounds and the same rule numbers. The
 // new one has a label, so it needs no heading.
 spec fn keeps_meaning(converter: Converter, body: Str, heading: Heading, new_body: Str) -> Bool {
-  understand(converter, body, heading.source(converter.default_scheme)) is :understood(before, _)
-    and understand(converter, new_body) is :understood(after, _)
+  understand(converter, body, heading.source(converter.default_scheme)) is :understood(before, _, _)
+    and understand(converter, new_body) is :understood(after, _, _)
     and after.sounds == before.sounds
     and after.numerals == before.numerals
     and after.joints == before.joints
@@ -74,18 +73,4 @@ spec fn has_no_letters(reading: Reading) -> Bool {
 fn is_finished(converter: Converter, body: Str, meaning: Meaning) -> Bool {
   (converter.saves_labels and split_label(body).0 == converter.target.name)
     or meaning.sounds.all(stretch => stretch.all(sound => sound is :punctuation(_)))
-}
-
-// Whether a table that fits reads a bar as ḻh where she may have meant a danda. Unlike a doubt,
-// this isn't settled by declaring the scheme.
-fn has_stray_bar(converter: Converter, body: Str, detected: [Text]) -> Bool {
-  if not body.has('|') { return false }
-  for notation in converter.notations {
-    :scheme(scheme) = notation else continue
-    if not detected.has(scheme.name) { continue }
-    found = separate(split_label(body).1) catch _ { panic("it has been understood") }
-    if found.stretches.any(it => scheme.spells_stray_bar(unicode.nfc(it))) { return true }
-  }
-
-  false
 }
