@@ -38,45 +38,63 @@ pub fn Heading.source(self, default_scheme: Text?) -> Source? {
 pub fn of(converter: Converter, piece: Piece, follows_unclosed: Bool) -> Heading? {
   match piece {
     :passage(body) => read(converter, body)
-    :commentary(text) if follows_unclosed and read(converter, as_if_closed(text)) is not none =>
-      :unusable(:unclosed)
+    :commentary(text)
+      if follows_unclosed and form_of(converter, text, is_closed: false) is not none =>
+        :unusable(:unclosed)
     :commentary(_) | :unclosed => none
   }
 }
 
-// The heading that's between these marks, if it's one. A mistyped heading counts, and can't be
-// used.
+// The heading that's between these marks, if it's one.
 pub fn read(converter: Converter, body: Str) -> Heading? {
   claim if result is some(:names(names)) {
     names.size > 0 and every name in names { converter.knows(name) }
   }
 
-  (some(label), text) = split_label(body) else {
-    if not lacks_its_label(converter, body) { return none }
-    return :unusable(:misplaced_label(heading_label))
-  }
+  match try form_of(converter, body, is_closed: true) {
+    :unlabeled => :unusable(:misplaced_label(heading_label))
+    :misspelled(label) => :unusable(:unknown_scheme(label))
+    :well_formed(list) => {
+      var names = List<Text>()
+      for name in names_in(list) {
+        if not converter.knows(name) { return :unusable(:unknown_scheme(name)) }
+        names.push_unique(name)
+      }
 
-  if label != heading_label {
-    if not is_misspelled(converter, label, text) { return none }
-    return :unusable(:unknown_scheme(label))
+      if names.is_empty() { :absent } else { :names(names) }
+    }
   }
-
-  var names = List<Text>()
-  for name in names_in(text) {
-    if not converter.knows(name) { return :unusable(:unknown_scheme(name)) }
-    names.push_unique(name)
-  }
-
-  if names.is_empty() { :absent } else { :names(names) }
 }
 
-// Whether an unlabeled passage was meant as a heading, as {{from hk}} was. A table may have a name
-// such as from-x, and then it's that table's label that was meant.
-fn lacks_its_label(converter: Converter, body: Str) -> Bool {
-  labels.has_first_word(body, heading_label) and misplaced_label(converter, body) is none
+// The ways of typing a heading.
+type Form =
+  | well_formed(list: Str)  // {{from: hk}}
+  | unlabeled               // {{from hk}}
+  | misspelled(Text)        // {{form: hk}}
+
+// Decides whether what follows an opening mark was meant as a heading.
+fn form_of(converter: Converter, text: Str, is_closed: Bool) -> Form? {
+  (some(label), rest) = split_label(text) else {
+    // A table may have a name such as from-x, and then it's that table's label that was meant.
+    is_heading =
+      labels.has_first_word(text, heading_label) and misplaced_label(converter, text) is none
+    return if is_heading { :unlabeled } else { none }
+  }
+
+  list = if is_closed { rest } else { leading_names(rest) }
+  if label == heading_label { return :well_formed(list) }
+  if is_misspelled(converter, label, list) { :misspelled(label) } else { none }
 }
 
-// Whether an unknown label has only schemes' names after it, as in {{form: hk}}.
+// With no closing mark to end a list of names, it ends with its line, or at anything that such a
+// list can't have.
+fn leading_names(text: Str) -> Str {
+  unicode.split_prefix_where(unicode.trim(text), c => {
+    is_letter(c) or c.is_digit() or c is '-' | '_' | ',' | ' ' | '\t' | '\u{a0}'
+  }).0
+}
+
+// Whether an unknown label has only schemes' names after it.
 fn is_misspelled(converter: Converter, label: Str, text: Str) -> Bool {
   if converter.knows(label) { return false }
   names = names_in(text)
@@ -85,16 +103,4 @@ fn is_misspelled(converter: Converter, label: Str, text: Str) -> Bool {
 
 fn names_in(text: Str) -> List<Text> {
   unicode.words(text.replace(",", " ")).map(word => word.lower_ascii())
-}
-
-// The text after an unclosed mark, as far as a heading could reach. With no closing mark to end the
-// names after a label, they end with their line, or at anything that a list of names can't have.
-fn as_if_closed(text: Str) -> Str {
-  (some(_), after_label) = split_label(text) else return text
-  (_, names) = unicode.split_prefix_where(after_label, c => c.is_space())
-  (_, rest) = unicode.split_prefix_where(names, c => {
-    is_letter(c) or c.is_digit() or c is '-' | '_' | ',' | ' ' | '\t' | '\u{a0}'
-  })
-
-  text[..text.size - rest.size]
 }
