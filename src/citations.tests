@@ -1,5 +1,5 @@
 import ./converters { Converter }
-import ./rewriting { rewrite }
+import ./passages
 import ./samples { all_texts }
 import ./scripts { Script }
 
@@ -22,9 +22,10 @@ fn Spacing.text(self) -> Text {
 // Expects the passage to be listed for its number, or else converted with the number kept.
 fn expect_citation(is_cited: Bool, converter: Converter, body: Str, number: Str) {
   if is_cited {
-    expect rewrite(converter, body) == :left(:letters_against_number(number))
+    expect passages.convert(converter, body) == :left(:letters_against_number(number))
   } else {
-    expect rewrite(converter, body) is :converted(new_body, _) and new_body.contains(number)
+    expect passages.convert(converter, body) is :converted(new_body, _)
+      and new_body.contains(number)
   }
 }
 

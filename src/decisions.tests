@@ -48,7 +48,7 @@ test "a decision changes nothing but an ambiguous passage, and only to a reading
         expect passages.convert(converter, "slp1: {spelling}", heading)
           == rewrite(undecided, "slp1: {spelling}")
 
-        before = rewrite(undecided, spelling, heading)
+        before = rewrite(undecided, spelling, heading.source(default_scheme: none))
         after = passages.convert(converter, spelling, heading)
         if before is :left(:ambiguous(listed))
             and as_labeled is :converted(body, _)

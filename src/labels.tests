@@ -1,4 +1,4 @@
-import ./rewriting { rewrite }
+import ./passages
 import ./samples
 
 // Beside the sample tables, one that types a visarga as a colon.
@@ -8,7 +8,7 @@ fn converter_with_colon() -> Converter {
 }
 
 test "a label on the next line isn't converted as Sanskrit" {
-  expect rewrite(converter_with_colon(), "\nhk: rama\n") is :left(_)
+  expect passages.convert(converter_with_colon(), "\nhk: rama\n") is :left(_)
 }
 
 test "however a label is spaced, it's obeyed or its passage is left" {
@@ -17,7 +17,7 @@ test "however a label is spaced, it's obeyed or its passage is left" {
   after = gaps[each(0..gaps.size)]
   name = each("hk", "Mine", "velthuis")
   converter = Converter { ..converter_with_colon(), default_scheme: each(none, some("mine")) }
-  found = rewrite(converter, "{before}{name}{after}: rama")
+  found = passages.convert(converter, "{before}{name}{after}: rama")
   if before is "" | " " and after == "" {
     expect found == :converted("iast: rama", [name.lower_ascii()])
   } else {
@@ -38,20 +38,20 @@ test "a table's name is never Sanskrit as an unlabeled passage's first word, but
       for before in ["", " ", "\r\n", "\u{a0}", "("] {
         for after in ["", " ra", "; ra", ".", "-a", "_a", "\nra", " a: ra"] {
           body = "{before}{word}{after}"
-          expect rewrite(converter, body) == :left(:misplaced_label(copy name))
-          expect rewrite(converter, "k: {body}") is not :left(:misplaced_label(_))
+          expect passages.convert(converter, body) == :left(:misplaced_label(copy name))
+          expect passages.convert(converter, "k: {body}") is not :left(:misplaced_label(_))
         }
       }
     }
   }
 
   for body in ["kar", "kra", "ka3", "ka\u{304}", "ra", "ra ka", "1 ka"] {
-    expect rewrite(converter, body) is :converted(_, _)
+    expect passages.convert(converter, body) is :converted(_, _)
   }
 }
 
 test "Sanskrit that begins with a table's name needs a label, even with a default scheme" {
   converter = Converter { ..samples.converter(:iast), default_scheme: "slp1" }
-  expect rewrite(converter, "Hk.au") == :left(:misplaced_label("hk"))
-  expect rewrite(converter, "slp1: Hk.au") == :converted("iast: ḥk|a·u", ["slp1"])
+  expect passages.convert(converter, "Hk.au") == :left(:misplaced_label("hk"))
+  expect passages.convert(converter, "slp1: Hk.au") == :converted("iast: ḥk|a·u", ["slp1"])
 }

@@ -1,5 +1,6 @@
 import ./outcomes { Alternative, Outcome }
-import ./rewriting { converted, outcome, rewrite }
+import ./passages
+import ./rewriting { converted, outcome }
 import ./samples
 import ./scripts { Script }
 
@@ -219,12 +220,12 @@ test "the 3 of a prolonged vowel changes nothing about how the rest is read" (
   rest = sequels.map(it => it.text).join("")
   for label in ["", "hk: ", "itrans: ", "velthuis: ", "slp1: ", "iast: ", "deva: "] {
     for word in ["ehi", "1.1 he", "agnA", "tvaM", "hU~", "agnā", "देव"] {
-      found = rewrite(converter, "{label}{word}3{rest}")
+      found = passages.convert(converter, "{label}{word}3{rest}")
       if word == "hU~" and rest.starts_with(".iti") {
         // Only straight after a letter may a 3 have letters against it.
         expect found == :left(:letters_against_number("3"))
       } else {
-        expect unprolonged(found) == rewrite(converter, "{label}{word}{rest}")
+        expect unprolonged(found) == passages.convert(converter, "{label}{word}{rest}")
       }
     }
   }

@@ -25,7 +25,8 @@ pub fn convert(converter: Converter, body: Str, heading: Heading = :absent) -> O
   }
 
   // The last step only affects a converted passage, and only if she asked for it.
-  spec with_label = decisions.settle(converter, body, rewrite(converter, body, heading))
+  spec undecided = rewrite(converter, body, heading.source(converter.default_scheme))
+  spec with_label = decisions.settle(converter, body, undecided)
   claim if converter.saves_labels or with_label is not :converted(_, _) { result == with_label }
 
   // It loses just its label, unless that's needless or unsafe.
@@ -54,7 +55,7 @@ pub fn convert(converter: Converter, body: Str, heading: Heading = :absent) -> O
       }
   }
 
-  rewritten = rewrite(converter, body, heading)
+  rewritten = rewrite(converter, body, heading.source(converter.default_scheme))
   decided = decisions.settle(converter, body, rewritten)
   if converter.saves_labels { decided } else { without_label(converter, body, heading, decided) }
 }
@@ -87,9 +88,10 @@ pub proof fn stays_listed(converter: Converter, body: Str, heading: Heading) {
 // Whether the saved passage has the sounds and rule numbers that she typed. What she typed is read
 // with its decision's label, if it has one. What's saved is read under its heading, if it's bare.
 pub spec fn says_the_same(converter: Converter, body: Str, heading: Heading, saved: Str) -> Bool {
-  typed = match decisions.as_decided(converter, body, rewrite(converter, body, heading)) {
+  source = heading.source(converter.default_scheme)
+  typed = match decisions.as_decided(converter, body, rewrite(converter, body, source)) {
     some(labeled) => understand(converter, labeled)
-    none => understand(converter, body, heading.source(converter.default_scheme))
+    none => understand(converter, body, source)
   }
 
   later = if converter.saves_labels {

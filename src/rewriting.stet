@@ -1,7 +1,6 @@
 // The first step of passages.convert: writes a clear passage in the target script, with a label.
 import ./converters { Converter }
-import ./detection { Reading }
-import ./headings { Heading }
+import ./detection { Reading, Source }
 import ./labels { split_label }
 import ./numerals
 import ./outcomes { Outcome }
@@ -9,9 +8,12 @@ import ./read_back
 import ./understanding { Meaning, understand }
 
 // Any other passage is left, and so is one that can't be written safely.
-pub fn rewrite(converter: Converter, body: Str, heading: Heading = :absent) -> Outcome {
-  claim if result is :converted(new_body, _) { keeps_meaning(converter, body, heading, new_body) }
-  spec typed = understand(converter, body, heading.source(converter.default_scheme))
+pub fn rewrite(converter: Converter, body: Str, if_unlabeled: Source? = :unstated) -> Outcome {
+  claim if result is :converted(new_body, _) {
+    keeps_meaning(converter, body, if_unlabeled, new_body)
+  }
+
+  spec typed = understand(converter, body, if_unlabeled)
   claim if typed is :unclear(problem) { result == :left(problem) }
 
   // A clear passage is converted to the target script, unless that's needless or unsafe.
@@ -27,14 +29,14 @@ pub fn rewrite(converter: Converter, body: Str, heading: Heading = :absent) -> O
     } else if numerals.after_consonant(meaning.numerals, meaning.sounds) is some(number) {
       result == :left(:letters_against_number(number))
     } else if read_back.is_one_passage(converter, wanted)
-        and keeps_meaning(converter, body, heading, wanted) {
+        and keeps_meaning(converter, body, if_unlabeled, wanted) {
       result is :converted(new_body, _) and new_body == wanted
     } else {
       result is :left(:reads_back_differently | :marks_between_numbers)
     }
   }
 
-  match understand(converter, body, heading.source(converter.default_scheme)) {
+  match understand(converter, body, if_unlabeled) {
     :unclear(problem) => :left(problem)
     :understood(meaning, detected, has_stray_bar) => {
       if is_finished(converter, body, meaning) { return :unchanged }
@@ -56,8 +58,13 @@ pub fn rewrite(converter: Converter, body: Str, heading: Heading = :absent) -> O
 
 // Whether both passages can be read, and have the same sounds and the same rule numbers. The
 // new one has a label, so it needs no heading.
-spec fn keeps_meaning(converter: Converter, body: Str, heading: Heading, new_body: Str) -> Bool {
-  understand(converter, body, heading.source(converter.default_scheme)) is :understood(before, _, _)
+spec fn keeps_meaning(
+  converter: Converter,
+  body: Str,
+  if_unlabeled: Source?,
+  new_body: Str,
+) -> Bool {
+  understand(converter, body, if_unlabeled) is :understood(before, _, _)
     and understand(converter, new_body) is :understood(after, _, _)
     and after.sounds == before.sounds
     and after.numerals == before.numerals

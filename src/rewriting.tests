@@ -1,11 +1,15 @@
 import ./detection { Attempt }
+import ./headings { Heading }
 import ./marks { Marks }
 import ./outcomes { Alternative }
+import ./passages
 import ./samples { all_texts }
 import ./scripts { Script }
 import ./sounds
 
-pub fn outcome(target: Script, body: Str) -> Outcome { rewrite(samples.converter(target), body) }
+pub fn outcome(target: Script, body: Str) -> Outcome {
+  passages.convert(samples.converter(target), body)
+}
 
 pub fn converted(target: Script, body: Str) -> Text? {
   :converted(new_body, _) = outcome(target, body) else return none
@@ -57,21 +61,22 @@ test "a bar is in doubt only where her table reads it, by itself, as ḻh" {
   expect outcome(:iast, "slp1: iti 8 | 4") == :left(:stray_bar)
   tables = "[mine]\na = a\nā = ā\nkṣa = x\nḻh = |\n|| = ||\n[other]\na = a\nḻ = |"
   converter = samples.converter_with(tables, :iast)
-  expect rewrite(converter, "mine: x|a\u{304} ||") == :converted("iast: kṣaḻhā ||", ["mine"])
-  expect rewrite(converter, "mine: a|x") == :left(:stray_bar)
-  expect rewrite(converter, "other: a|") == :converted("iast: aḻ", ["other"])
+  expect passages.convert(converter, "mine: x|a\u{304} ||")
+    == :converted("iast: kṣaḻhā ||", ["mine"])
+  expect passages.convert(converter, "mine: a|x") == :left(:stray_bar)
+  expect passages.convert(converter, "other: a|") == :converted("iast: aḻ", ["other"])
 }
 
 test "a label wins over the default scheme" {
   converter = Converter { ..samples.converter(:iast), default_scheme: "hk" }
-  expect rewrite(converter, "ziva") == :converted("iast: śiva", ["hk"])
-  expect rewrite(converter, "slp1: ziva") == :converted("iast: ṣiva", ["slp1"])
+  expect passages.convert(converter, "ziva") == :converted("iast: śiva", ["hk"])
+  expect passages.convert(converter, "slp1: ziva") == :converted("iast: ṣiva", ["slp1"])
 }
 
 // What becomes of a passage under a heading with these names, though SLP1 is the default.
 fn outcome_under(names: Str, body: Str) -> Outcome {
   converter = Converter { ..samples.converter(:iast), default_scheme: "slp1" }
-  rewrite(converter, body, samples.under(names))
+  passages.convert(converter, body, samples.under(names))
 }
 
 test outcome_under {
@@ -100,11 +105,11 @@ test "under a heading that can't be used, only a label gets a passage read" {
   converter = Converter { ..samples.converter(:iast), default_scheme: each(none, some("hk")) }
   heading = Heading.unusable(:unclosed)
   for body in ["ca", "च", "1.1.1", "ca 2.47a"] {
-    expect rewrite(converter, body, heading) == :left(:under_unusable_heading)
+    expect passages.convert(converter, body, heading) == :left(:under_unusable_heading)
   }
 
-  expect rewrite(converter, "hk: ca", heading) == :converted("iast: ca", ["hk"])
-  expect rewrite(converter, "hk : ca", heading) == :left(:misplaced_label("hk"))
+  expect passages.convert(converter, "hk: ca", heading) == :converted("iast: ca", ["hk"])
+  expect passages.convert(converter, "hk : ca", heading) == :left(:misplaced_label("hk"))
 }
 
 test "a wrong declaration isn't overruled by detection" {
@@ -128,7 +133,7 @@ test "a passage is left if converting it would change a rule number or spell a m
   expect outcome(:iast, `velthuis: 12"s`) == :left(:reads_back_differently)
   expect outcome(:iast, "अ 8.4.68 अ") == :left(:reads_back_differently)
   converter = Converter { ..samples.converter(:iast), marks: Marks { open: "<", close: "|" } }
-  expect rewrite(converter, "slp1: iti .") == :left(:reads_back_differently)
+  expect passages.convert(converter, "slp1: iti .") == :left(:reads_back_differently)
 }
 
 // SLP1 has one key for each sound, so a model needs no parsing. These are the sounds that run
@@ -172,7 +177,8 @@ test "a full stop with no space after it is a danda only if that's declared" (
 
   declared = converted(target, "slp1: {text}") else panic("a label was refused")
   expect declared.contains(target.write([:letter(:danda)]))
-  by_default = rewrite(Converter { ..samples.converter(target), default_scheme: "slp1" }, text)
+  by_default =
+    passages.convert(Converter { ..samples.converter(target), default_scheme: "slp1" }, text)
   if text.first_bytes(3).lower_ascii() is "hk." | "hk'" | "hk~" {
     expect by_default == :left(:misplaced_label("hk"))
   } else {
@@ -193,10 +199,10 @@ test "whatever a table spells with dots, only a lone one before a letter needs a
     }
 
     if is_doubtful {
-      expect rewrite(declared, text) is :converted(_, _)
-      expect rewrite(undeclared, text) == :left(:doubtful(:dot_before_letter))
+      expect passages.convert(declared, text) is :converted(_, _)
+      expect passages.convert(undeclared, text) == :left(:doubtful(:dot_before_letter))
     } else {
-      expect rewrite(undeclared, text) == rewrite(declared, text)
+      expect passages.convert(undeclared, text) == passages.convert(declared, text)
     }
   }
 }
@@ -210,12 +216,12 @@ test "a ḷ needs a label just where it could be a consonant, between any two so
   for before in neighbors {
     for after in neighbors {
       text = "1.1 {before}{spelling}{after}"
-      as_declared = rewrite(declared, text)
+      as_declared = passages.convert(declared, text)
       expect as_declared is :converted(_, _)
       if vowels.has(before) and (vowels.has(after) or after == "h") {
-        expect rewrite(undeclared, text) == :left(:doubtful(:vedic_l))
+        expect passages.convert(undeclared, text) == :left(:doubtful(:vedic_l))
       } else {
-        expect rewrite(undeclared, text) == as_declared
+        expect passages.convert(undeclared, text) == as_declared
       }
     }
   }
