@@ -14,6 +14,9 @@ pub fn split_label(body: Str) -> (Text?, Str) {
     none => dropped.size == 0
   }
 
+  // No space is left before the text.
+  claim result.1.get(0) != ' '
+
   // A label is never overlooked.
   claim (result.0 is not none)
     == (body.trim_start_chars(" ").cut(':') is (name, some(_)) and schemes.is_name(name))

@@ -7,7 +7,7 @@ import ./outcomes { Outcome }
 import ./read_back
 import ./understanding { Meaning, understand }
 
-// Any other passage is left, and so is one that can't be written safely.
+// A passage is left if it isn't clear, or if it can't be written safely.
 pub fn rewrite(converter: Converter, body: Str, if_unlabeled: Source? = :unstated) -> Outcome {
   claim if result is :converted(new_body, _) {
     keeps_meaning(converter, body, if_unlabeled, new_body)

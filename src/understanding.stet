@@ -97,7 +97,12 @@ pub fn understand(
   detected = detection.detect(converter.notations, source, composed)
   fitting = detected.attempts.filter(attempt => attempt.fit is :fits(_))
   if fitting.is_empty() { return :unclear(:nothing_fits(detected.attempts)) }
-  sounds = take detected.agreed else {
+  sounds = detected.agreed else {
+    // Some candidate fits, so they can only have failed to agree by reading it in two ways.
+    prove has_two_readings(detected.attempts) by {
+      prove fitting[0].fit is :fits(first) and detected.agreed != first
+    }
+
     listed = ambiguity.alternatives(converter, fitting, texts_of(found.numerals))
     return :unclear(:ambiguous(listed))
   }
