@@ -103,7 +103,7 @@ With `--no-labels`, a converted passage is saved as just its new text, in either
 
 **A passage that needs its label is listed.** Without one, the next run has to work out what the passage is in. It takes plain letters for one of your schemes, so the IAST `dharma` would be *d·harma* in SLP1, and `chandas` would be *candas* in ITRANS. So a passage is left as you typed it unless its bare text would read back as the same sounds, under its heading and with no `--from` or decisions.
 - What's listed: mostly IAST with no accent, if a table that's tried reads it in another way, or none fits it. So is IAST with a ḷ that may be ḻ, and a passage in either script under a heading that can't be used.
-- The way around: put the passage under a heading that reads it rightly, such as `\skt{from: iast}` or `\skt{from: hk}`. In TeX, a heading can go in a comment, after a `%`.
+- The way around: put the passage under a heading that reads it rightly, such as `\skt{from: iast}` or `\skt{from: hk}`. In TeX, a heading can go in a comment, after a `%`. No heading helps a ḷ that may be ḻ.
 - The limit: this goes by your tables and headings as they are now. If you change them, a bare passage in plain letters may be read in another way.
 
 ## Tables
@@ -155,6 +155,20 @@ These passages stay as you typed them and are listed, whichever script you conve
 **A ḷ that may be ḻ.** Vedic editions print `īḷe` for ईळे, but in IAST ḷ is the vowel ऌ. So an undeclared passage that's read as IAST is listed if a ḷ comes straight after a vowel, and straight before a vowel or h.
 - The limit: any other ḷ is the vowel, as in `kḷpta`, `gamḷ`, `ṛḷk` or `ī·ḷe`. So is every ḷ in a passage that's declared as `iast`, by `--from` or by a label, even one that an earlier run added.
 - The way around: for the consonant, type ḻ, as in `{{agnim īḻe}}`. For the vowel, declare the passage as `iast`.
+
+## Other limits
+These change your notes without a warning, so look for them in a dry run.
+- **Markup is read as Sanskrit.** `{{hk: <b>guNa</b>}}` becomes `<ब्>गुण</ब्>`, and TeX's `~` and a straight `'` are read as sounds. Keep markup outside the marks.
+- **So is punctuation that a table spells a sound with.** The `/` of Velthuis `k.r.s.na/"siva` becomes a candrabindu, and SLP1's `...` becomes `॥।`.
+- **`}` is a risky closing mark in TeX.** If you leave one out, the next stands in for it, so `\footnote{See \skt{vfdDi and the notes on it}` has its English converted too.
+- **An opening mark is found as early as it can be.** With `[[` and `]]` as the marks, `[[[kfzRa]]]` becomes `[[deva: [कृष्ण]]]`. Put a space after the outer bracket.
+- **Only this run's decisions are skipped.** `--decisions round2.txt *.txt` converts round1.txt as notes, and then it settles nothing. Keep decisions in another folder.
+- **A row's left side may be any word in IAST.** So `visarga = :` makes a colon spell the word *visarga*. Write `ḥ = :`.
+- **`--no-labels` respells a passage that's already in the target script.** `{{mahā·bhāṣya}}` loses its raised dot, and `{{deva: राम्औ}}` becomes `{{रामौ}}`.
+
+These get in your way, but harm no notes.
+- **A second run with `--from hk --no-labels` lists what the first converted,** since `{{गुण}}` is then declared as hk and doesn't fit. Leave out `--from` the second time.
+- **Answered questions don't always work as decisions.** If a mark has a line break or a tab, the questions show a space there, and your answers are ignored unless you put the marks right. If the name of a file of notes has the opening mark in it, as `notes [2003].txt` has `[`, the run stops until you take that name out of the decisions.
 
 ## What's proved and what's tested
 The proofs are about runs that finish, and not about one that runs out of memory.
