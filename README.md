@@ -44,8 +44,8 @@ A heading says which schemes a part of your notes is in, and a decision settles 
     {{from:}}
 
     {{guNa}} is blocked in some forms of a {{dhAtu}}.
-    $ tmp/main --tables examples/schemes.txt --to deva --questions tmp/mixed.txt > tmp/decided.txt
-    $ cat tmp/decided.txt
+    $ tmp/main --tables examples/schemes.txt --to deva --questions tmp/mixed.txt > tmp/questions.txt
+    $ cat tmp/questions.txt
     {{?: guNa}} 3 left, first at tmp/mixed.txt:1
         hk, itrans: गुण
         slp1: गुङ
@@ -56,8 +56,9 @@ A heading says which schemes a part of your notes is in, and a decision settles 
         hk: अदेङ् गुणः 1.1.2
         slp1: अदेघ् गुङः 1.1.2
 
-In tmp/decided.txt, replace each `?` with the scheme of the right reading. Here that's `hk` each time, as in `{{hk: guNa}}`. Then convert:
+Answer them in any editor, by replacing each `?` with the scheme of the right reading, as in `{{hk: guNa}}`. Here that's `hk` each time, so `sed` can do it. Then convert:
 
+    $ sed 's/{{?:/{{hk:/' tmp/questions.txt > tmp/decided.txt
     $ tmp/main --tables examples/schemes.txt --to deva --decisions tmp/decided.txt tmp/mixed.txt
     tmp/mixed.txt: 8 converted, 0 unchanged, 0 left for you
     $ cat tmp/mixed.txt
@@ -88,6 +89,7 @@ To see what's still open, give `--questions` and `--decisions` together. Save th
 ## Notes that you typeset
 With `--no-labels`, a converted passage is saved as just its new text, in either script.
 
+    $ cp examples/paper.tex tmp/paper.tex
     $ cat tmp/paper.tex
     \skt{hk: guNa}, \skt{iast: vṛddhi}, \skt{kāraka} and \skt{hk: dharma}
     $ tmp/main --tables examples/schemes.txt --to iast --no-labels --open '\skt{' --close '}' -n tmp/paper.tex

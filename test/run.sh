@@ -29,10 +29,3 @@ code=0
 convert --to deva --decisions decided alias 2> errors || code=$?
 test "$code" = 2
 printf '{{hk: guNa}}\n' | cmp - decided
-
-# The round in README.md.
-cp "$examples/mixed.txt" mixed
-convert --to deva --questions mixed | sed 's/{{?:/{{hk:/' > decided
-convert --to deva --decisions decided mixed > report
-grep -qx 'mixed: 8 converted, 0 unchanged, 0 left for you' report
-grep -qF '{{deva: गुण}} is defined by {{deva: अदेङ् गुणः 1.1.2}}' mixed
