@@ -1,9 +1,9 @@
 # Sanskrit Quotation Converter
 
-Converts the marked Sanskrit passages in your notes, in place, from keyboard schemes such as Harvard-Kyoto to accented Roman letters (IAST) or Devanagari. It works out which scheme each passage was typed in. Where your schemes disagree, it leaves the passage alone and lists the readings.
+This command is for a scholar who has typed Sanskrit in several keyboard schemes, such as Harvard-Kyoto and SLP1. It converts the passages that you've marked in your notes, in place, to accented Roman letters (IAST) or to Devanagari. It works out from your tables which scheme each passage was typed in. Where your schemes disagree, it leaves the passage alone and lists the readings.
 
 ## Running it
-Build it with `stet build`, which writes tmp/main. Then try it on a copy of the sample notes:
+Build it with `stet build`, which writes tmp/main. Put `{{` and `}}` around each passage, and give it a file of tables and the script that you want. Here it converts a copy of the sample notes:
 
     $ cp examples/notes.txt tmp/notes.txt
     $ tmp/main --tables examples/schemes.txt --to deva tmp/notes.txt
@@ -19,16 +19,16 @@ Build it with `stet build`, which writes tmp/main. Then try it on a copy of the 
 
 To settle a passage, declare its scheme, as in `{{hk: zivAdi}}`, and run it again, or see below for settling many at once. A converted passage keeps its marks and is labeled with its script, so a later run can take it to the other script. To leave the label off, see "Notes that you typeset".
 
-| Option | |
+| Option | What it does |
 |-|-|
-| `--tables FILE` | your tables |
-| `--to iast`, `--to deva` | the script to convert to |
-| `--from SCHEME` | declares this scheme for every passage that has no label and is under no heading |
-| `--questions` | lists each ambiguous spelling once, in place of the report, and changes nothing |
-| `--decisions FILE` | your answers to those questions |
-| `--open MARK`, `--close MARK` | your own marks, in place of `{{` and `}}` |
-| `--no-labels` | leaves the `deva:` or `iast:` off converted passages |
-| `-n`, `--dry-run` | shows each conversion and the schemes that fit, and changes nothing |
+| `--tables FILE` | It names the file of your tables, and is required. |
+| `--to iast`, `--to deva` | It names the script to convert to, and is required. |
+| `--from SCHEME` | It declares this scheme for every passage that has no label and is under no heading. |
+| `--questions` | It lists each ambiguous spelling once, in place of the report, and changes nothing. |
+| `--decisions FILE` | It names the file of your answers to those questions. |
+| `--open MARK`, `--close MARK` | They give your own marks, in place of `{{` and `}}`. |
+| `--no-labels` | It leaves the `deva:` or `iast:` off converted passages. |
+| `-n`, `--dry-run` | It shows each conversion and the schemes that fit, and changes nothing. |
 
 An option that takes a value can be given only once, or the run stops before any change. You can name several files, which have to be UTF-8. No backup is kept, so begin with `--dry-run`. The exit code is 0 if no passage was left for you, 1 if some were, and 2 if an option, the tables, the decisions or a file couldn't be used. With `--questions`, 1 means that there's a question, and 0 that there's none.
 
@@ -172,37 +172,51 @@ These get in your way, but harm no notes.
 - **A second run with `--from hk --no-labels` lists what the first converted,** since `{{गुण}}` is then declared as hk and doesn't fit. Leave out `--from` the second time.
 - **Answered questions don't always work as decisions.** If a mark has a line break or a tab, the questions show a space there, and your answers are ignored unless you put the marks right. If the name of a file of notes has the opening mark in it, as `notes [2003].txt` has `[`, the run stops until you take that name out of the decisions.
 
-## What's proved and what's tested
-The proofs are about runs that finish, and not about one that runs out of memory.
+## What's proved
+The compiler proves these for all notes and tables, in any run that finishes. Where one says "recognized" or "noticed", that part is only tested.
 
-Proved:
-- **Finding passages.** Every opening mark begins a passage or a heading, unless it isn't closed before a blank line or the next opening mark. A passage never reaches over a mark or a blank line, whichever line ends the file has.
-- **Reading by a table.** The longest spelling always wins, however long it is, and a text fits exactly when it can be read to its end in that way. A row's spellings stand for the sounds on its left, it adds no others, and a later row never changes that. Dividing your file into tables and rows is only tested.
-- **Choosing the scheme.** A declared passage is converted only by the scheme that it names. Unless it's decided, any other is converted only if some scheme or script fits it, and none of your tables reads it in another way. Under a heading, that goes for just the tables that it names. Plain letters aren't tried as IAST unless you name it.
-- **Headings.** A passage is read by the last heading above it in its own file, and no heading changes how a labeled one is read. No unlabeled passage is converted under a heading that can't be used. A heading stays as you typed it, and is listed just when it can't be used. Recognizing a heading, mistyped or not, and reading its names are only tested.
-- **Ambiguous passages.** One that can be read in two ways stays as you typed it, unless a decision settles it. The report has its line, and each scheme that fits with its own reading. A passage whose number touches letters, whose label is unknown or misplaced, or whose heading can't be used, is listed for that instead.
-- **Decisions.** A decision changes nothing for a passage that wasn't ambiguous. An ambiguous one is settled only if the chosen scheme's reading would have been listed, and is then treated as if it had that label. Working out a spelling, and reading the file of decisions, are only tested.
-- **Questions.** A file's ambiguous passages are each counted once, and the questions are sorted with the largest count first. The printed list is only tested: that it covers every file, is in that order, and has the right spellings, counts, places and readings.
-- **Clear passages.** One that has a single reading is converted to the script that you asked for, with these exceptions. It's unchanged if it has no letters, or already has that script's label (with `--no-labels`, if it's already as it would be saved). It's listed if its label is unknown or misplaced, its heading can't be used, a number in it touches letters, it's undeclared and in doubt, it has a bar that may be a danda, or it fails a check below.
-- **Leaving labels off.** Without `--no-labels`, no label is taken off. With it, a passage that would be listed is still listed for the same reason, and no other becomes ambiguous. A converted passage is saved as it would have been, less its label and the spaces after it, and then spaced as its mark needs.
-- **The space after the mark.** If the opening mark ends with a letter, a converted passage begins with exactly one space, or with a line break. After any other mark it doesn't begin with a space. Noticing that the mark ends with a letter is only tested.
-- **Passages in doubt.** There are two doubts: a dot before a letter, and a ḷ that may be ḻ. A passage is never converted if either is noticed in a scheme that's tried and fits it, unless you've declared or decided it. Declaring the passage always gets it past the doubt, though it may then be listed for a bar, or fail a check below. Noticing the doubts is only tested.
-- **Bars.** A passage is never converted if a bar that may be a danda is noticed in it, even if you've declared or decided it. Noticing the bar, in the tables that fit, is only tested.
-- **The scripts.** Any sequence of sounds, written in IAST or in Devanagari, reads back in that script as the same sequence, and has only that script's characters and punctuation. That each letter has the right shape is only tested, and so is refusing a character that the script doesn't have.
-- **Rule numbers.** A converted passage has each number byte for byte, between the same stretches of text. No table gets to read a digit, or what's between two digits if there's no letter or space there. Noticing a citation, or a number that touches letters, as in `RV 1.1.1`, `VI.1.77` or `I. 1. 1`, is only tested. So is telling the 3 of a prolonged vowel from a rule number, which decides whether a dot after it is kept.
-- **Commentary.** Converting a file's text changes nothing outside its passages.
-- **Saving.** The bytes that are handed over to be saved are the converted text of what the file held, and neither a dry run nor `--questions` writes a file. The file of decisions is never taken for notes, as far as Stet's `io.is_same_file` can tell. Each file that you name gets its turn. Without `--questions`, its report has every passage that was left for you, unless there's an error. The proof stops at Stet's `io.update`, which does the writing.
+- **Your commentary** is never changed. A passage never reaches over a mark or a blank line, and every opening mark that's closed before either begins a passage or a heading.
+- **Your rule numbers** are kept byte for byte, in their places, and no table reads a digit.
+- **Both scripts** read back any sounds that are written in them as the same sounds.
+- **A table** is read by its longest spelling, and each spelling stands for the sounds on the left of its row.
+- **A declared passage** is converted only by the scheme that it names.
+- **An undeclared passage** that you haven't decided is converted only if some scheme or script fits it, and no table of yours reads it in another way. Under a heading, only the tables that it names count.
+- **An ambiguous passage** that you haven't decided stays as you typed it. It's listed with each reading, unless it's listed for its label, its heading or letters against a number.
+- **A decision** affects only an ambiguous passage, and can only choose a reading that would have been listed.
+- **A heading** that's recognized stays as you typed it, and applies to just the unlabeled passages before the next one. If it can't be used, none of them is converted.
+- **A doubtful dot or ḷ** that's noticed keeps a passage from being converted, unless you declare or decide it. A stray bar that's noticed does so even then.
+- **A clear passage** is converted, unless it needs no work, has one of the problems that are described above, or fails the check below.
+- **`--no-labels`** keeps every listed passage listed, for the same reason. It saves a passage as it would have been, less its label.
+- **The file that's saved** is the converted text of what the file held. A dry run and `--questions` write no file, and the file of decisions is skipped if it's recognized among the notes.
+- **The report** has every passage that was left for you, unless there's an error or you ask for the questions.
 
-Checked on every conversion. A passage that fails either check is left and listed:
-- The new passage, with its label and marks, is read again. It has to give the same sounds and the same rule numbers, and the same spaces and marks between any two numbers that have no letter between them, as in `8 | 4 | 68`, unless the first is the 3 of a prolonged vowel. That sounds alone never fail this is only tested, on every pair of them.
-- With `--no-labels`, it's read once more without its label, under its heading, and has to give the same again. So under no heading, none of your tables reads it as other sounds. A passage that counts as unchanged gets no such check. That a later `--from iast` or `--from deva` can't misread a bare passage, and that Devanagari passes under any usable heading, are only tested.
+## What's checked on every conversion
+Each new passage is read again before it's saved, as a later run with no `--from` or decisions would read it. It has to give the same sounds, the same numbers, and the same marks between the parts of a number such as `8 | 4 | 68`. Otherwise it's left and listed. With `--no-labels`, that's done both with the label and without it. A passage that counts as unchanged may not get this check.
 
-Also only tested:
-- Every spelling in examples/schemes.txt, against a chart of each scheme. The charts and the tables were both written from memory, and not compared with another converter.
-- What counts as a letter, a line end or a label's name, noticing a misplaced or mistyped label, and that a lone dot before a letter isn't a full stop.
-- That a dry run shows each passage as it would be saved.
-- That a repeated option stops the run before any change, unless it's a switch.
-- That putting a reading on one line of the report keeps its letters, the wording of the other problems, the counts, and the exit code for several files.
-- That a crash, a power cut, or a failing or full disk leaves the old notes or the new ones, and that two runs at once take turns.
+## What's only tested
+These are tried on examples and on generated input, so a rare mistake could remain.
 
-A file of 100 MB took 14 seconds and 1.4 GB of memory, and `--no-labels` about doubles the time. One of that size with a million ambiguous spellings took 12 seconds for its questions, and 18 to convert by as many decisions, in as much memory.
+- **The sample tables** are compared with a chart of each scheme. Both were written from memory, and weren't compared with another converter.
+- **The letters' shapes** in each script are tested, and so is refusing a character that a script doesn't have.
+- **Recognizing** a letter, a line end, a label's name, a full stop, a heading and its names, and the 3 of a prolonged vowel is tested.
+- **Noticing** a mistyped label or heading, a citation, letters that touch a number, a doubtful dot or ḷ, a stray bar, and a mark that ends with a letter is tested.
+- **Reading your files** of tables and decisions is tested, and so are working out a passage's spelling and telling that two names are one file.
+- **What's printed** is tested for its wording, its counts, the list of questions, and that a dry run shows what would be saved. So is the exit code for several files.
+- **The check above** is tested to pass any two sounds side by side, and bare Devanagari under any usable heading. It's also tested that a later `--from` can't misread a bare passage.
+- **A repeated option** is tested to stop the run before any change.
+- **A crash, a power cut or a full disk** is simulated, and has to leave the old notes or the new ones. Two runs at once have to take turns.
+
+## How long it takes
+These times were measured with examples/schemes.txt and `--to deva`, on an Intel Xeon server. Each file had a million lines of about 100 bytes.
+
+| Each line has | Option | Time | Memory |
+|-|-|-|-|
+| `{{slp1: iko yaRaci}}` and `{{hk: vRddhir Adaic 1.1.1}}` | none | 5 s | 1.0 GB |
+| the same | `--no-labels` | 9 s | 0.9 GB |
+| a different ambiguous spelling, from `{{guNa 1}}` to `{{guNa 1000000}}` | `--questions` | 5 s | 0.8 GB |
+| the same | `--decisions`, with an answer for each | 6 s | 0.7 GB |
+
+## Finding your way in the code
+src/main.stet reads the options and the files, and src/notes.stet goes through the passages and headings of one file. Start with `convert` in src/passages.stet, which has the last word on a passage and shows its three steps. Each module begins by saying what it's for, and has its tests beside it. The tests in src/runs/ run the whole command on a simulated machine, and the scripts in test/ run the built program. NOTES.md has the rules that aren't given here.
+
+Before you commit a change, run `stet prove --thorough` and `stet test --thorough --scripts`.
