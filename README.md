@@ -175,18 +175,19 @@ These get in your way, but harm no notes.
 ## What's proved
 The compiler proves these for all notes and tables, in any run that finishes. Where one says "recognized" or "noticed", that part is only tested.
 
-- **Your commentary** is never changed. A passage never reaches over a mark or a blank line, and every opening mark that's closed before either begins a passage or a heading.
-- **Your rule numbers** are kept byte for byte, in their places, and no table reads a digit.
+- **Your commentary,** which is all that's outside the passages, is never changed. A passage never reaches over a mark or a blank line, and every opening mark that's closed before either begins a passage or a heading.
+- **Your rule numbers** that are recognized are kept byte for byte, in their places, and no table ever reads a digit.
 - **Both scripts** read back any sounds that are written in them as the same sounds.
 - **A table** is read by its longest spelling, and each spelling stands for the sounds on the left of its row.
 - **A declared passage** is converted only by the scheme that it names.
 - **An undeclared passage** that you haven't decided is converted only if some scheme or script fits it, and no table of yours reads it in another way. Under a heading, only the tables that it names count.
 - **An ambiguous passage** that you haven't decided stays as you typed it. It's listed with each reading, unless it's listed for its label, its heading or letters against a number.
 - **A decision** affects only an ambiguous passage, and can only choose a reading that would have been listed.
-- **A heading** that's recognized stays as you typed it, and applies to just the unlabeled passages before the next one. If it can't be used, none of them is converted.
+- **A heading** that's recognized stays as you typed it, and narrows the schemes for just the unlabeled passages between it and the next one. If it can't be used, none of them is converted.
 - **A doubtful dot or ḷ** that's noticed keeps a passage from being converted, unless you declare or decide it. A stray bar that's noticed does so even then.
 - **A clear passage** is converted, unless it needs no work, has one of the problems that are described above, or fails the check below.
-- **`--no-labels`** keeps every listed passage listed, for the same reason. It saves a passage as it would have been, less its label.
+- **`--no-labels`** keeps every listed passage listed, for the same reason. It saves a passage as it would have been, less its label and the spaces after that.
+- **The space after the opening mark** is exactly one, or else a line break, in a converted passage whose mark is noticed to end with a letter. Other marks get no space.
 - **The file that's saved** is the converted text of what the file held. A dry run and `--questions` write no file, and the file of decisions is skipped if it's recognized among the notes.
 - **The report** has every passage that was left for you, unless there's an error or you ask for the questions.
 
